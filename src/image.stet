@@ -1,0 +1,128 @@
+// A library as it's stored, with its pointers still in chains (chain.stet).
+//
+//   the pages  page_count * page_size bytes
+//   the index  2 bytes for each page: the offset of its first slot, or 0xffff if it has none
+//   8 bytes    page_count
+//   1 byte     the base-2 logarithm of page_size, from 3 to 16
+//   4 bytes    "FIX1"
+//
+// Numbers are little-endian. The pages come first so that each is aligned in a file. There's no
+// checksum, so a flipped bit can give a wrong pointer, though never one that's outside the image.
+
+must not panic
+
+import ./chain { Target, slot_size }
+
+const magic = "FIX1"
+const trailer_size = 13
+const no_pointers: u16 = 0xffff
+
+// A page has to hold a slot, and any offset in it has to fit in 16 bits.
+pub type PageBits = Int where 3 <= it <= 16
+
+pub type Image { pub readonly bytes: List<u8>, page_bits: PageBits, pub readonly page_count: Size }
+  where bytes.size == (page_count << page_bits) + 2 * page_count + trailer_size
+
+// The eight bytes at `offset` point to `target`. Both count from the start of the image.
+pub data Pointer { offset: Int, target: Int }
+
+pub type BuildError =
+  | bad_page_size(Int)
+  | slot_outside_image(Pointer)
+  | target_outside_image(Pointer)
+  | straddles_pages(Pointer)
+  | overlaps(Pointer)
+
+BuildError is Shown {
+  fn text(self) -> Text {
+    match self {
+      :bad_page_size(size) => "a page size of {size} isn't a power of two from 8 to 65,536"
+      :slot_outside_image(pointer) => "the pointer at {pointer.offset} isn't inside the image"
+      :target_outside_image(pointer) => "the pointer at {pointer.offset} leads outside the image"
+      :straddles_pages(pointer) => "the pointer at {pointer.offset} is split between two pages"
+      :overlaps(pointer) => "the pointer at {pointer.offset} overlaps another"
+    }
+  }
+}
+
+pub type OpenError = not_an_image | bad_page_size | wrong_size
+
+OpenError is Shown {
+  fn text(self) -> Text {
+    match self {
+      :not_an_image => "this isn't an image, or its end is missing"
+      :bad_page_size => "the image has an impossible page size"
+      :wrong_size => "the image's size doesn't match its count of pages"
+    }
+  }
+}
+
+// Threads the pointers, which may be in any order, through the contents. Whatever was in their
+// slots is overwritten, and the last page is padded with zeros. A target may be the end of the
+// contents.
+pub fn Image.build(take contents: List<u8>, pointers: [Pointer], page_size: Int = 4096) -> Image
+    fails BuildError {
+  page_bits = bits_of_page_size(page_size) else fail :bad_page_size(page_size)
+  page_count = contents.size.ceil_div(page_size)
+  var index = List.filled(page_count, no_pointers)
+  if every i in 1..pointers.size { pointers[i - 1].offset <= pointers[i].offset } {
+    thread(pointers, page_bits, edit contents, edit index)
+  } else {
+    var sorted = copy pointers
+    sorted.sort_by_int(pointer => pointer.offset)
+    thread(sorted, page_bits, edit contents, edit index)
+  }
+
+  contents.grow_to(page_count << page_bits, 0)
+  for first in index { contents.put_le16(first) }
+  contents.put_le64(u64(page_count))
+  contents.push(u8(page_bits))
+  contents.extend(magic)
+  Image { bytes: contents, page_bits, page_count }
+}
+
+fn bits_of_page_size(size: Int) -> PageBits? {
+  if size > 0 and size.is_power_of_two() { PageBits.of(size.trailing_zeros()) } else { none }
+}
+
+// Writes the slots of sorted pointers. It starts from the last, so that a page's index entry is
+// always the next slot of its chain, and ends up as the first.
+fn thread(sorted: [Pointer], page_bits: PageBits, edit contents: [u8], edit index: [u16]) {
+  page_size = 1 << page_bits
+  for pointer in reverse sorted {
+    if not 0 <= pointer.offset <= contents.size - slot_size {
+      fail BuildError.slot_outside_image(pointer)
+    }
+
+    if not 0 <= pointer.target <= contents.size { fail BuildError.target_outside_image(pointer) }
+    offset = pointer.offset & (page_size - 1)
+    if offset > page_size - slot_size { fail BuildError.straddles_pages(pointer) }
+
+    edit next = index[pointer.offset >> page_bits]
+    if next < offset + slot_size { fail BuildError.overlaps(pointer) }
+    distance = if next == no_pointers { 0 } else { next - offset }
+    contents.store_le64(pointer.offset, chain.encode(u64(pointer.target), u16(distance)))
+    next = u16(offset)
+  }
+}
+
+// Reads back an image's `bytes`. This looks at no page, so it doesn't notice a broken chain.
+pub fn Image.open(take bytes: List<u8>) -> Image fails OpenError {
+  trailer = bytes.size - trailer_size
+  if trailer < 0 or not bytes.ends_with(magic) { fail :not_an_image }
+  page_bits = PageBits.of(bytes[trailer + 8]) else fail :bad_page_size
+  page_count = trailer / ((1 << page_bits) + 2)
+  if bytes.load_le64(trailer) != page_count
+      or (page_count << page_bits) + 2 * page_count != trailer {
+    fail :wrong_size
+  }
+
+  Image { bytes, page_bits, page_count }
+}
+
+pub fn Image.page_size(self) -> Size { 1 << @page_bits }
+
+// Returns how many bytes the image takes up once it's loaded.
+pub fn Image.size(self) -> Size { @page_count << @page_bits }
+
+pub fn Image.index_size(self) -> Size { 2 * @page_count }
