@@ -11,7 +11,7 @@
 
 must not panic
 
-import ./chain { Target, slot_size }
+import ./chain { Flaw, slot_size }
 
 const magic = "FIX1"
 const trailer_size = 13
@@ -57,6 +57,28 @@ OpenError is Shown {
   }
 }
 
+// The offset is that of the slot at fault, from the start of the page.
+pub data BrokenChain { page: Size, offset: Size, flaw: Flaw }
+
+BrokenChain is Shown {
+  fn text(self) -> Text {
+    problem = match @flaw {
+      :leaves_page => "leaves its page"
+      :overlaps => "has slots that overlap"
+      :target_outside_image => "points outside the image"
+    }
+
+    "the chain of page {@page} {problem}, at offset {@offset}"
+  }
+}
+
+// The address of the image's end wouldn't fit in 64 bits.
+pub data BaseTooHigh { base: u64 }
+
+BaseTooHigh is Shown {
+  fn text(self) -> Text { "the image doesn't fit in memory at 0x{@base.hex(1)}" }
+}
+
 // Threads the pointers, which may be in any order, through the contents. Whatever was in their
 // slots is overwritten, and the last page is padded with zeros. A target may be the end of the
 // contents.
@@ -99,7 +121,7 @@ fn thread(sorted: [Pointer], page_bits: PageBits, edit contents: [u8], edit inde
     if offset > page_size - slot_size { fail BuildError.straddles_pages(pointer) }
 
     edit next = index[pointer.offset >> page_bits]
-    if next < offset + slot_size { fail BuildError.overlaps(pointer) }
+    if next != no_pointers and next < offset + slot_size { fail BuildError.overlaps(pointer) }
     distance = if next == no_pointers { 0 } else { next - offset }
     contents.store_le64(pointer.offset, chain.encode(u64(pointer.target), u16(distance)))
     next = u16(offset)
@@ -126,3 +148,64 @@ pub fn Image.page_size(self) -> Size { 1 << @page_bits }
 pub fn Image.size(self) -> Size { @page_count << @page_bits }
 
 pub fn Image.index_size(self) -> Size { 2 * @page_count }
+
+pub fn Image.has_pointers(self, page: Size) -> Bool {
+  require page < @page_count
+
+  @first_slot(page) != no_pointers
+}
+
+pub fn Image.fits_at(self, base: u64) -> Bool { base <= u64.max_value() - u64(@size()) }
+
+// Returns the whole image as it is in memory at `base`, fixed at load time.
+pub fn Image.load(self, base: u64) -> List<u8> fails BaseTooHigh | BrokenChain {
+  if not @fits_at(base) { fail BaseTooHigh { base } }
+  var memory = List<u8>()
+  memory.reserve(@size())
+  for page in 0..@page_count { @append_fixed(page, base, edit memory) }
+  memory
+}
+
+// Checks every chain, so that no page of this image can be refused later, at any base.
+pub fn Image.verify(self) fails BrokenChain {
+  var scratch = List<u8>()
+  for page in 0..@page_count {
+    scratch.clear()
+    if @has_pointers(page) { @append_fixed(page, 0, edit scratch) }
+  }
+}
+
+// Returns one page as it is in memory when the image is at `base`.
+pub fn Image.fixed_page(self, page: Size, base: u64) -> List<u8> fails BrokenChain {
+  require page < @page_count, @fits_at(base)
+
+  var fixed = List<u8>()
+  @append_fixed(page, base, edit fixed)
+  fixed
+}
+
+// Returns one page as it's stored, with any pointers still in their chain.
+pub fn Image.stored_page(self, page: Size) -> [u8] {
+  require page < @page_count
+
+  start = page << @page_bits
+  @bytes[start..start + @page_size()]
+}
+
+fn Image.first_slot(self, page: Size) -> u16 {
+  require page < @page_count
+
+  @bytes.load_le16(@size() + 2 * page)
+}
+
+fn Image.append_fixed(self, page: Size, base: u64, edit memory: List<u8>) fails BrokenChain {
+  require page < @page_count, @fits_at(base)
+
+  stored = @stored_page(page)
+  start = memory.size
+  memory.extend(stored)
+  if not @has_pointers(page) { return }
+  chain.fix(stored, @first_slot(page), base, u64(@size()), edit memory[start..]) catch broken {
+    fail BrokenChain { page, offset: broken.offset, flaw: broken.flaw }
+  }
+}

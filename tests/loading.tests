@@ -1,0 +1,57 @@
+import fixups { BaseTooHigh, BrokenChain, Image, Pointer }
+import ./plain
+
+test "loading agrees with a classic loader" (seed: Int, base: u64, page_count: u8) {
+  source = plain.random_source(seed, each(8, 16, 64), page_count)
+  if i128(base) + source.contents.size < i128(1) << 64 {
+    expect source.image().load(base) == source.loaded(base)
+  } else {
+    expect source.image().load(base) fails BaseTooHigh { .. }
+  }
+}
+
+test "real page sizes agree with it too" {
+  source = plain.random_source(1, each(4096, 16_384, 65_536), 8)
+  expect Image.open(source.image().bytes).load(0x7f12_3456_0000) == source.loaded(0x7f12_3456_0000)
+}
+
+test "a chain can cross the largest page in one step, or start in its last slot" {
+  pointers = [0, 65_528, 131_064].map(offset => Pointer { offset, target: 131_072 - offset })
+  source = plain.Source { contents: List.filled(131_072, u8(7)), pointers, page_size: 65_536 }
+  expect source.image().load(0x1000) == source.loaded(0x1000)
+}
+
+test "an image can land as high as its end has an address" {
+  image = Image.build(List.filled(16, u8(0)), [Pointer { offset: 0, target: 16 }], page_size: 16)
+  expect image.load(u64.max_value() - 16).le64(0) == u64.max_value()
+  expect image.load(u64.max_value() - 15) fails BaseTooHigh { .. }
+}
+
+test "a chain that runs into the next page's slot is rejected" {
+  pointers = [16, 32].map(offset => Pointer { offset, target: 0 })
+  var file = copy Image.build(List.filled(48, u8(0)), pointers, page_size: 16).bytes
+  file[16] = 16
+  image = Image.open(file)
+  expect image.load(0) fails BrokenChain { page: 1, offset: 16, flaw: :leaves_page }
+  expect image.verify() fails BrokenChain(broken)
+    and "{broken}" == "the chain of page 1 leaves its page, at offset 16"
+}
+
+test "damage to any byte of the pages or the index is treated as a plain reader treats it" {
+  good = plain.random_source(each(0..4), 32, 4).image().bytes
+  for at in 0..good.size - 13 {
+    for byte in [u8(0), 1, 7, 8, 9, 16, 24, 25, 128, 129, 255] {
+      var file = copy good
+      file[at] = byte
+      image = Image.open(file)
+      pages = [0, 1, 2, 3].filter_map(page => plain.read_page(file, 32, page, 0x7000))
+      if pages.size == 4 {
+        image.verify()
+        expect image.load(0x7000) == pages.flat_map(page => page)
+      } else {
+        expect image.verify() fails BrokenChain { .. }
+        expect image.load(0x7000) fails BrokenChain { .. }
+      }
+    }
+  }
+}

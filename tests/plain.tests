@@ -1,0 +1,64 @@
+// Slow and obvious versions of loading, for the tests to compare with. They share no code with the
+// package.
+
+import fixups { Image, Pointer }
+import random
+
+// A library as its author sees it, before there are any chains.
+pub data Source { contents: List<u8>, pointers: List<Pointer>, page_size: Int }
+
+// Makes up a library whose pages have no pointers, a few, or as many as fit.
+pub fn random_source(seed: Int, page_size: Int, page_count: Int) -> Source {
+  var rng = random.new(seed), pointers = List<Pointer>()
+  size = page_size * page_count
+  for start in 0..size by page_size {
+    widest_gap = [0, 0, 3, page_size, 9 * page_size][rng.below(5)]
+    var offset = rng.below(widest_gap + 1)
+    while offset + 8 <= page_size {
+      pointers.push(Pointer { offset: start + offset, target: rng.below(size + 1) })
+      offset += 8 + rng.below(widest_gap + 1)
+    }
+  }
+
+  if rng.chance(0.5) { rng.shuffle(edit pointers) }
+  Source { contents: rng.bytes(size), pointers, page_size }
+}
+
+pub fn Source.image(self) -> Image { Image.build(@contents, @pointers, @page_size) }
+
+// Returns what a process should see. This is a classic loader, with a list of every pointer.
+pub fn Source.loaded(self, base: u64) -> List<u8> {
+  var memory = copy @contents
+  for pointer in @pointers {
+    put_address(edit memory, pointer.offset, base + u64(pointer.target))
+  }
+
+  memory
+}
+
+// Reads one page from an image's file, a byte at a time, or returns none if its chain is bad.
+pub fn read_page(file: [u8], page_size: Int, page: Int, base: u64) -> List<u8>? {
+  size = number(file, file.size - 13, 6) * page_size
+  stored = file[page * page_size..(page + 1) * page_size]
+  var fixed = copy stored, offset = number(file, size + 2 * page, 2)
+  if offset == 0xffff { return fixed }
+  loop {
+    if offset + 8 > page_size { return none }
+    distance = number(stored, offset, 2)
+    target = number(stored, offset + 2, 6)
+    if target > size or 1 <= distance <= 7 { return none }
+    put_address(edit fixed, offset, base + u64(target))
+    if distance == 0 { return fixed }
+    offset += distance
+  }
+}
+
+fn number(bytes: [u8], at: Int, size: Int) -> Int {
+  var total = 0
+  for byte in reverse bytes[at..at + size] { total = total * 256 + byte }
+  total
+}
+
+fn put_address(edit memory: [u8], at: Int, address: u64) {
+  for i in 0..8 { memory[at + i] = u8((address >> (8 * i)) % 256) }
+}
