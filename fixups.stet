@@ -4,6 +4,7 @@ pub module
 
 import ./src/chain
 import ./src/image
+import ./src/pager
 
 pub type Image = image.Image
 pub type Pointer = image.Pointer
@@ -12,3 +13,12 @@ pub type OpenError = image.OpenError
 pub type BaseTooHigh = image.BaseTooHigh
 pub type BrokenChain = image.BrokenChain
 pub type Flaw = chain.Flaw
+
+pub type Pager = pager.Pager
+pub type Library = pager.Library
+pub type LibraryId = pager.LibraryId
+pub type Process = pager.Process
+pub type ProcessId = pager.ProcessId
+pub type MapError = pager.MapError
+pub type Fault = pager.Fault
+pub type Usage = pager.Usage

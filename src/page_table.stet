@@ -1,0 +1,20 @@
+// The pages of one image that have memory of their own, by page number.
+
+// A box keeps each entry to eight bytes, since most entries of a large image stay empty. The list
+// only grows as far as the highest page that's been stored, so a new table costs nothing.
+pub type PageTable { frames: List<Box<List<u8>>?> = [] }
+
+pub fn PageTable.new() -> PageTable { PageTable {} }
+
+pub fn PageTable.get(self, page: Size) -> edit List<u8>? {
+  edit entry = try @frames.get(page)
+  edit frame = try entry
+  frame.value
+}
+
+pub fn PageTable.put(edit self, page: Size, take bytes: List<u8>) {
+  @frames.grow_to(page + 1, none)
+  @frames[page] = Box.of(bytes)
+}
+
+pub fn PageTable.count(self) -> Size { @frames.count(frame => frame is not none) }

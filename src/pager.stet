@@ -1,0 +1,140 @@
+// Libraries, and the processes that have them in their address spaces.
+
+import idmap { Id, IdMap }
+import ./image { BrokenChain, Image }
+import ./placement { Placement }
+
+pub type Pager {
+  libraries: IdMap<Library>,
+  processes: IdMap<Process>,
+  placements: IdMap<Placement>,
+}
+
+// An id only has a meaning in the pager that returned it.
+pub type LibraryId = Id<Library>
+pub type ProcessId = Id<Process>
+
+pub type Library { name: Text, image: Frozen<Image>, placements: Map<u64, Id<Placement>> }
+
+// The mappings are in order of address, and don't overlap.
+pub type Process { name: Text, mappings: List<Mapping> }
+
+type Mapping { base: u64, end: u64, library: LibraryId, placement: Id<Placement> }
+
+// Where an address is: in which of its process's mappings, and where in that image.
+type Location { process: ProcessId, mapping: Size, page: Size, offset: Size }
+
+// `overlaps` has the name of the library that's in the way.
+pub type MapError = no_such_process | base_too_high | overlaps(Text)
+
+MapError is Shown {
+  fn text(self) -> Text {
+    match self {
+      :no_such_process => "there's no such process"
+      :base_too_high => "the library doesn't fit in memory at that address"
+      :overlaps(library) => "{library} is already at some of those addresses"
+    }
+  }
+}
+
+// `broken_chain` has the library's name.
+pub type Fault = no_such_process | unmapped(u64) | broken_chain(Text, BrokenChain)
+
+Fault is Shown {
+  fn text(self) -> Text {
+    match self {
+      :no_such_process => "there's no such process"
+      :unmapped(address) => "nothing is mapped at 0x{address.hex(1)}"
+      :broken_chain(library, broken) => "in {library}, {broken}"
+    }
+  }
+}
+
+// Counts the pages that take up memory beyond the images themselves.
+pub data Usage { fixed_pages: Int }
+
+pub fn Pager.new() -> Pager {
+  Pager { libraries: IdMap.new(), processes: IdMap.new(), placements: IdMap.new() }
+}
+
+// The name is only for reports and messages. Libraries that were added separately share nothing.
+pub fn Pager.add_library(edit self, name: Str, take image: Image) -> LibraryId {
+  @libraries.add(Library { name, image: Frozen.of(image), placements: Map() })
+}
+
+// Starts a process with nothing mapped.
+pub fn Pager.spawn(edit self, name: Str) -> ProcessId {
+  @processes.add(Process { name, mappings: [] })
+}
+
+// Puts a library in a process at any address, without touching any of its pages.
+pub fn Pager.map(edit self, process: ProcessId, library: LibraryId, base: u64) fails MapError {
+  edit mappings = (@processes.get(process) else fail :no_such_process).mappings
+  edit found = @libraries.at(library)
+  if not found.image.fits_at(base) { fail :base_too_high }
+  end = base + u64(found.image.size())
+  position = first_ending_after(mappings, base)
+  if mappings.get(position) is some(next) and next.base < end {
+    fail :overlaps(@libraries.at(next.library).name)
+  }
+
+  placement = found.placements.get_or_insert_by(base, () => {
+    @placements.add(Placement.new(found.image, base))
+  })
+
+  mappings.insert(position, Mapping { base, end, library, placement })
+}
+
+// Reads a process's memory, and fixes whichever of those pages aren't in memory yet.
+pub fn Pager.read(edit self, process: ProcessId, address: u64, size: Size) -> List<u8> fails Fault {
+  if not @processes.has(process) { fail :no_such_process }
+  var bytes = List<u8>()
+  while bytes.size < size {
+    at = @touch(process, address + u64(bytes.size))
+    bytes.extend(@rest_of_page(at).first_items(size - bytes.size))
+  }
+
+  bytes
+}
+
+// Reads the eight bytes at an address as a pointer.
+pub fn Pager.read_pointer(edit self, process: ProcessId, address: u64) -> u64 fails Fault {
+  at = @touch(process, address)
+  if @rest_of_page(at).le64(0) is some(pointer) { return pointer }
+  @read(process, address, 8).load_le64(0)
+}
+
+pub fn Pager.usage(self) -> Usage {
+  Usage { fixed_pages: @placements.values.sum(placement => placement.fixed_count()) }
+}
+
+// Finds an address, and brings its page into memory.
+fn Pager.touch(edit self, process: ProcessId, address: u64) -> Location fails Fault {
+  at = @locate(process, address)
+  mapping = @processes.at(process).mappings[at.mapping]
+  @placements.at(mapping.placement).page_in(at.page) catch broken {
+    fail :broken_chain(@libraries.at(mapping.library).name, broken)
+  }
+
+  at
+}
+
+fn Pager.rest_of_page(self, at: Location) -> [u8] {
+  mapping = @processes.at(at.process).mappings[at.mapping]
+  page = @placements.at(mapping.placement).get(at.page) else panic("the page has been touched")
+  page[at.offset..]
+}
+
+fn Pager.locate(self, process: ProcessId, address: u64) -> Location fails Fault {
+  mappings = (@processes.get(process) else fail :no_such_process).mappings
+  position = first_ending_after(mappings, address)
+  mapping = mappings.get(position) else fail :unmapped(address)
+  if address < mapping.base { fail :unmapped(address) }
+  (page, offset) =
+    @placements.at(mapping.placement).image.page_and_offset(Int(address - mapping.base))
+  Location { process, mapping: position, page, offset }
+}
+
+fn first_ending_after(mappings: [Mapping], address: u64) -> Size {
+  mappings.partition_point(mapping => mapping.end <= address)
+}

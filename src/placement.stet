@@ -1,0 +1,32 @@
+// An image at one base address. Its fixed pages depend on nothing else, so all the processes that
+// have the image there can share one Placement.
+
+import ./image { BrokenChain, Image }
+import ./page_table { PageTable }
+
+pub type Placement { pub readonly image: Frozen<Image>, pub readonly base: u64, fixed: PageTable }
+  where image.fits_at(base)
+
+pub fn Placement.new(take image: Frozen<Image>, base: u64) -> Placement {
+  require image.fits_at(base)
+
+  Placement { image, base, fixed: PageTable.new() }
+}
+
+// Returns a page, or none if it has to be fixed first. One without pointers is the same at every
+// base, so it's read straight from the image.
+pub fn Placement.get(self, page: Size) -> [u8]? {
+  require page < @image.page_count
+
+  if not @image.has_pointers(page) { return @image.stored_page(page) }
+  (try @fixed.get(page))[..]
+}
+
+// Makes sure that `get` will find a page.
+pub fn Placement.page_in(edit self, page: Size) fails BrokenChain {
+  require page < @image.page_count
+
+  if @get(page) is none { @fixed.put(page, @image.fixed_page(page, @base)) }
+}
+
+pub fn Placement.fixed_count(self) -> Size { @fixed.count() }

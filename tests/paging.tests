@@ -1,0 +1,105 @@
+import fixups { BrokenChain, Image, LibraryId, Pager, Pointer, ProcessId }
+import ./plain
+
+// Four pages of 32 bytes. Pages 1 and 3 each begin with a pointer, to bytes 5 and 40.
+fn sample() -> Image {
+  pointers = [Pointer { offset: 32, target: 5 }, Pointer { offset: 96, target: 40 }]
+  Image.build(List.filled_by(128, i => u8(i)), pointers, page_size: 32)
+}
+
+// The same, but page 1's chain goes on to page 3's slot.
+fn broken_sample() -> Image {
+  var file = copy sample().bytes
+  file[32] = 64
+  Image.open(file)
+}
+
+fn start(edit pager: Pager, library: LibraryId, base: u64) -> ProcessId {
+  process = pager.spawn("app")
+  pager.map(process, library, base)
+  process
+}
+
+fn start_new(edit pager: Pager, name: Str, image: Image, base: u64) -> ProcessId {
+  library = pager.add_library(name, image)
+  start(edit pager, library, base)
+}
+
+test "a page is fixed when it's first touched, and only if it has pointers" {
+  var pager = Pager.new()
+  app = start_new(edit pager, "lib", sample(), 0x1000)
+  expect pager.usage().fixed_pages == 0
+  expect pager.read(app, 0x1005, 2) == [5, 6] and pager.usage().fixed_pages == 0
+  expect pager.read(app, 0x103f, 1) == [63] and pager.usage().fixed_pages == 1
+  expect pager.read_pointer(app, 0x1020) == 0x1005 and pager.usage().fixed_pages == 1
+}
+
+test "memory that's fixed on demand is the same as at load time" (seed: Int, base: u32) {
+  source = plain.random_source(seed, each(8, 64, 4096), 6)
+  var pager = Pager.new()
+  app = start_new(edit pager, "lib", source.image(), base)
+  expect pager.read(app, base, source.contents.size) == source.loaded(base)
+}
+
+test "processes share a fixed page only if the library is at the same address" {
+  var pager = Pager.new()
+  library = pager.add_library("lib", sample())
+  for (base, copies) in [(u64(0x1000), 1), (0x1000, 1), (0x1001, 2), (0x1_0000_1000, 3)] {
+    expect pager.read_pointer(start(edit pager, library, base), base + 32) == base + 5
+    expect pager.usage().fixed_pages == copies
+  }
+}
+
+test "different libraries with one name and one address share nothing" {
+  var pager = Pager.new()
+  other = Image.build(List.filled(64, u8(0)), [Pointer { offset: 32, target: 9 }], page_size: 32)
+  first = start_new(edit pager, "lib", sample(), 0x1000)
+  second = start_new(edit pager, "lib", other, 0x1000)
+  expect pager.read_pointer(first, 0x1020) == 0x1005
+  expect pager.read_pointer(second, 0x1020) == 0x1009
+}
+
+test "a page whose chain leaves it is refused every time, and the others still work" {
+  var pager = Pager.new()
+  app = start_new(edit pager, "lib", broken_sample(), 0x1000)
+  for address in [u64(0x1020), 0x1020, 0x1019, 0x103f] {
+    expect pager.read_pointer(app, address) fails :broken_chain("lib", BrokenChain {
+      page: 1,
+      offset: 64,
+      flaw: :leaves_page,
+    })
+  }
+
+  expect pager.usage().fixed_pages == 0 and pager.read_pointer(app, 0x1060) == 0x1028
+}
+
+test "a read can run from one library into the next, but not into a gap" {
+  var pager = Pager.new()
+  library = pager.add_library("lib", sample())
+  app = start(edit pager, library, 0x1080)
+  pager.map(app, library, 0x1000)
+  expect pager.read_pointer(app, 0x107c) == 0x0302_0100_7f7e_7d7c
+  expect pager.read(app, 0xfff, 2) fails :unmapped(0xfff)
+  expect pager.read(app, 0x1000, 1 << 50) fails :unmapped(0x1100)
+  expect pager.read(app, 0x9999, 0) == []
+}
+
+test "libraries can't overlap" {
+  var pager = Pager.new()
+  app = start_new(edit pager, "first", sample(), 0x1000)
+  second = pager.add_library("second", sample())
+  expect pager.map(app, second, each(0xf81, 0x1000, 0x107f)) fails :overlaps("first")
+  pager.map(app, second, 0xf80)
+  pager.map(app, second, 0x1080)
+}
+
+test "addresses don't wrap around the top of memory" {
+  var pager = Pager.new()
+  library = pager.add_library("lib", sample())
+  app = start(edit pager, library, 0)
+  top = u64.max_value()
+  expect pager.map(app, library, top - 127) fails :base_too_high
+  pager.map(app, library, top - 128)
+  expect pager.read(app, top - 1, 1) == [127]
+  expect pager.read_pointer(app, top - 1) fails :unmapped(address) and address == top
+}
