@@ -12,6 +12,8 @@ pub fn PageTable.get(self, page: Size) -> edit List<u8>? {
   frame.value
 }
 
+pub fn PageTable.has(self, page: Size) -> Bool { @get(page) is not none }
+
 pub fn PageTable.put(edit self, page: Size, take bytes: List<u8>) {
   @frames.grow_to(page + 1, none)
   @frames[page] = Box.of(bytes)

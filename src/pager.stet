@@ -2,6 +2,7 @@
 
 import idmap { Id, IdMap }
 import ./image { BrokenChain, Image }
+import ./page_table { PageTable }
 import ./placement { Placement }
 
 pub type Pager {
@@ -19,7 +20,14 @@ pub type Library { name: Text, image: Frozen<Image>, placements: Map<u64, Id<Pla
 // The mappings are in order of address, and don't overlap.
 pub type Process { name: Text, mappings: List<Mapping> }
 
-type Mapping { base: u64, end: u64, library: LibraryId, placement: Id<Placement> }
+// A page that's in `written` hides the placement's.
+type Mapping {
+  base: u64,
+  end: u64,
+  library: LibraryId,
+  placement: Id<Placement>,
+  written: PageTable,
+}
 
 // Where an address is: in which of its process's mappings, and where in that image.
 type Location { process: ProcessId, mapping: Size, page: Size, offset: Size }
@@ -50,8 +58,9 @@ Fault is Shown {
   }
 }
 
-// Counts the pages that take up memory beyond the images themselves.
-pub data Usage { fixed_pages: Int }
+// Counts the pages that take up memory beyond the images themselves. A fixed page counts once,
+// however many processes share it.
+pub data Usage { fixed_pages: Int, private_pages: Int }
 
 pub fn Pager.new() -> Pager {
   Pager { libraries: IdMap.new(), processes: IdMap.new(), placements: IdMap.new() }
@@ -82,7 +91,7 @@ pub fn Pager.map(edit self, process: ProcessId, library: LibraryId, base: u64) f
     @placements.add(Placement.new(found.image, base))
   })
 
-  mappings.insert(position, Mapping { base, end, library, placement })
+  mappings.insert(position, Mapping { base, end, library, placement, written: PageTable.new() })
 }
 
 // Reads a process's memory, and fixes whichever of those pages aren't in memory yet.
@@ -104,16 +113,39 @@ pub fn Pager.read_pointer(edit self, process: ProcessId, address: u64) -> u64 fa
   @read(process, address, 8).load_le64(0)
 }
 
+// Writes to a process's memory. It gets a private copy of each of those pages, even one whose bytes
+// don't change. If this fails, nothing is written.
+pub fn Pager.write(edit self, process: ProcessId, address: u64, bytes: [u8]) fails Fault {
+  if not @processes.has(process) { fail :no_such_process }
+  var checked = 0
+  while checked < bytes.size {
+    at = @touch(process, address + u64(checked))
+    checked += @rest_of_page(at).size
+  }
+
+  var done = 0
+  while done < bytes.size {
+    done += @write_in_page(@locate(process, address + u64(done)), bytes[done..])
+  }
+}
+
 pub fn Pager.usage(self) -> Usage {
-  Usage { fixed_pages: @placements.values.sum(placement => placement.fixed_count()) }
+  Usage {
+    fixed_pages: @placements.values.sum(placement => placement.fixed_count()),
+    private_pages: @processes.values.sum(process => {
+      process.mappings.sum(mapping => mapping.written.count())
+    }),
+  }
 }
 
 // Finds an address, and brings its page into memory.
 fn Pager.touch(edit self, process: ProcessId, address: u64) -> Location fails Fault {
   at = @locate(process, address)
   mapping = @processes.at(process).mappings[at.mapping]
-  @placements.at(mapping.placement).page_in(at.page) catch broken {
-    fail :broken_chain(@libraries.at(mapping.library).name, broken)
+  if not mapping.written.has(at.page) {
+    @placements.at(mapping.placement).page_in(at.page) catch broken {
+      fail :broken_chain(@libraries.at(mapping.library).name, broken)
+    }
   }
 
   at
@@ -121,8 +153,23 @@ fn Pager.touch(edit self, process: ProcessId, address: u64) -> Location fails Fa
 
 fn Pager.rest_of_page(self, at: Location) -> [u8] {
   mapping = @processes.at(at.process).mappings[at.mapping]
+  if mapping.written.get(at.page) is some(page) { return page[at.offset..] }
   page = @placements.at(mapping.placement).get(at.page) else panic("the page has been touched")
   page[at.offset..]
+}
+
+// Writes as many of the bytes as fit in one page, and returns how many that is.
+fn Pager.write_in_page(edit self, at: Location, bytes: [u8]) -> Size {
+  edit mapping = @processes.at(at.process).mappings[at.mapping]
+  if not mapping.written.has(at.page) {
+    shared = @placements.at(mapping.placement).get(at.page) else panic("the page has been touched")
+    mapping.written.put(at.page, shared)
+  }
+
+  edit page = mapping.written.get(at.page) else panic("the page has been copied")
+  size = min(bytes.size, page.size - at.offset)
+  page[at.offset..at.offset + size].copy_from(bytes[..size])
+  size
 }
 
 fn Pager.locate(self, process: ProcessId, address: u64) -> Location fails Fault {

@@ -1,4 +1,4 @@
-import fixups { BrokenChain, Image, LibraryId, Pager, Pointer, ProcessId }
+import fixups { BrokenChain, Image, LibraryId, Pager, Pointer, ProcessId, Usage }
 import ./plain
 
 // Four pages of 32 bytes. Pages 1 and 3 each begin with a pointer, to bytes 5 and 40.
@@ -102,4 +102,26 @@ test "addresses don't wrap around the top of memory" {
   pager.map(app, library, top - 128)
   expect pager.read(app, top - 1, 1) == [127]
   expect pager.read_pointer(app, top - 1) fails :unmapped(address) and address == top
+}
+
+test "a write is seen only by its own process" {
+  var pager = Pager.new()
+  library = pager.add_library("lib", sample())
+  writer = start(edit pager, library, 0x1000)
+  earlier = start(edit pager, library, 0x1000)
+  pager.write(writer, 0x101f, [0xee, 0x77])  // This spans a page without pointers and one with.
+  later = start(edit pager, library, 0x1000)
+
+  expect pager.read(writer, 0x101e, 4) == [30, 0xee, 0x77, 0x10]
+  for other in [earlier, later] { expect pager.read(other, 0x101e, 4) == [30, 31, 0x05, 0x10] }
+  expect pager.usage() == Usage { fixed_pages: 1, private_pages: 2 }
+}
+
+test "a write that can't be finished writes nothing" {
+  var pager = Pager.new()
+  app = start_new(edit pager, "lib", broken_sample(), 0x1000)
+  expect pager.write(app, 0x101f, [0, 0]) fails :broken_chain(_, _)
+  expect pager.write(app, 0x107f, [0, 0]) fails :unmapped(0x1080)
+  expect pager.read(app, 0x101f, 1) == [31] and pager.read(app, 0x107f, 1) == [127]
+  expect pager.usage().private_pages == 0
 }
