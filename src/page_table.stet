@@ -19,4 +19,10 @@ pub fn PageTable.put(edit self, page: Size, take bytes: List<u8>) {
   @frames[page] = Box.of(bytes)
 }
 
+// Returns whether the page was there.
+pub fn PageTable.remove(edit self, page: Size) -> Bool {
+  edit entry = @frames.get(page) else return false
+  entry.take() is not none
+}
+
 pub fn PageTable.count(self) -> Size { @frames.count(frame => frame is not none) }

@@ -129,6 +129,19 @@ pub fn Pager.write(edit self, process: ProcessId, address: u64, bytes: [u8]) fai
   }
 }
 
+// Drops the fixed page at an address from every process that shares it, and returns whether there
+// was one. It's fixed again when it's next touched. A page that was written to is never dropped.
+pub fn Pager.drop_page(edit self, process: ProcessId, address: u64) -> Bool fails Fault {
+  at = @locate(process, address)
+  mapping = @processes.at(process).mappings[at.mapping]
+  not mapping.written.has(at.page) and @placements.at(mapping.placement).drop_page(at.page)
+}
+
+// Drops every page that can be fixed again, as a system does when it's short of memory.
+pub fn Pager.drop_fixed_pages(edit self) {
+  @placements.each((_, edit placement) => placement.drop_all())
+}
+
 pub fn Pager.usage(self) -> Usage {
   Usage {
     fixed_pages: @placements.values.sum(placement => placement.fixed_count()),

@@ -29,4 +29,9 @@ pub fn Placement.page_in(edit self, page: Size) fails BrokenChain {
   if @get(page) is none { @fixed.put(page, @image.fixed_page(page, @base)) }
 }
 
+// Returns whether the page had been fixed.
+pub fn Placement.drop_page(edit self, page: Size) -> Bool { @fixed.remove(page) }
+
+pub fn Placement.drop_all(edit self) { @fixed = PageTable.new() }
+
 pub fn Placement.fixed_count(self) -> Size { @fixed.count() }

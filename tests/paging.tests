@@ -125,3 +125,29 @@ test "a write that can't be finished writes nothing" {
   expect pager.read(app, 0x101f, 1) == [31] and pager.read(app, 0x107f, 1) == [127]
   expect pager.usage().private_pages == 0
 }
+
+test "a dropped page comes back the same, whichever process touches it next" {
+  var pager = Pager.new()
+  library = pager.add_library("lib", sample())
+  first = start(edit pager, library, 0x1000)
+  second = start(edit pager, library, 0x1000)
+  for reader in [first, second, first] {
+    expect pager.read(reader, 0x1000, 128) == sample().load(0x1000)
+    expect pager.drop_page(first, 0x1030) and pager.usage().fixed_pages == 1
+    expect not pager.drop_page(second, 0x1030)
+  }
+
+  pager.drop_fixed_pages()
+  expect pager.usage().fixed_pages == 0
+  expect pager.read(second, 0x1000, 128) == sample().load(0x1000)
+}
+
+test "dropping pages never loses a write" {
+  var pager = Pager.new()
+  app = start_new(edit pager, "lib", sample(), 0x1000)
+  pager.write(app, 0x1028, [0xee])
+  expect not pager.drop_page(app, 0x1028)
+  pager.drop_fixed_pages()
+  expect pager.read(app, 0x1020, 9) == [0x05, 0x10, 0, 0, 0, 0, 0, 0, 0xee]
+  expect pager.usage() == Usage { fixed_pages: 0, private_pages: 1 }
+}
