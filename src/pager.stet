@@ -15,7 +15,10 @@ pub type Pager {
 pub type LibraryId = Id<Library>
 pub type ProcessId = Id<Process>
 
-pub type Library { name: Text, image: Frozen<Image>, placements: Map<u64, Id<Placement>> }
+pub type Library { name: Text, image: Frozen<Image>, placements: Map<u64, Shared> }
+
+// A placement lasts as long as some mapping uses it.
+type Shared { placement: Id<Placement>, users: Size }
 
 // The mappings are in order of address, and don't overlap.
 pub type Process { name: Text, mappings: List<Mapping> }
@@ -76,6 +79,23 @@ pub fn Pager.spawn(edit self, name: Str) -> ProcessId {
   @processes.add(Process { name, mappings: [] })
 }
 
+// Ends a process, and frees its private pages and any that nobody else shares. Its id is never used
+// again. Returns false if it had already ended.
+pub fn Pager.exit(edit self, process: ProcessId) -> Bool {
+  ended = @processes.remove(process) else return false
+  for mapping in ended.mappings {
+    edit by_base = @libraries.at(mapping.library).placements
+    edit shared = by_base.get(mapping.base) else panic("a mapping's placement is in its library")
+    shared.users -= 1
+    if shared.users == 0 {
+      _ = by_base.swap_remove(mapping.base)
+      _ = @placements.remove(mapping.placement)
+    }
+  }
+
+  true
+}
+
 // Puts a library in a process at any address, without touching any of its pages.
 pub fn Pager.map(edit self, process: ProcessId, library: LibraryId, base: u64) fails MapError {
   edit mappings = (@processes.get(process) else fail :no_such_process).mappings
@@ -87,10 +107,12 @@ pub fn Pager.map(edit self, process: ProcessId, library: LibraryId, base: u64) f
     fail :overlaps(@libraries.at(next.library).name)
   }
 
-  placement = found.placements.get_or_insert_by(base, () => {
-    @placements.add(Placement.new(found.image, base))
+  edit shared = found.placements.get_or_insert_by(base, () => {
+    Shared { placement: @placements.add(Placement.new(found.image, base)), users: 0 }
   })
 
+  shared.users += 1
+  placement = shared.placement
   mappings.insert(position, Mapping { base, end, library, placement, written: PageTable.new() })
 }
 

@@ -151,3 +151,27 @@ test "dropping pages never loses a write" {
   expect pager.read(app, 0x1020, 9) == [0x05, 0x10, 0, 0, 0, 0, 0, 0, 0xee]
   expect pager.usage() == Usage { fixed_pages: 0, private_pages: 1 }
 }
+
+test "a shared page stays until the last of its processes exits" {
+  var pager = Pager.new()
+  library = pager.add_library("lib", sample())
+  first = start(edit pager, library, 0x1000)
+  second = start(edit pager, library, 0x1000)
+  pager.write(first, 0x1020, [0xee])
+  expect pager.exit(first) and pager.usage() == Usage { fixed_pages: 1, private_pages: 0 }
+  expect not pager.exit(first) and pager.read_pointer(second, 0x1020) == 0x1005
+  expect pager.exit(second) and pager.usage() == Usage { fixed_pages: 0, private_pages: 0 }
+}
+
+test "an ended process's id doesn't reach the process that replaces it" {
+  var pager = Pager.new()
+  library = pager.add_library("lib", sample())
+  ended = start(edit pager, library, 0x1000)
+  _ = pager.exit(ended)
+  _ = start(edit pager, library, 0x1000)
+  expect pager.read(ended, 0x1000, each(0, 1)) fails :no_such_process
+  expect pager.write(ended, 0x1000, List.filled(each(0, 1), u8(0))) fails :no_such_process
+  expect pager.read_pointer(ended, 0x1000) fails :no_such_process
+  expect pager.drop_page(ended, 0x1000) fails :no_such_process
+  expect pager.map(ended, library, 0x2000) fails :no_such_process
+}
