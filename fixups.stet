@@ -5,6 +5,7 @@ pub module
 import ./src/chain
 import ./src/image
 import ./src/pager
+import ./src/report
 
 pub type Image = image.Image
 pub type Pointer = image.Pointer
@@ -22,3 +23,8 @@ pub type ProcessId = pager.ProcessId
 pub type MapError = pager.MapError
 pub type Fault = pager.Fault
 pub type Usage = pager.Usage
+
+pub type Report = report.Report
+pub type LibraryReport = report.LibraryReport
+pub type Run = report.Run
+pub type User = report.User

@@ -26,3 +26,12 @@ pub fn PageTable.remove(edit self, page: Size) -> Bool {
 }
 
 pub fn PageTable.count(self) -> Size { @frames.count(frame => frame is not none) }
+
+pub fn PageTable.pages(self) -> List<Size> {
+  var pages = List<Size>()
+  for page, frame in @frames {
+    if frame is not none { pages.push(page) }
+  }
+
+  pages
+}

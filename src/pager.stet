@@ -4,6 +4,7 @@ import idmap { Id, IdMap }
 import ./image { BrokenChain, Image }
 import ./page_table { PageTable }
 import ./placement { Placement }
+import ./report { Report, User }
 
 pub type Pager {
   libraries: IdMap<Library>,
@@ -171,6 +172,24 @@ pub fn Pager.usage(self) -> Usage {
       process.mappings.sum(mapping => mapping.written.count())
     }),
   }
+}
+
+// Says which pages of each library can still be shared, and by whom.
+pub fn Pager.report(self) -> Report {
+  var users = Map<LibraryId, List<(User, List<Size>)>>()
+  for position, process in @processes.values {
+    for mapping in process.mappings {
+      user = User { process: @processes.id_at(position), name: process.name, base: mapping.base }
+      users.get_or_insert(mapping.library, []).push((user, mapping.written.pages()))
+    }
+  }
+
+  libraries = @libraries.ids().map(id => {
+    library = @libraries.at(id)
+    report.describe(library.name, library.image.value, users.swap_remove(id) else [])
+  })
+
+  Report { libraries }
 }
 
 // Finds an address, and brings its page into memory.

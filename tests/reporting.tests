@@ -1,0 +1,58 @@
+import fixups { Image, Pager, Pointer, Run }
+
+// Six pages of 16 bytes, of which pages 2 to 4 have pointers.
+fn sample() -> Image {
+  pointers = [32, 48, 64].map(offset => Pointer { offset, target: 0 })
+  Image.build(List.filled(96, u8(0)), pointers, page_size: 16)
+}
+
+// Ann and Cy have the library at one address, and Bo at another. Cy writes to page 4, and all of
+// them to page 5.
+fn three_users() -> Pager {
+  var pager = Pager.new()
+  library = pager.add_library("libui", sample())
+  for (name, base) in [("ann", u64(0x1000)), ("bo", 0x9000), ("cy", 0x1000)] {
+    process = pager.spawn(name)
+    pager.map(process, library, base)
+    pager.write(process, base + 80, [1])
+    if name == "cy" { pager.write(process, base + 64, [1]) }
+  }
+
+  pager
+}
+
+test "the report groups the processes that share each run of pages" {
+  library = three_users().report().libraries[0]
+  groups = library.runs.map(run => {
+    library.groups(run).map(group => group.map(user => user.name).join("+")).join(" ")
+  })
+
+  expect library.runs.map(run => (run.first_page, run.page_count))
+    == [(0, 2), (2, 2), (4, 1), (5, 1)]
+  expect groups == ["ann+cy+bo", "ann+cy bo", "ann bo cy", "ann cy bo"]
+}
+
+test "the report as text" {
+  var pager = three_users()
+  _ = pager.add_library("libold", sample())
+  expect "{pager.report()}" == """
+    libui: 6 pages, taking 12 in all (18 without sharing)
+      at 0x1000: ann, cy
+      at 0x9000: bo
+      pages 0-1  1 copy    shareable at any address
+      pages 2-3  2 copies  shareable at the same address
+      page 4     3 copies  private to cy, and otherwise shareable at the same address
+      page 5     3 copies  private to ann, cy, bo
+
+    libold: 6 pages, not in use
+    """
+}
+
+test "there may be no libraries, or no pages" {
+  var pager = Pager.new()
+  expect "{pager.report()}" == ""
+  library = pager.add_library("empty", Image.build([], []))
+  app = pager.spawn("app")
+  pager.map(app, library, 0)
+  expect "{pager.report()}" == "empty: 0 pages, taking 0 in all (0 without sharing)\n  at 0x0: app"
+}
