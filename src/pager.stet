@@ -122,8 +122,12 @@ pub fn Pager.read(edit self, process: ProcessId, address: u64, size: Size) -> Li
   if not @processes.has(process) { fail :no_such_process }
   var bytes = List<u8>()
   while bytes.size < size {
-    at = @touch(process, address + u64(bytes.size))
-    bytes.extend(@rest_of_page(at).first_items(size - bytes.size))
+    next = address + u64(bytes.size)
+    if @in_memory(process, next) is some(rest) {
+      bytes.extend(rest.first_items(size - bytes.size))
+    } else {
+      @page_in(process, next)
+    }
   }
 
   bytes
@@ -131,8 +135,7 @@ pub fn Pager.read(edit self, process: ProcessId, address: u64, size: Size) -> Li
 
 // Reads the eight bytes at an address as a pointer.
 pub fn Pager.read_pointer(edit self, process: ProcessId, address: u64) -> u64 fails Fault {
-  at = @touch(process, address)
-  if @rest_of_page(at).le64(0) is some(pointer) { return pointer }
+  if @in_memory(process, address)?.le64(0) is some(pointer) { return pointer }
   @read(process, address, 8).load_le64(0)
 }
 
@@ -142,8 +145,12 @@ pub fn Pager.write(edit self, process: ProcessId, address: u64, bytes: [u8]) fai
   if not @processes.has(process) { fail :no_such_process }
   var checked = 0
   while checked < bytes.size {
-    at = @touch(process, address + u64(checked))
-    checked += @rest_of_page(at).size
+    next = address + u64(checked)
+    if @in_memory(process, next) is some(rest) {
+      checked += rest.size
+    } else {
+      @page_in(process, next)
+    }
   }
 
   var done = 0
@@ -192,24 +199,26 @@ pub fn Pager.report(self) -> Report {
   Report { libraries }
 }
 
-// Finds an address, and brings its page into memory.
-fn Pager.touch(edit self, process: ProcessId, address: u64) -> Location fails Fault {
-  at = @locate(process, address)
-  mapping = @processes.at(process).mappings[at.mapping]
-  if not mapping.written.has(at.page) {
-    @placements.at(mapping.placement).page_in(at.page) catch broken {
-      fail :broken_chain(@libraries.at(mapping.library).name, broken)
-    }
-  }
-
-  at
+// Returns the bytes from an address to the end of its page, or none if touching it would fault.
+// Like a processor's own lookup, it's the only work in most reads, and leaves the reason to
+// `page_in`.
+inline fn Pager.in_memory(self, process: ProcessId, address: u64) -> [u8]? {
+  mappings = (try @processes.get(process)).mappings
+  mapping = try mappings.get(first_ending_after(mappings, address))
+  if address < mapping.base { return none }
+  placement = @placements.at(mapping.placement)
+  (page, offset) = placement.image.page_and_offset(Int(address - mapping.base))
+  if mapping.written.get(page) is some(bytes) { return bytes[offset..] }
+  (try placement.get(page))[offset..]
 }
 
-fn Pager.rest_of_page(self, at: Location) -> [u8] {
-  mapping = @processes.at(at.process).mappings[at.mapping]
-  if mapping.written.get(at.page) is some(page) { return page[at.offset..] }
-  page = @placements.at(mapping.placement).get(at.page) else panic("the page has been touched")
-  page[at.offset..]
+// Handles a fault, so that `in_memory` will find the address.
+fn Pager.page_in(edit self, process: ProcessId, address: u64) fails Fault {
+  at = @locate(process, address)
+  mapping = @processes.at(process).mappings[at.mapping]
+  @placements.at(mapping.placement).page_in(at.page) catch broken {
+    fail :broken_chain(@libraries.at(mapping.library).name, broken)
+  }
 }
 
 // Writes as many of the bytes as fit in one page, and returns how many that is.
