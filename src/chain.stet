@@ -35,9 +35,24 @@ fn distance_of(slot: u64) -> u16 { u16.wrap(slot) }
 // a failure, `fixed` is only partly done and mustn't be used.
 pub fn fix(stored: [u8], first: u16, base: u64, image_size: u64, edit fixed: [u8]) fails Broken {
   require fixed.size == stored.size, base <= u64.max_value() - image_size
+  claim terminates
+  claim succeeds == is_sound(stored, first, image_size)
+  claim if succeeds and old fixed == stored {
+    every i in 0..stored.size { fixed[i] == fixed_byte(stored, first, base, i) }
+  }
 
   var offset: Size = first
   loop {
+    invariant is_sound(stored, offset, image_size) == is_sound(stored, first, image_size)
+    invariant every i in offset..stored.size { fixed[i] == (old fixed)[i] }
+    invariant every i in offset..stored.size {
+      fixed_byte(stored, offset, base, i) == fixed_byte(stored, first, base, i)
+    }
+
+    invariant if old fixed == stored {
+      every i in 0..min(offset, stored.size) { fixed[i] == fixed_byte(stored, first, base, i) }
+    }
+
     if offset > stored.size - slot_size { fail Broken { offset, flaw: :leaves_page } }
     slot = stored.load_le64(offset)
     target = target_of(slot)
@@ -49,4 +64,31 @@ pub fn fix(stored: [u8], first: u16, base: u64, image_size: u64, edit fixed: [u8
     offset += distance
     if distance < slot_size { fail Broken { offset, flaw: :overlaps } }
   }
+}
+
+// Whether every slot of the chain from `offset` is inside the page, points inside the image, and is
+// clear of the next.
+pub spec fn is_sound(page: [u8], offset: Int, image_size: Int) -> Bool {
+  decreases max(page.size - offset, 0)
+
+  if offset < 0 or offset + 8 > page.size { return false }
+  slot = Int(page.load_le64(offset))
+  distance = slot % 0x1_0000
+  slot / 0x1_0000 <= image_size
+    and (distance == 0 or (distance >= 8 and is_sound(page, offset + distance, image_size)))
+}
+
+// What byte `i` of a page should be, once the sound chain from `offset` has been fixed.
+pub spec fn fixed_byte(page: [u8], offset: Int, base: Int, i: Int) -> Int {
+  decreases max(page.size - offset, 0)
+
+  if not 0 <= i < page.size { return 0 }
+  if not 0 <= offset <= i or offset + 8 > page.size { return page[i] }
+  slot = Int(page.load_le64(offset))
+  distance = slot % 0x1_0000
+  if i < offset + 8 {
+    return ((base + slot / 0x1_0000) >> (8 * (i - offset))) % 256
+  }
+
+  if distance == 0 { page[i] } else { fixed_byte(page, offset + distance, base, i) }
 }

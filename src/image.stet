@@ -30,6 +30,7 @@ pub type BuildError =
   | bad_page_size(Int)
   | slot_outside_image(Pointer)
   | target_outside_image(Pointer)
+  | target_too_far(Pointer)
   | straddles_pages(Pointer)
   | overlaps(Pointer)
 
@@ -39,6 +40,7 @@ BuildError is Shown {
       :bad_page_size(size) => "a page size of {size} isn't a power of two from 8 to 65,536"
       :slot_outside_image(pointer) => "the pointer at {pointer.offset} isn't inside the image"
       :target_outside_image(pointer) => "the pointer at {pointer.offset} leads outside the image"
+      :target_too_far(pointer) => "the target of the pointer at {pointer.offset} needs over 48 bits"
       :straddles_pages(pointer) => "the pointer at {pointer.offset} is split between two pages"
       :overlaps(pointer) => "the pointer at {pointer.offset} overlaps another"
     }
@@ -110,12 +112,15 @@ fn bits_of_page_size(size: Int) -> PageBits? {
 // Writes the slots of sorted pointers. It starts from the last, so that a page's index entry is
 // always the next slot of its chain, and ends up as the first.
 fn thread(sorted: [Pointer], page_bits: PageBits, edit contents: [u8], edit index: [u16]) {
+  require contents.size <= index.size << page_bits
+
   page_size = 1 << page_bits
   for pointer in reverse sorted {
     if not 0 <= pointer.offset <= contents.size - slot_size {
       fail BuildError.slot_outside_image(pointer)
     }
 
+    if pointer.target >= 1 << 48 { fail BuildError.target_too_far(pointer) }
     if not 0 <= pointer.target <= contents.size { fail BuildError.target_outside_image(pointer) }
     offset = pointer.offset & (page_size - 1)
     if offset > page_size - slot_size { fail BuildError.straddles_pages(pointer) }

@@ -34,6 +34,7 @@ test "the index takes two bytes for each page, however many pointers there are" 
 test "a pointer that can't be chained is refused" {
   expect build([(each(-1, 33, 40, Int.max_value()), 0)]) fails :slot_outside_image(_)
   expect build([(0, each(-1, 41))]) fails :target_outside_image(_)
+  expect build([(0, 1 << 48)]) fails :target_too_far(_)
   expect build([(each(25, 31), 0)]) fails :straddles_pages(_)
   expect build([(8, 0), (each(1, 8, 15), 0)]) fails :overlaps(_)
 }
