@@ -169,15 +169,34 @@ pub fn Image.fits_at(self, base: u64) -> Bool { base <= u64.max_value() - u64(@s
 
 // Returns the whole image as it is in memory at `base`, fixed at load time.
 pub fn Image.load(self, base: u64) -> List<u8> fails BaseTooHigh | BrokenChain {
+  claim terminates
+  claim succeeds == (@fits_at(base) and @is_sound())
+  claim if succeeds {
+    result.size == @size() and every page in 0..@page_count { @holds_page(result, base, page) }
+  }
+
   if not @fits_at(base) { fail BaseTooHigh { base } }
   var memory = List<u8>()
   memory.reserve(@size())
-  for page in 0..@page_count { @append_fixed(page, base, edit memory) }
+  for page in 0..@page_count {
+    invariant memory.size == page << @page_bits
+    invariant every done in 0..page { @holds_page(memory, base, done) }
+
+    spec before = memory
+    @append_fixed(page, base, edit memory)
+    prove every done in 0..page { @holds_page(memory, base, done) } by {
+      proof page_stays(self, before, memory, base, done)
+    }
+  }
+
   memory
 }
 
 // Checks every chain, so that no page of this image can be refused later, at any base.
 pub fn Image.verify(self) fails BrokenChain {
+  claim terminates
+  claim succeeds == @is_sound()
+
   var scratch = List<u8>()
   for page in 0..@page_count {
     scratch.clear()
@@ -188,6 +207,9 @@ pub fn Image.verify(self) fails BrokenChain {
 // Returns one page as it is in memory when the image is at `base`.
 pub fn Image.fixed_page(self, page: Size, base: u64) -> List<u8> fails BrokenChain {
   require page < @page_count, @fits_at(base)
+  claim terminates
+  claim succeeds == @is_sound_page(page)
+  claim if succeeds { @is_fixed_page(page, base, result) }
 
   var fixed = List<u8>()
   @append_fixed(page, base, edit fixed)
@@ -210,6 +232,9 @@ fn Image.first_slot(self, page: Size) -> u16 {
 
 fn Image.append_fixed(self, page: Size, base: u64, edit memory: List<u8>) fails BrokenChain {
   require page < @page_count, @fits_at(base)
+  claim succeeds == @is_sound_page(page)
+  claim memory.size == old memory.size + @page_size() and memory[..old memory.size] == old memory
+  claim if succeeds { @is_fixed_page(page, base, memory[old memory.size..]) }
 
   stored = @stored_page(page)
   start = memory.size
@@ -218,4 +243,39 @@ fn Image.append_fixed(self, page: Size, base: u64, edit memory: List<u8>) fails 
   chain.fix(stored, @first_slot(page), base, u64(@size()), edit memory[start..]) catch broken {
     fail BrokenChain { page, offset: broken.offset, flaw: broken.flaw }
   }
+}
+
+pub spec fn Image.is_sound(self) -> Bool {
+  every page in 0..@page_count { @is_sound_page(page) }
+}
+
+pub spec fn Image.is_sound_page(self, page: Int) -> Bool {
+  0 <= page < @page_count
+    and (not @has_pointers(page) or chain.is_sound(@stored_page(page), @first_slot(page), @size()))
+}
+
+// Whether these are the bytes that a page should have in memory. Only one list of bytes can be.
+pub spec fn Image.is_fixed_page(self, page: Int, base: Int, bytes: [u8]) -> Bool {
+  if not @is_sound_page(page) { return false }
+  stored = @stored_page(page)
+  if not @has_pointers(page) { return bytes == stored }
+  bytes.size == stored.size and every i in 0..stored.size {
+    bytes[i] == chain.fixed_byte(stored, @first_slot(page), base, i)
+  }
+}
+
+// Whether a page is fixed, and in its place, in memory that starts with the image.
+pub spec fn Image.holds_page(self, memory: [u8], base: Int, page: Int) -> Bool {
+  start = page << @page_bits
+  end = start + @page_size()
+  0 <= start and end <= memory.size and @is_fixed_page(page, base, memory[start..end])
+}
+
+proof fn page_stays(image: Image, before: [u8], after: [u8], base: Int, page: Int) {
+  require image.holds_page(before, base, page)
+  require before.size <= after.size, after[..before.size] == before
+  claim image.holds_page(after, base, page)
+
+  start = page << image.page_bits
+  prove after[start..start + image.page_size()] == before[start..start + image.page_size()]
 }
