@@ -1,4 +1,4 @@
-// The pages of one image that have memory of their own, by page number.
+// The pages of one image that have been fixed, by page number.
 
 // A box keeps each entry to eight bytes, since most entries of a large image stay empty. The list
 // only grows as far as the highest page that's been stored, so a new table costs nothing.
@@ -6,13 +6,10 @@ pub type PageTable { frames: List<Box<List<u8>>?> = [] }
 
 pub fn PageTable.new() -> PageTable { PageTable {} }
 
-pub fn PageTable.get(self, page: Size) -> edit List<u8>? {
-  edit entry = try @frames.get(page)
-  edit frame = try entry
-  frame.value
+pub fn PageTable.get(self, page: Size) -> [u8]? {
+  entry = try @frames.get(page)
+  (try entry).value[..]
 }
-
-pub fn PageTable.has(self, page: Size) -> Bool { @get(page) is not none }
 
 pub fn PageTable.put(edit self, page: Size, take bytes: List<u8>) {
   @frames.grow_to(page + 1, none)
@@ -26,12 +23,3 @@ pub fn PageTable.remove(edit self, page: Size) -> Bool {
 }
 
 pub fn PageTable.count(self) -> Size { @frames.count(frame => frame is not none) }
-
-pub fn PageTable.pages(self) -> List<Size> {
-  var pages = List<Size>()
-  for page, frame in @frames {
-    if frame is not none { pages.push(page) }
-  }
-
-  pages
-}

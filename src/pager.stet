@@ -2,7 +2,6 @@
 
 import idmap { Id, IdMap }
 import ./image { BrokenChain, Image }
-import ./page_table { PageTable }
 import ./placement { Placement }
 import ./report { Report, User }
 
@@ -24,13 +23,13 @@ type Shared { placement: Id<Placement>, users: Size }
 // The mappings are in order of address, and don't overlap.
 pub type Process { name: Text, mappings: List<Mapping> }
 
-// A page that's in `written` hides the placement's.
+// `written` has the process's private pages by number, and each hides the placement's.
 type Mapping {
   base: u64,
   end: u64,
   library: LibraryId,
   placement: Id<Placement>,
-  written: PageTable,
+  written: Map<Size, List<u8>>,
 }
 
 // Where an address is: in which of its process's mappings, and where in that image.
@@ -114,7 +113,7 @@ pub fn Pager.map(edit self, process: ProcessId, library: LibraryId, base: u64) f
 
   shared.users += 1
   placement = shared.placement
-  mappings.insert(position, Mapping { base, end, library, placement, written: PageTable.new() })
+  mappings.insert(position, Mapping { base, end, library, placement, written: Map() })
 }
 
 // Reads a process's memory, and fixes whichever of those pages aren't in memory yet.
@@ -176,7 +175,7 @@ pub fn Pager.usage(self) -> Usage {
   Usage {
     fixed_pages: @placements.values.sum(placement => placement.fixed_count()),
     private_pages: @processes.values.sum(process => {
-      process.mappings.sum(mapping => mapping.written.count())
+      process.mappings.sum(mapping => mapping.written.size)
     }),
   }
 }
@@ -187,7 +186,7 @@ pub fn Pager.report(self) -> Report {
   for position, process in @processes.values {
     for mapping in process.mappings {
       user = User { process: @processes.id_at(position), name: process.name, base: mapping.base }
-      users.get_or_insert(mapping.library, []).push((user, mapping.written.pages()))
+      users.get_or_insert(mapping.library, []).push((user, mapping.written.keys()))
     }
   }
 
@@ -224,12 +223,10 @@ fn Pager.page_in(edit self, process: ProcessId, address: u64) fails Fault {
 // Writes as many of the bytes as fit in one page, and returns how many that is.
 fn Pager.write_in_page(edit self, at: Location, bytes: [u8]) -> Size {
   edit mapping = @processes.at(at.process).mappings[at.mapping]
-  if not mapping.written.has(at.page) {
-    shared = @placements.at(mapping.placement).get(at.page) else panic("the page has been touched")
-    mapping.written.put(at.page, shared)
-  }
+  edit page = mapping.written.get_or_insert_by(at.page, () => {
+    copy (@placements.at(mapping.placement).get(at.page) else panic("the page has been touched"))
+  })
 
-  edit page = mapping.written.get(at.page) else panic("the page has been copied")
   size = min(bytes.size, page.size - at.offset)
   page[at.offset..at.offset + size].copy_from(bytes[..size])
   size

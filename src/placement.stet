@@ -25,7 +25,7 @@ pub fn Placement.get(self, page: Size) -> [u8]? {
   claim if result is some(bytes) { @image.is_fixed_page(page, @base, bytes) }
 
   if not @image.has_pointers(page) { return @image.stored_page(page) }
-  (try @fixed.get(page))[..]
+  @fixed.get(page)
 }
 
 // Makes sure that `get` will find a page.
