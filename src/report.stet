@@ -15,14 +15,23 @@ pub data LibraryReport { name: Text, page_count: Size, users: List<User>, runs: 
 pub data User { process: ProcessId, name: Text, base: u64 }
 
 // Neighboring pages that are shared in the same way. The writers have private copies of them, and
-// are given by their positions in the library's `users`.
-pub data Run { first_page: Size, page_count: Size, has_pointers: Bool, writers: List<Size> }
+// are given by their positions in the library's `users`. Between them, all the users need `copies`
+// copies of each page.
+pub data Run {
+  first_page: Size,
+  page_count: Size,
+  has_pointers: Bool,
+  writers: List<Size>,
+  copies: Int,
+}
 
 // Each user comes with the numbers of the pages that it has written to.
-pub fn describe(name: Str, image: Image, take users: List<(User, List<Size>)>) -> LibraryReport {
-  users.sort_by(((user, _)) => user.base)
-  var writers_of = Map<Size, List<Size>>()
-  for position, (_, written) in users {
+pub fn describe(name: Str, image: Image, take writes: List<(User, List<Size>)>) -> LibraryReport {
+  writes.sort_by(((user, _)) => user.base)
+  users = writes.map(((user, _)) => user)
+  var writers_of = Map<Size, List<Size>>(), users_at = Map<u64, Int>()
+  for position, (user, written) in writes {
+    users_at.increment(user.base)
     for page in written { writers_of.get_or_insert(page, []).push(position) }
   }
 
@@ -35,11 +44,24 @@ pub fn describe(name: Str, image: Image, take users: List<(User, List<Size>)>) -
         and run.writers == writers {
       run.page_count += 1
     } else {
-      runs.push(Run { first_page: page, page_count: 1, has_pointers, writers })
+      shared_copies = if has_pointers {
+        bases_still_shared(users_at, writers.map(position => users[position].base))
+      } else {
+        Int(writers.size < users.size)
+      }
+
+      copies = shared_copies + writers.size
+      runs.push(Run { first_page: page, page_count: 1, has_pointers, writers, copies })
     }
   }
 
-  LibraryReport { name, page_count: image.page_count, users: users.map(((user, _)) => user), runs }
+  LibraryReport { name, page_count: image.page_count, users, runs }
+}
+
+// Counts the bases that have a user who isn't a writer. The writers' bases are in order.
+fn bases_still_shared(users_at: Map<u64, Int>, writer_bases: [u64]) -> Int {
+  users_at.size
+    - writer_bases.chunks_by(base => base).count(same => users_at.get(same[0]) == same.size)
 }
 
 // Divides the users into groups that each share one copy of a run's pages.
@@ -59,9 +81,7 @@ pub fn LibraryReport.groups(self, run: Run) -> List<List<User>> {
 }
 
 // Returns how many pages of memory the library takes if every user touches all of it.
-pub fn LibraryReport.pages_needed(self) -> Int {
-  @runs.sum(run => run.page_count * @groups(run).size)
-}
+pub fn LibraryReport.pages_needed(self) -> Int { @runs.sum(run => run.page_count * run.copies) }
 
 Report is Shown {
   fn text(self) -> Text { @libraries.map(library => library.text()).join("\n\n") }
@@ -101,5 +121,5 @@ fn LibraryReport.row(self, run: Run) -> List<Text> {
     "private to {writers}"
   }
 
-  [pages, @groups(run).size.with_noun("copy", "copies"), sharing]
+  [pages, run.copies.with_noun("copy", "copies"), sharing]
 }

@@ -100,7 +100,7 @@ fn World.expect_true_report(self) {
     for run in library.runs {
       var members = List<(Int, User)>()
       for group, users in library.groups(run) { members.append(users.map(user => (group, user))) }
-      expect members.size == user_count
+      expect members.size == user_count and run.copies == library.groups(run).size
       for i, (group_a, user_a) in members {
         for (group_b, user_b) in members[..i] {
           expect user_a != user_b
