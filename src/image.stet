@@ -182,11 +182,7 @@ pub fn Image.load(self, base: u64) -> List<u8> fails BaseTooHigh | BrokenChain {
     invariant memory.size == page << @page_bits
     invariant every done in 0..page { @holds_page(memory, base, done) }
 
-    spec before = memory
     @append_fixed(page, base, edit memory)
-    prove every done in 0..page { @holds_page(memory, base, done) } by {
-      proof page_stays(self, before, memory, base, done)
-    }
   }
 
   memory
@@ -269,13 +265,4 @@ pub spec fn Image.holds_page(self, memory: [u8], base: Int, page: Int) -> Bool {
   start = page << @page_bits
   end = start + @page_size()
   0 <= start and end <= memory.size and @is_fixed_page(page, base, memory[start..end])
-}
-
-proof fn page_stays(image: Image, before: [u8], after: [u8], base: Int, page: Int) {
-  require image.holds_page(before, base, page)
-  require before.size <= after.size, after[..before.size] == before
-  claim image.holds_page(after, base, page)
-
-  start = page << image.page_bits
-  prove after[start..start + image.page_size()] == before[start..start + image.page_size()]
 }
