@@ -21,3 +21,18 @@
 5. Dropping pages never loses a write.
 6. Starting a process fixes no page, and the index takes two bytes for each page.
 7. The report tells the truth about who can share each page.
+
+## Other rules
+- A base needn't be aligned. Pages are counted from it, and each image has its own page size.
+- The address just past an image's end has to fit in 64 bits, so the very last byte is never mapped.
+- A pointer's target may be the end of the contents, but no further. A null pointer is plain data, so
+  leave it out of the list of pointers.
+- A slot may have any alignment, but can't overlap another or be split between two pages.
+- A write makes a page private for the rest of its process's life, even if no byte changes.
+- A read or write of no bytes succeeds at any address of a running process.
+- A process may map one library at several addresses, and then appears once for each in the report.
+- Libraries that were added separately share nothing, even if their bytes are the same.
+- Pages are only dropped when the caller asks, or when the last process that shares them exits.
+- The report reads only the index, so it lists a page with a bad chain like any other with pointers.
+- An id only has a meaning in the pager that returned it. Another pager may panic, or take it for one
+  of its own.

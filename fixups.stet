@@ -1,4 +1,8 @@
 // A pager that adjusts a program's stored pointers only when their page is first touched.
+//
+// Build or open an Image, add it to a Pager as a library, and map that into processes at any
+// addresses. Reading a process's memory fixes just the pages that are read. README.md has an
+// example.
 
 pub module
 

@@ -31,8 +31,8 @@ fn target_of(slot: u64) -> Target { slot >> 16 }
 fn distance_of(slot: u64) -> u16 { u16.wrap(slot) }
 
 // Follows the chain that starts at offset `first` of a stored page, and writes each pointer to the
-// same place in `fixed`. A target may be `image_size` itself, like the end of an array in C. After
-// a failure, `fixed` is only partly done and mustn't be used.
+// same place in `fixed`, which should start as a copy of that page. A target may be `image_size`
+// itself, like the end of an array in C. After a failure, `fixed` is only partly done.
 pub fn fix(stored: [u8], first: u16, base: u64, image_size: u64, edit fixed: [u8]) fails Broken {
   require fixed.size == stored.size, base <= u64.max_value() - image_size
   claim terminates

@@ -155,7 +155,7 @@ pub fn Image.size(self) -> Size { @page_count << @page_bits }
 pub fn Image.index_size(self) -> Size { 2 * @page_count }
 
 // Splits an offset in the image into a page's number and an offset in that page.
-pub fn Image.page_and_offset(self, offset: Size) -> (Size, Size) {
+internal fn Image.page_and_offset(self, offset: Size) -> (Size, Size) {
   (offset >> @page_bits, offset & (@page_size() - 1))
 }
 
