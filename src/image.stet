@@ -20,8 +20,11 @@ const no_pointers: u16 = 0xffff
 // A page has to hold a slot, and any offset in it has to fit in 16 bits.
 pub type PageBits = Int where 3 <= it <= 16
 
-pub type Image { pub readonly bytes: List<u8>, page_bits: PageBits, pub readonly page_count: Size }
-  where bytes.size == (page_count << page_bits) + 2 * page_count + trailer_size
+pub type Image {
+  pub readonly bytes: List<u8>,
+  internal readonly page_bits: PageBits,
+  pub readonly page_count: Size,
+} where bytes.size == (page_count << page_bits) + 2 * page_count + trailer_size
 
 // The eight bytes at `offset` point to `target`. Both count from the start of the image.
 pub data Pointer { offset: Int, target: Int }
@@ -154,11 +157,6 @@ pub fn Image.size(self) -> Size { @page_count << @page_bits }
 
 pub fn Image.index_size(self) -> Size { 2 * @page_count }
 
-// Splits an offset in the image into a page's number and an offset in that page.
-internal fn Image.page_and_offset(self, offset: Size) -> (Size, Size) {
-  (offset >> @page_bits, offset & (@page_size() - 1))
-}
-
 pub fn Image.has_pointers(self, page: Size) -> Bool {
   require page < @page_count
 
@@ -232,11 +230,21 @@ fn Image.append_fixed(self, page: Size, base: u64, edit memory: List<u8>) fails 
   claim memory.size == old memory.size + @page_size() and memory[..old memory.size] == old memory
   claim if succeeds { @is_fixed_page(page, base, memory[old memory.size..]) }
 
-  stored = @stored_page(page)
+  if not @has_pointers(page) { return memory.extend(@stored_page(page)) }
   start = memory.size
-  memory.extend(stored)
-  if not @has_pointers(page) { return }
-  chain.fix(stored, @first_slot(page), base, u64(@size()), edit memory[start..]) catch broken {
+  memory.grow_by(@page_size(), 0)
+  @fix_page(page, base, edit memory[start..])
+}
+
+// Overwrites all of a frame with a page that has pointers, or some of it if the chain is broken.
+internal fn Image.fix_page(self, page: Size, base: u64, edit frame: [u8]) fails BrokenChain {
+  require page < @page_count, @has_pointers(page), @fits_at(base), frame.size == @page_size()
+  claim succeeds == @is_sound_page(page)
+  claim if succeeds { @is_fixed_page(page, base, frame) }
+
+  stored = @stored_page(page)
+  frame.copy_from(stored)
+  chain.fix(stored, @first_slot(page), base, u64(@size()), edit frame) catch broken {
     fail BrokenChain { page, offset: broken.offset, flaw: broken.flaw }
   }
 }

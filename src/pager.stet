@@ -1,7 +1,8 @@
 // Libraries, and the processes that have them in their address spaces.
 
 import idmap { Id, IdMap }
-import ./image { BrokenChain, Image }
+import ./frames { Frame, Frames }
+import ./image { BrokenChain, Image, PageBits }
 import ./placement { Placement }
 import ./report { Report, User }
 
@@ -9,6 +10,8 @@ pub type Pager {
   libraries: IdMap<Library>,
   processes: IdMap<Process>,
   placements: IdMap<Placement>,
+  fixed: Frames = Frames.new(),
+  private: Frames = Frames.new(),
 }
 
 // An id only has a meaning in the pager that returned it.
@@ -29,11 +32,16 @@ type Mapping {
   end: u64,
   library: LibraryId,
   placement: Id<Placement>,
-  written: Map<Size, List<u8>>,
+  page_bits: PageBits,
+  written: Map<Size, Frame>,
 }
 
-// Where an address is: in which of its process's mappings, and where in that image.
-type Location { process: ProcessId, mapping: Size, page: Size, offset: Size }
+// A page of a process that's in memory. It begins at `address`, and its bytes at `start` in its
+// store.
+type Page { address: u64, size: Size, store: Store, start: Size }
+
+// `image` has the library's position.
+type Store = image(Size) | fixed | private
 
 // `overlaps` has the name of the library that's in the way.
 pub type MapError = no_such_process | base_too_high | overlaps(Text)
@@ -84,11 +92,13 @@ pub fn Pager.spawn(edit self, name: Str) -> ProcessId {
 pub fn Pager.exit(edit self, process: ProcessId) -> Bool {
   ended = @processes.remove(process) else return false
   for mapping in ended.mappings {
+    for _, frame in mapping.written { @private.release(frame, mapping.page_bits) }
     edit by_base = @libraries.at(mapping.library).placements
     edit shared = by_base.get(mapping.base) else panic("a mapping's placement is in its library")
     shared.users -= 1
     if shared.users == 0 {
       _ = by_base.swap_remove(mapping.base)
+      @placements.at(mapping.placement).drop_all(edit @fixed)
       _ = @placements.remove(mapping.placement)
     }
   }
@@ -113,7 +123,8 @@ pub fn Pager.map(edit self, process: ProcessId, library: LibraryId, base: u64) f
 
   shared.users += 1
   placement = shared.placement
-  mappings.insert(position, Mapping { base, end, library, placement, written: Map() })
+  page_bits = found.image.page_bits
+  mappings.insert(position, Mapping { base, end, library, placement, page_bits, written: Map() })
 }
 
 // Reads a process's memory, and fixes whichever of those pages aren't in memory yet.
@@ -122,11 +133,8 @@ pub fn Pager.read(edit self, process: ProcessId, address: u64, size: Size) -> Li
   var bytes = List<u8>()
   while bytes.size < size {
     next = address + u64(bytes.size)
-    if @in_memory(process, next) is some(rest) {
-      bytes.extend(rest.first_items(size - bytes.size))
-    } else {
-      @page_in(process, next)
-    }
+    page = @touch(process, next)
+    bytes.extend(@bytes_from(page, next).first_items(size - bytes.size))
   }
 
   bytes
@@ -134,7 +142,8 @@ pub fn Pager.read(edit self, process: ProcessId, address: u64, size: Size) -> Li
 
 // Reads the eight bytes at an address as a pointer.
 pub fn Pager.read_pointer(edit self, process: ProcessId, address: u64) -> u64 fails Fault {
-  if @in_memory(process, address)?.le64(0) is some(pointer) { return pointer }
+  page = @touch(process, address)
+  if @bytes_from(page, address).le64(0) is some(pointer) { return pointer }
   @read(process, address, 8).load_le64(0)
 }
 
@@ -145,39 +154,32 @@ pub fn Pager.write(edit self, process: ProcessId, address: u64, bytes: [u8]) fai
   var checked = 0
   while checked < bytes.size {
     next = address + u64(checked)
-    if @in_memory(process, next) is some(rest) {
-      checked += rest.size
-    } else {
-      @page_in(process, next)
-    }
+    page = @touch(process, next)
+    checked += @bytes_from(page, next).size
   }
 
   var done = 0
   while done < bytes.size {
-    done += @write_in_page(@locate(process, address + u64(done)), bytes[done..])
+    done += @write_in_page(process, address + u64(done), bytes[done..])
   }
 }
 
 // Drops the fixed page at an address from every process that shares it, and returns whether there
 // was one. It's fixed again when it's next touched. A page that was written to is never dropped.
 pub fn Pager.drop_page(edit self, process: ProcessId, address: u64) -> Bool fails Fault {
-  at = @locate(process, address)
-  mapping = @processes.at(process).mappings[at.mapping]
-  not mapping.written.has(at.page) and @placements.at(mapping.placement).drop_page(at.page)
+  mapping = (@processes.get(process) else fail :no_such_process).mapping_at(address)
+  number = mapping.page_number(address)
+  not mapping.written.has(number)
+    and @placements.at(mapping.placement).drop_page(number, edit @fixed)
 }
 
 // Drops every page that can be fixed again, as a system does when it's short of memory.
 pub fn Pager.drop_fixed_pages(edit self) {
-  @placements.each((_, edit placement) => placement.drop_all())
+  @placements.each((_, edit placement) => placement.drop_all(edit @fixed))
 }
 
 pub fn Pager.usage(self) -> Usage {
-  Usage {
-    fixed_pages: @placements.values.sum(placement => placement.fixed_count()),
-    private_pages: @processes.values.sum(process => {
-      process.mappings.sum(mapping => mapping.written.size)
-    }),
-  }
+  Usage { fixed_pages: @fixed.used_count, private_pages: @private.used_count }
 }
 
 // Says which pages of each library can still be shared, and by whom.
@@ -198,48 +200,71 @@ pub fn Pager.report(self) -> Report {
   Report { libraries }
 }
 
-// Returns the bytes from an address to the end of its page, or none if touching it would fault.
-// Like a processor's own lookup, it's the only work in most reads, and leaves the reason to
-// `page_in`.
-inline fn Pager.in_memory(self, process: ProcessId, address: u64) -> [u8]? {
-  mappings = (try @processes.get(process)).mappings
-  mapping = try mappings.get(first_ending_after(mappings, address))
-  if address < mapping.base { return none }
-  placement = @placements.at(mapping.placement)
-  (page, offset) = placement.image.page_and_offset(Int(address - mapping.base))
-  if mapping.written.get(page) is some(bytes) { return bytes[offset..] }
-  (try placement.get(page))[offset..]
+// Finds the page at an address, and fixes it if it isn't in memory.
+fn Pager.touch(edit self, process: ProcessId, address: u64) -> Page fails Fault {
+  mapping = (@processes.get(process) else fail :no_such_process).mapping_at(address)
+  number = mapping.page_number(address)
+  if mapping.written.get(number) is some(frame) { return mapping.page(number, :private, frame) }
+
+  found = @placements.at(mapping.placement).page_in(number, edit @fixed) catch broken {
+    fail :broken_chain(@libraries.at(mapping.library).name, broken)
+  }
+
+  if found is some(frame) { return mapping.page(number, :fixed, frame) }
+  mapping.page(number, :image(@libraries.position_of(mapping.library)), number << mapping.page_bits)
 }
 
-// Handles a fault, so that `in_memory` will find the address.
-fn Pager.page_in(edit self, process: ProcessId, address: u64) fails Fault {
-  at = @locate(process, address)
-  mapping = @processes.at(process).mappings[at.mapping]
-  @placements.at(mapping.placement).page_in(at.page) catch broken {
-    fail :broken_chain(@libraries.at(mapping.library).name, broken)
+// Returns the bytes from an address to the end of its page.
+fn Pager.bytes_from(self, page: Page, address: u64) -> [u8] {
+  offset = Int(address - page.address)
+  @bytes(page.store, page.start + offset, page.size - offset)
+}
+
+inline fn Pager.bytes(self, store: Store, start: Size, size: Size) -> [u8] {
+  match store {
+    :image(library) => @libraries.values[library].image.bytes[start..start + size]
+    :fixed => @fixed.bytes(start, size)
+    :private => @private.bytes(start, size)
   }
 }
 
 // Writes as many of the bytes as fit in one page, and returns how many that is.
-fn Pager.write_in_page(edit self, at: Location, bytes: [u8]) -> Size {
-  edit mapping = @processes.at(at.process).mappings[at.mapping]
-  edit page = mapping.written.get_or_insert_by(at.page, () => {
-    copy (@placements.at(mapping.placement).get(at.page) else panic("the page has been touched"))
-  })
-
-  size = min(bytes.size, page.size - at.offset)
-  page[at.offset..at.offset + size].copy_from(bytes[..size])
+fn Pager.write_in_page(edit self, process: ProcessId, address: u64, bytes: [u8]) -> Size
+    fails Fault {
+  page = @touch(process, address)
+  frame = if page.store is :private { page.start } else { @make_private(process, page) }
+  offset = Int(address - page.address)
+  size = min(bytes.size, page.size - offset)
+  @private.bytes(frame + offset, size).copy_from(bytes[..size])
   size
 }
 
-fn Pager.locate(self, process: ProcessId, address: u64) -> Location fails Fault {
-  mappings = (@processes.get(process) else fail :no_such_process).mappings
-  position = first_ending_after(mappings, address)
-  mapping = mappings.get(position) else fail :unmapped(address)
-  if address < mapping.base { fail :unmapped(address) }
-  (page, offset) =
-    @placements.at(mapping.placement).image.page_and_offset(Int(address - mapping.base))
-  Location { process, mapping: position, page, offset }
+// Gives a process its own copy of a page that it shares.
+fn Pager.make_private(edit self, process: ProcessId, page: Page) -> Frame fails Fault {
+  edit mapping = @processes.at(process).mapping_at(page.address)
+  number = mapping.page_number(page.address)
+  shared = if page.store is :fixed {
+    @fixed.bytes(page.start, page.size)
+  } else {
+    @libraries.at(mapping.library).image.stored_page(number)
+  }
+
+  frame = @private.allocate(mapping.page_bits)
+  @private.bytes(frame, page.size).copy_from(shared)
+  mapping.written[number] = frame
+  frame
+}
+
+fn Process.mapping_at(self, address: u64) -> edit Mapping fails Fault {
+  position = first_ending_after(@mappings, address)
+  if position == @mappings.size or address < @mappings[position].base { fail :unmapped(address) }
+  @mappings[position]
+}
+
+fn Mapping.page_number(self, address: u64) -> Size { Size((address - @base) >> @page_bits) }
+
+fn Mapping.page(self, number: Size, store: Store, start: Size) -> Page {
+  Page { address: @base + u64(number << @page_bits), size: 1 << @page_bits, store, start }
 }
 
 fn first_ending_after(mappings: [Mapping], address: u64) -> Size {

@@ -1,45 +1,73 @@
 // An image at one base address. Its fixed pages depend on nothing else, so all the processes that
-// have the image there can share one Placement.
+// have the image there can share one Placement. The pages are kept in Frames, and each call has to
+// be given the same ones.
 
+import ./frames { Frame, Frames }
 import ./image { BrokenChain, Image }
-import ./page_table { PageTable }
 
-pub type Placement { pub readonly image: Frozen<Image>, pub readonly base: u64, fixed: PageTable }
-  where image.fits_at(base)
-  // No page in memory is stale, partly fixed, or fixed for another base.
-  claim every page: Size {
-    if @fixed.get(page) is some(bytes) { @image.is_fixed_page(page, @base, bytes) }
-  }
+// `fixed` has each page's frame, if it has one. It's empty until a page is fixed, so that a new
+// placement costs nothing.
+pub type Placement {
+  pub readonly image: Frozen<Image>,
+  pub readonly base: u64,
+  fixed: List<Frame?> = [],
+} where image.fits_at(base)
 
 pub fn Placement.new(take image: Frozen<Image>, base: u64) -> Placement {
   require image.fits_at(base)
-  claim result.fixed_count() == 0
+  claim result.fixed.is_empty()
 
-  Placement { image, base, fixed: PageTable.new() }
+  Placement { image, base }
 }
 
-// Returns a page, or none if it has to be fixed first. One without pointers is the same at every
-// base, so it's read straight from the image.
-pub fn Placement.get(self, page: Size) -> [u8]? {
+// Returns a page's frame, and fixes the page first if it hasn't one. A page without pointers is the
+// same at every base, so it gets none, and is read straight from the image.
+pub fn Placement.page_in(edit self, page: Size, edit frames: Frames) -> Frame? fails BrokenChain {
   require page < @image.page_count
-  claim if result is some(bytes) { @image.is_fixed_page(page, @base, bytes) }
+  tested claim if (old self).is_valid(old frames) {
+    @is_valid(frames) and succeeds == @image.is_sound_page(page)
+  }
 
-  if not @image.has_pointers(page) { return @image.stored_page(page) }
-  @fixed.get(page)
-}
+  tested claim if succeeds {
+    result == if @image.has_pointers(page) { @fixed[page] } else { none }
+  }
 
-// Makes sure that `get` will find a page.
-pub fn Placement.page_in(edit self, page: Size) fails BrokenChain {
-  require page < @image.page_count
-  claim succeeds == @image.is_sound_page(page)
-  claim succeeds == (@get(page) is not none)
+  tested claim if succeeds { (result is not none) == @image.has_pointers(page) }
 
-  if @get(page) is none { @fixed.put(page, @image.fixed_page(page, @base)) }
+  if not @image.has_pointers(page) { return none }
+  if @fixed.is_empty() { @fixed = List.filled(@image.page_count, none) }
+  if @fixed[page] is some(frame) { return frame }
+
+  frame = frames.allocate(@image.page_bits)
+  @image.fix_page(page, @base, edit frames.bytes(frame, @image.page_size())) catch broken {
+    frames.release(frame, @image.page_bits)
+    fail broken
+  }
+
+  @fixed[page] = frame
+  frame
 }
 
 // Returns whether the page had been fixed.
-pub fn Placement.drop_page(edit self, page: Size) -> Bool { @fixed.remove(page) }
+pub fn Placement.drop_page(edit self, page: Size, edit frames: Frames) -> Bool {
+  edit entry = @fixed.get(page) else return false
+  frames.release(entry.take() else return false, @image.page_bits)
+  true
+}
 
-pub fn Placement.drop_all(edit self) { @fixed = PageTable.new() }
+pub fn Placement.drop_all(edit self, edit frames: Frames) {
+  for entry in @fixed.take() {
+    if entry is some(frame) { frames.release(frame, @image.page_bits) }
+  }
+}
 
-pub fn Placement.fixed_count(self) -> Size { @fixed.count() }
+// Whether no page in memory is stale, partly fixed, or fixed for another base, and none is in a
+// frame that could be given to another.
+pub spec fn Placement.is_valid(self, frames: Frames) -> Bool {
+  every page, entry in @fixed {
+    if entry is some(frame) {
+      frames.is_in_use(frame, @image.page_size())
+        and @image.is_fixed_page(page, @base, frames.bytes(frame, @image.page_size()))
+    }
+  }
+}

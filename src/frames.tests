@@ -1,0 +1,31 @@
+import random
+
+test "frames of any sizes never overlap, as they're released and used again" {
+  var rng = random.new(each(0..3)), frames = Frames.new(), held = List<(Frame, PageBits, u8)>()
+  for step in 0..250 {
+    page_bits = PageBits([3, 4, 12, 15, 16][rng.below(5)])
+    frame = frames.allocate(page_bits)
+    frames.bytes(frame, 1 << page_bits).fill(u8(step))
+    held.push((frame, page_bits, u8(step)))
+    if rng.chance(0.4) {
+      (released, released_bits, _) = held.swap_remove(rng.below(held.size))
+      frames.release(released, released_bits)
+    }
+  }
+
+  expect frames.used_count == held.size and frames.slabs.size > 2
+  for (frame, page_bits, mark) in held {
+    expect frames.bytes(frame, 1 << page_bits) == List.filled(1 << page_bits, mark)
+    frames.release(frame, page_bits)
+  }
+
+  expect frames.slabs.is_empty()
+}
+
+test "a released frame is used before any new memory" {
+  var frames = Frames.new()
+  first = frames.allocate(12)
+  _ = frames.allocate(12)
+  frames.release(first, 12)
+  expect frames.allocate(12) == first
+}
