@@ -1,5 +1,6 @@
 // Libraries, and the processes that have them in their address spaces.
 
+import hint
 import idmap { Id, IdMap }
 import ./frames { Frame, Frames }
 import ./image { BrokenChain, Image, PageBits }
@@ -12,6 +13,13 @@ pub type Pager {
   placements: IdMap<Placement>,
   fixed: Frames = Frames.new(),
   private: Frames = Frames.new(),
+
+  // Like a processor's TLB, this saves most reads from looking up their page. Whatever frees a
+  // frame, or hides one with a private copy, has to clear it.
+  last_touch: Touch? = none,
+
+  // Where the last address was found among its process's mappings. It's only a guess at the next.
+  last_mapping: Size = 0,
 }
 
 // An id only has a meaning in the pager that returned it.
@@ -39,6 +47,8 @@ type Mapping {
 // A page of a process that's in memory. It begins at `address`, and its bytes at `start` in its
 // store.
 type Page { address: u64, size: Size, store: Store, start: Size }
+
+type Touch { process: ProcessId, page: Page }
 
 // `image` has the library's position.
 type Store = image(Size) | fixed | private
@@ -91,6 +101,7 @@ pub fn Pager.spawn(edit self, name: Str) -> ProcessId {
 // again. Returns false if it had already ended.
 pub fn Pager.exit(edit self, process: ProcessId) -> Bool {
   ended = @processes.remove(process) else return false
+  @last_touch = none
   for mapping in ended.mappings {
     for _, frame in mapping.written { @private.release(frame, mapping.page_bits) }
     edit by_base = @libraries.at(mapping.library).placements
@@ -141,7 +152,20 @@ pub fn Pager.read(edit self, process: ProcessId, address: u64, size: Size) -> Li
 }
 
 // Reads the eight bytes at an address as a pointer.
-pub fn Pager.read_pointer(edit self, process: ProcessId, address: u64) -> u64 fails Fault {
+pub inline fn Pager.read_pointer(edit self, process: ProcessId, address: u64) -> u64 fails Fault {
+  if @last_touch is some(last) and last.process == process {
+    // An address below the page wraps to an offset beyond it.
+    offset = address -% last.page.address
+    if offset <= u64(last.page.size - 8) {
+      return @bytes(last.page.store, last.page.start + Int(offset), 8).load_le64(0)
+    }
+  }
+
+  @look_up_pointer(process, address)
+}
+
+fn Pager.look_up_pointer(edit self, process: ProcessId, address: u64) -> u64 fails Fault {
+  hint.no_inline()
   page = @touch(process, address)
   if @bytes_from(page, address).le64(0) is some(pointer) { return pointer }
   @read(process, address, 8).load_le64(0)
@@ -167,7 +191,9 @@ pub fn Pager.write(edit self, process: ProcessId, address: u64, bytes: [u8]) fai
 // Drops the fixed page at an address from every process that shares it, and returns whether there
 // was one. It's fixed again when it's next touched. A page that was written to is never dropped.
 pub fn Pager.drop_page(edit self, process: ProcessId, address: u64) -> Bool fails Fault {
-  mapping = (@processes.get(process) else fail :no_such_process).mapping_at(address)
+  @last_touch = none
+  mappings = (@processes.get(process) else fail :no_such_process).mappings
+  mapping = mappings[find_mapping(mappings, address)]
   number = mapping.page_number(address)
   not mapping.written.has(number)
     and @placements.at(mapping.placement).drop_page(number, edit @fixed)
@@ -175,6 +201,7 @@ pub fn Pager.drop_page(edit self, process: ProcessId, address: u64) -> Bool fail
 
 // Drops every page that can be fixed again, as a system does when it's short of memory.
 pub fn Pager.drop_fixed_pages(edit self) {
+  @last_touch = none
   @placements.each((_, edit placement) => placement.drop_all(edit @fixed))
 }
 
@@ -202,7 +229,18 @@ pub fn Pager.report(self) -> Report {
 
 // Finds the page at an address, and fixes it if it isn't in memory.
 fn Pager.touch(edit self, process: ProcessId, address: u64) -> Page fails Fault {
-  mapping = (@processes.get(process) else fail :no_such_process).mapping_at(address)
+  page = @look_up(process, address)
+  @last_touch = Touch { process, page }
+  page
+}
+
+inline fn Pager.look_up(edit self, process: ProcessId, address: u64) -> Page fails Fault {
+  mappings = (@processes.get(process) else fail :no_such_process).mappings
+  if not (mappings.get(@last_mapping) is some(last) and last.base <= address < last.end) {
+    @last_mapping = find_mapping(mappings, address)
+  }
+
+  mapping = mappings[@last_mapping]
   number = mapping.page_number(address)
   if mapping.written.get(number) is some(frame) { return mapping.page(number, :private, frame) }
 
@@ -241,7 +279,9 @@ fn Pager.write_in_page(edit self, process: ProcessId, address: u64, bytes: [u8])
 
 // Gives a process its own copy of a page that it shares.
 fn Pager.make_private(edit self, process: ProcessId, page: Page) -> Frame fails Fault {
-  edit mapping = @processes.at(process).mapping_at(page.address)
+  edit mappings = @processes.at(process).mappings
+  position = find_mapping(mappings, page.address)
+  edit mapping = mappings[position]
   number = mapping.page_number(page.address)
   shared = if page.store is :fixed {
     @fixed.bytes(page.start, page.size)
@@ -252,13 +292,14 @@ fn Pager.make_private(edit self, process: ProcessId, page: Page) -> Frame fails 
   frame = @private.allocate(mapping.page_bits)
   @private.bytes(frame, page.size).copy_from(shared)
   mapping.written[number] = frame
+  @last_touch = none
   frame
 }
 
-fn Process.mapping_at(self, address: u64) -> edit Mapping fails Fault {
-  position = first_ending_after(@mappings, address)
-  if position == @mappings.size or address < @mappings[position].base { fail :unmapped(address) }
-  @mappings[position]
+fn find_mapping(mappings: [Mapping], address: u64) -> Size fails Fault {
+  position = first_ending_after(mappings, address)
+  if position == mappings.size or address < mappings[position].base { fail :unmapped(address) }
+  position
 }
 
 fn Mapping.page_number(self, address: u64) -> Size { Size((address - @base) >> @page_bits) }
