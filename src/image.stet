@@ -11,11 +11,12 @@
 
 must not panic
 
-import ./chain { Flaw, slot_size }
+import ./chain { Flaw }
+import ./threading
 
 const magic = "FIX1"
 const trailer_size = 13
-const no_pointers: u16 = 0xffff
+internal const no_pointers: u16 = 0xffff
 
 // A page has to hold a slot, and any offset in it has to fit in 16 bits.
 pub type PageBits = Int where 3 <= it <= 16
@@ -91,17 +92,12 @@ pub fn Image.build(take contents: List<u8>, pointers: [Pointer], page_size: Int 
     fails BuildError {
   page_bits = bits_of_page_size(page_size) else fail :bad_page_size(page_size)
   page_count = contents.size.ceil_div(page_size)
-  var index = List.filled(page_count, no_pointers)
-  if every i in 1..pointers.size { pointers[i - 1].offset <= pointers[i].offset } {
-    thread(pointers, page_bits, edit contents, edit index)
-  } else {
-    var sorted = copy pointers
-    sorted.sort_by_int(pointer => pointer.offset)
-    thread(sorted, page_bits, edit contents, edit index)
-  }
 
+  // Growing by itself, the list would double its memory.
+  contents.reserve_exact((page_count << page_bits) - contents.size + 2 * page_count + trailer_size)
+  index = threading.thread(pointers, page_bits, page_count, edit contents)
   contents.grow_to(page_count << page_bits, 0)
-  for first in index { contents.put_le16(first) }
+  contents.put_le16s(index, first => first)
   contents.put_le64(u64(page_count))
   contents.push(u8(page_bits))
   contents.extend(magic)
@@ -110,30 +106,6 @@ pub fn Image.build(take contents: List<u8>, pointers: [Pointer], page_size: Int 
 
 fn bits_of_page_size(size: Int) -> PageBits? {
   if size > 0 and size.is_power_of_two() { PageBits.of(size.trailing_zeros()) } else { none }
-}
-
-// Writes the slots of sorted pointers. It starts from the last, so that a page's index entry is
-// always the next slot of its chain, and ends up as the first.
-fn thread(sorted: [Pointer], page_bits: PageBits, edit contents: [u8], edit index: [u16]) {
-  require contents.size <= index.size << page_bits
-
-  page_size = 1 << page_bits
-  for pointer in reverse sorted {
-    if not 0 <= pointer.offset <= contents.size - slot_size {
-      fail BuildError.slot_outside_image(pointer)
-    }
-
-    if pointer.target >= 1 << 48 { fail BuildError.target_too_far(pointer) }
-    if not 0 <= pointer.target <= contents.size { fail BuildError.target_outside_image(pointer) }
-    offset = pointer.offset & (page_size - 1)
-    if offset > page_size - slot_size { fail BuildError.straddles_pages(pointer) }
-
-    edit next = index[pointer.offset >> page_bits]
-    if next != no_pointers and next < offset + slot_size { fail BuildError.overlaps(pointer) }
-    distance = if next == no_pointers { 0 } else { next - offset }
-    contents.store_le64(pointer.offset, chain.encode(u64(pointer.target), u16(distance)))
-    next = u16(offset)
-  }
 }
 
 // Reads back an image's `bytes`. This looks at no page, so it doesn't notice a broken chain.

@@ -1,7 +1,7 @@
-// Slow and obvious versions of loading, for the tests to compare with. They share no code with the
-// package.
+// Slow and obvious versions of building and loading, for the tests to compare with. They share no
+// code with the package.
 
-import fixups { Image, Pointer }
+import fixups { BuildError, Image, Pointer }
 import random
 
 // A library as its author sees it, before there are any chains.
@@ -34,6 +34,30 @@ pub fn Source.loaded(self, base: u64) -> List<u8> {
   }
 
   memory
+}
+
+// Returns the bytes of the library's image. This sorts the pointers, and threads them from the
+// last.
+pub fn Source.file(self) -> List<u8> fails BuildError {
+  page_count = @contents.size.ceil_div(@page_size)
+  var file = copy @contents, index = List.filled(page_count, 0xffff)
+  for pointer in reverse @pointers.sorted_by(pointer => pointer.offset) {
+    if not 0 <= pointer.offset <= file.size - 8 { fail :slot_outside_image(pointer) }
+    if pointer.target >= 1 << 48 { fail :target_too_far(pointer) }
+    if not 0 <= pointer.target <= file.size { fail :target_outside_image(pointer) }
+    offset = pointer.offset % @page_size
+    if offset + 8 > @page_size { fail :straddles_pages(pointer) }
+
+    edit next = index[pointer.offset / @page_size]
+    if next != 0xffff and next < offset + 8 { fail :overlaps(pointer) }
+    distance = if next == 0xffff { 0 } else { next - offset }
+    file.store_le64(pointer.offset, u64(pointer.target) * 0x1_0000 + u64(distance))
+    next = offset
+  }
+
+  file.grow_to(page_count * @page_size, 0)
+  for first in index { file.put_le16(u16(first)) }
+  concat([file, u64(page_count).le_bytes(), [u8(@page_size.trailing_zeros())], "FIX1"])
 }
 
 // Reads one page from an image's file, a byte at a time, or returns none if its chain is bad.
