@@ -9,7 +9,13 @@
 
 must not panic
 
+import ./cache
+
 pub const slot_size = 8
+
+// A row is as many slots as fill a line of the processor's cache.
+const row_slots = 8
+const row_size = row_slots * slot_size
 
 pub type Target = u64 where it < 1 << 48
 
@@ -30,14 +36,64 @@ pub fn encode(target: Target, distance: u16) -> u64 {
 fn target_of(slot: u64) -> Target { slot >> 16 }
 fn distance_of(slot: u64) -> u16 { u16.wrap(slot) }
 
-// Follows the chain that starts at offset `first` of a stored page, and writes each pointer to the
-// same place in `fixed`, which should start as a copy of that page. A target may be `image_size`
-// itself, like the end of an array in C. After a failure, `fixed` is only partly done.
-pub fn fix(stored: [u8], first: u16, base: u64, image_size: u64, edit fixed: [u8]) fails Broken {
+// Writes all of a stored page to `fixed`, with each slot of the chain that starts at offset `first`
+// turned into a pointer. A target may be `image_size` itself, like the end of an array in C. After
+// a failure, `fixed` is only partly done.
+pub simd fn fix(stored: [u8], first: u16, base: u64, image_size: u64, edit fixed: [u8])
+    fails Broken {
   require fixed.size == stored.size, base <= u64.max_value() - image_size
   claim terminates
-  claim succeeds == is_sound(stored, first, image_size)
-  claim if succeeds and old fixed == stored {
+  tested claim succeeds == is_sound(stored, first, image_size)
+  tested claim if succeeds {
+    every i in 0..stored.size { fixed[i] == fixed_byte(stored, first, base, i) }
+  }
+
+  cache.prefetch(stored)
+
+  // A table of pointers is fixed as it's copied, a row at a time.
+  var offset: Size = min(first, stored.size)
+  if offset > 0 { fixed[..offset].copy_from(stored[..offset]) }
+  while offset + row_size <= stored.size and fix_row(stored, offset, base, image_size, edit fixed) {
+    offset += row_size
+  }
+
+  fixed[offset..].copy_from(stored[offset..])
+  fix_slots(stored, max(first, offset), base, image_size, edit fixed)
+}
+
+// Fixes a row if each of its slots has a good target and leads straight to the next. Otherwise it
+// changes nothing, and returns false.
+inline fn fix_row(
+  stored: [u8],
+  offset: Size,
+  base: u64,
+  image_size: u64,
+  edit fixed: [u8],
+) -> Bool {
+  require fixed.size == stored.size, offset + row_size <= stored.size
+  require base <= u64.max_value() - image_size
+
+  var slots = [u64(0); row_slots], misfits = u64(0)
+  for k in 0..row_slots { slots[k] = stored.load_le64(offset + k * slot_size) }
+  for k in 0..row_slots {
+    misfits |= ((slots[k] & 0xffff) ^ slot_size) | u64(target_of(slots[k]) > image_size)
+  }
+
+  if misfits != 0 { return false }
+  for k in 0..row_slots {
+    fixed.store_le64(offset + k * slot_size, base + target_of(slots[k]))
+  }
+
+  true
+}
+
+// Follows a chain one slot at a time. From `first` on, `fixed` should start as a copy of the page.
+inline fn fix_slots(stored: [u8], first: Size, base: u64, image_size: u64, edit fixed: [u8])
+    fails Broken {
+  require fixed.size == stored.size, base <= u64.max_value() - image_size
+  claim terminates
+  tested claim succeeds == is_sound(stored, first, image_size)
+  tested claim if succeeds and old fixed == stored {
     every i in 0..stored.size { fixed[i] == fixed_byte(stored, first, base, i) }
   }
 

@@ -163,10 +163,9 @@ pub fn Image.verify(self) fails BrokenChain {
   claim terminates
   claim succeeds == @is_sound()
 
-  var scratch = List<u8>()
+  var scratch = List.filled(@page_size(), u8(0))
   for page in 0..@page_count {
-    scratch.clear()
-    if @has_pointers(page) { @append_fixed(page, 0, edit scratch) }
+    if @has_pointers(page) { @fix_page(page, 0, edit scratch) }
   }
 }
 
@@ -214,9 +213,7 @@ internal fn Image.fix_page(self, page: Size, base: u64, edit frame: [u8]) fails 
   claim succeeds == @is_sound_page(page)
   claim if succeeds { @is_fixed_page(page, base, frame) }
 
-  stored = @stored_page(page)
-  frame.copy_from(stored)
-  chain.fix(stored, @first_slot(page), base, u64(@size()), edit frame) catch broken {
+  chain.fix(@stored_page(page), @first_slot(page), base, u64(@size()), edit frame) catch broken {
     fail BrokenChain { page, offset: broken.offset, flaw: broken.flaw }
   }
 }
