@@ -2,10 +2,16 @@
 
 import hint
 import idmap { Id, IdMap }
+import ./cache
 import ./frames { Frame, Frames }
 import ./image { BrokenChain, Image, PageBits }
 import ./placement { Placement }
 import ./report { Report, User }
+
+// A caller that reads this many pointers from one page will probably do so from the next, and then
+// it's quicker to fetch that page all at once. Of a larger page, only this many bytes are fetched.
+const many_reads = 8
+const prefetch_size = 4096
 
 pub type Pager {
   libraries: IdMap<Library>,
@@ -46,9 +52,12 @@ type Mapping {
 
 // A page of a process that's in memory. It begins at `address`, and its bytes at `start` in its
 // store.
-type Page { address: u64, size: Size, store: Store, start: Size }
+type Page { address: u64, size: PageSize, store: Store, start: Size }
 
-type Touch { process: ProcessId, page: Page }
+type PageSize = Int where 8 <= it <= 1 << 16
+
+// `reads` counts the pointers that have been read from the page since it was looked up.
+type Touch { process: ProcessId, page: Page, reads: Int = 0 }
 
 // `image` has the library's position.
 type Store = image(Size) | fixed | private
@@ -153,11 +162,17 @@ pub fn Pager.read(edit self, process: ProcessId, address: u64, size: Size) -> Li
 
 // Reads the eight bytes at an address as a pointer.
 pub inline fn Pager.read_pointer(edit self, process: ProcessId, address: u64) -> u64 fails Fault {
-  if @last_touch is some(last) and last.process == process {
+  if edit @last_touch is some(last) and last.process == process {
     // An address below the page wraps to an offset beyond it.
     offset = address -% last.page.address
     if offset <= u64(last.page.size - 8) {
-      return @bytes(last.page.store, last.page.start + Int(offset), 8).load_le64(0)
+      last.reads += 1
+      at = last.page.start + Int(offset)
+      return match last.page.store {
+        :image(library) => @libraries.values[library].image.bytes.load_le64(at)
+        :fixed => @fixed.load_le64(at)
+        :private => @private.load_le64(at)
+      }
     }
   }
 
@@ -166,7 +181,16 @@ pub inline fn Pager.read_pointer(edit self, process: ProcessId, address: u64) ->
 
 fn Pager.look_up_pointer(edit self, process: ProcessId, address: u64) -> u64 fails Fault {
   hint.no_inline()
+  expects_many = @last_touch is some(last) and last.reads >= many_reads
+  fixed_before = @fixed.used_count
   page = @touch(process, address)
+
+  // A page that has just been fixed is in the cache already.
+  if expects_many and @fixed.used_count == fixed_before {
+    part = (address - page.address) / prefetch_size * prefetch_size
+    cache.prefetch(@bytes_from(page, page.address + part).first_items(prefetch_size))
+  }
+
   if @bytes_from(page, address).le64(0) is some(pointer) { return pointer }
   @read(process, address, 8).load_le64(0)
 }
@@ -228,7 +252,7 @@ pub fn Pager.report(self) -> Report {
 }
 
 // Finds the page at an address, and fixes it if it isn't in memory.
-fn Pager.touch(edit self, process: ProcessId, address: u64) -> Page fails Fault {
+inline fn Pager.touch(edit self, process: ProcessId, address: u64) -> Page fails Fault {
   page = @look_up(process, address)
   @last_touch = Touch { process, page }
   page
@@ -253,13 +277,11 @@ inline fn Pager.look_up(edit self, process: ProcessId, address: u64) -> Page fai
 }
 
 // Returns the bytes from an address to the end of its page.
-fn Pager.bytes_from(self, page: Page, address: u64) -> [u8] {
+inline fn Pager.bytes_from(self, page: Page, address: u64) -> [u8] {
   offset = Int(address - page.address)
-  @bytes(page.store, page.start + offset, page.size - offset)
-}
-
-inline fn Pager.bytes(self, store: Store, start: Size, size: Size) -> [u8] {
-  match store {
+  start = page.start + offset
+  size = page.size - offset
+  match page.store {
     :image(library) => @libraries.values[library].image.bytes[start..start + size]
     :fixed => @fixed.bytes(start, size)
     :private => @private.bytes(start, size)
