@@ -16,6 +16,7 @@ import ./threading
 
 const magic = "FIX1"
 const trailer_size = 13
+const huge_page_size = 2 << 20
 internal const no_pointers: u16 = 0xffff
 
 // A page has to hold a slot, and any offset in it has to fit in 16 bits.
@@ -92,9 +93,7 @@ pub fn Image.build(take contents: List<u8>, pointers: [Pointer], page_size: Int 
     fails BuildError {
   page_bits = bits_of_page_size(page_size) else fail :bad_page_size(page_size)
   page_count = contents.size.ceil_div(page_size)
-
-  // Growing by itself, the list would double its memory.
-  contents.reserve_exact((page_count << page_bits) - contents.size + 2 * page_count + trailer_size)
+  make_room(edit contents, (page_count << page_bits) + 2 * page_count + trailer_size)
   index = threading.thread(pointers, page_bits, page_count, edit contents)
   contents.grow_to(page_count << page_bits, 0)
   contents.put_le16s(index, first => first)
@@ -102,6 +101,20 @@ pub fn Image.build(take contents: List<u8>, pointers: [Pointer], page_size: Int 
   contents.push(u8(page_bits))
   contents.extend(magic)
   Image { bytes: contents, page_bits, page_count }
+}
+
+// Lets a list grow to exactly `size` bytes, where by itself it would double its memory. A large one
+// is copied, since growing it in place can split the system's huge pages, and slow every later
+// read.
+fn make_room(edit bytes: List<u8>, size: Int) {
+  require size >= bytes.size
+  claim bytes == old bytes
+
+  if bytes.size < huge_page_size { return bytes.reserve_exact(size - bytes.size) }
+  var roomy = List<u8>()
+  roomy.reserve_exact(size)
+  roomy.extend(bytes)
+  bytes = roomy
 }
 
 fn bits_of_page_size(size: Int) -> PageBits? {

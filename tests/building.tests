@@ -40,3 +40,9 @@ test "it refuses the same pointer as a plain builder, for the same reason" (seed
     expect_as_plain(source)
   }
 }
+
+test "a library that's large enough to be copied keeps its contents" {
+  size = (2 << 20) + 3
+  pointers = [size - 11, 5].map(offset => Pointer { offset, target: size })
+  expect_as_plain(Source { contents: random.new(1).bytes(size), pointers, page_size: 4096 })
+}
