@@ -5,8 +5,8 @@
 import ./frames { Frame, Frames }
 import ./image { BrokenChain, Image }
 
-// `fixed` has each page's frame, if it has one. It's empty until a page is fixed, so that a new
-// placement costs nothing.
+// `fixed` has each page's frame, if it has one. It starts from the last page, since data follows
+// code in most libraries, and only grows as far as it's used, so a new placement costs nothing.
 pub type Placement {
   pub readonly image: Frozen<Image>,
   pub readonly base: u64,
@@ -29,14 +29,15 @@ pub fn Placement.page_in(edit self, page: Size, edit frames: Frames) -> Frame? f
   }
 
   tested claim if succeeds {
-    result == if @image.has_pointers(page) { @fixed[page] } else { none }
+    result == if @image.has_pointers(page) { @fixed[@entry_of(page)] } else { none }
   }
 
   tested claim if succeeds { (result is not none) == @image.has_pointers(page) }
 
   if not @image.has_pointers(page) { return none }
-  if @fixed.is_empty() { @fixed = List.filled(@image.page_count, none) }
-  if @fixed[page] is some(frame) { return frame }
+  entry = @entry_of(page)
+  @fixed.grow_to(entry + 1, none)
+  if @fixed[entry] is some(frame) { return frame }
 
   frame = frames.allocate(@image.page_bits)
   @image.fix_page(page, @base, edit frames.bytes(frame, @image.page_size())) catch broken {
@@ -44,13 +45,13 @@ pub fn Placement.page_in(edit self, page: Size, edit frames: Frames) -> Frame? f
     fail broken
   }
 
-  @fixed[page] = frame
+  @fixed[entry] = frame
   frame
 }
 
 // Returns whether the page had been fixed.
 pub fn Placement.drop_page(edit self, page: Size, edit frames: Frames) -> Bool {
-  edit entry = @fixed.get(page) else return false
+  edit entry = @fixed.get(@entry_of(page)) else return false
   frames.release(entry.take() else return false, @image.page_bits)
   true
 }
@@ -61,11 +62,13 @@ pub fn Placement.drop_all(edit self, edit frames: Frames) {
   }
 }
 
+fn Placement.entry_of(self, page: Size) -> Int { @image.page_count - 1 - page }
+
 // Whether no page in memory is stale, partly fixed, or fixed for another base, and none is in a
 // frame that could be given to another.
 pub spec fn Placement.is_valid(self, frames: Frames) -> Bool {
-  every page, entry in @fixed {
-    if entry is some(frame) {
+  every page in 0..@image.page_count {
+    if @fixed.get(@entry_of(page)) is some(entry) and entry is some(frame) {
       frames.is_in_use(frame, @image.page_size())
         and @image.is_fixed_page(page, @base, frames.bytes(frame, @image.page_size()))
     }
