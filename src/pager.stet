@@ -37,8 +37,11 @@ pub type Library { name: Text, image: Frozen<Image>, placements: Map<u64, Shared
 // A placement lasts as long as some mapping uses it.
 type Shared { placement: Id<Placement>, users: Size }
 
-// The mappings are in order of address, and don't overlap.
-pub type Process { name: Text, mappings: List<Mapping> }
+// Each mapping has a range. Those are in order of address, and don't overlap. They're kept apart
+// from the mappings, which are much larger, so that they're quick to search and to insert among.
+pub type Process { name: Text, mappings: List<Mapping> = [], ranges: List<Range> = [] }
+
+type Range { end: u64, mapping: Size }
 
 // `written` has the process's private pages by number, and each hides the placement's.
 type Mapping {
@@ -102,9 +105,7 @@ pub fn Pager.add_library(edit self, name: Str, take image: Image) -> LibraryId {
 }
 
 // Starts a process with nothing mapped.
-pub fn Pager.spawn(edit self, name: Str) -> ProcessId {
-  @processes.add(Process { name, mappings: [] })
-}
+pub fn Pager.spawn(edit self, name: Str) -> ProcessId { @processes.add(Process { name }) }
 
 // Ends a process, and frees its private pages and any that nobody else shares. Its id is never used
 // again. Returns false if it had already ended.
@@ -128,13 +129,14 @@ pub fn Pager.exit(edit self, process: ProcessId) -> Bool {
 
 // Puts a library in a process at any address, without touching any of its pages.
 pub fn Pager.map(edit self, process: ProcessId, library: LibraryId, base: u64) fails MapError {
-  edit mappings = (@processes.get(process) else fail :no_such_process).mappings
+  edit owner = @processes.get(process) else fail :no_such_process
   edit found = @libraries.at(library)
   if not found.image.fits_at(base) { fail :base_too_high }
   end = base + u64(found.image.size())
-  position = first_ending_after(mappings, base)
-  if mappings.get(position) is some(next) and next.base < end {
-    fail :overlaps(@libraries.at(next.library).name)
+  position = owner.first_ending_after(base)
+  if owner.ranges.get(position) is some(range) {
+    next = owner.mappings[range.mapping]
+    if next.base < end { fail :overlaps(@libraries.at(next.library).name) }
   }
 
   edit shared = found.placements.get_or_insert_by(base, () => {
@@ -144,7 +146,8 @@ pub fn Pager.map(edit self, process: ProcessId, library: LibraryId, base: u64) f
   shared.users += 1
   placement = shared.placement
   page_bits = found.image.page_bits
-  mappings.insert(position, Mapping { base, end, library, placement, page_bits, written: Map() })
+  owner.ranges.insert(position, Range { end, mapping: owner.mappings.size })
+  owner.mappings.push(Mapping { base, end, library, placement, page_bits, written: Map() })
 }
 
 // Reads a process's memory, and fixes whichever of those pages aren't in memory yet.
@@ -216,8 +219,8 @@ pub fn Pager.write(edit self, process: ProcessId, address: u64, bytes: [u8]) fai
 // was one. It's fixed again when it's next touched. A page that was written to is never dropped.
 pub fn Pager.drop_page(edit self, process: ProcessId, address: u64) -> Bool fails Fault {
   @last_touch = none
-  mappings = (@processes.get(process) else fail :no_such_process).mappings
-  mapping = mappings[find_mapping(mappings, address)]
+  owner = @processes.get(process) else fail :no_such_process
+  mapping = owner.mappings[owner.find_mapping(address)]
   number = mapping.page_number(address)
   not mapping.written.has(number)
     and @placements.at(mapping.placement).drop_page(number, edit @fixed)
@@ -259,12 +262,12 @@ inline fn Pager.touch(edit self, process: ProcessId, address: u64) -> Page fails
 }
 
 inline fn Pager.look_up(edit self, process: ProcessId, address: u64) -> Page fails Fault {
-  mappings = (@processes.get(process) else fail :no_such_process).mappings
-  if not (mappings.get(@last_mapping) is some(last) and last.base <= address < last.end) {
-    @last_mapping = find_mapping(mappings, address)
+  owner = @processes.get(process) else fail :no_such_process
+  if not (owner.mappings.get(@last_mapping) is some(last) and last.base <= address < last.end) {
+    @last_mapping = owner.find_mapping(address)
   }
 
-  mapping = mappings[@last_mapping]
+  mapping = owner.mappings[@last_mapping]
   number = mapping.page_number(address)
   if mapping.written.get(number) is some(frame) { return mapping.page(number, :private, frame) }
 
@@ -301,9 +304,9 @@ fn Pager.write_in_page(edit self, process: ProcessId, address: u64, bytes: [u8])
 
 // Gives a process its own copy of a page that it shares.
 fn Pager.make_private(edit self, process: ProcessId, page: Page) -> Frame fails Fault {
-  edit mappings = @processes.at(process).mappings
-  position = find_mapping(mappings, page.address)
-  edit mapping = mappings[position]
+  edit owner = @processes.at(process)
+  position = owner.find_mapping(page.address)
+  edit mapping = owner.mappings[position]
   number = mapping.page_number(page.address)
   shared = if page.store is :fixed {
     @fixed.bytes(page.start, page.size)
@@ -318,18 +321,18 @@ fn Pager.make_private(edit self, process: ProcessId, page: Page) -> Frame fails 
   frame
 }
 
-fn find_mapping(mappings: [Mapping], address: u64) -> Size fails Fault {
-  position = first_ending_after(mappings, address)
-  if position == mappings.size or address < mappings[position].base { fail :unmapped(address) }
-  position
+fn Process.find_mapping(self, address: u64) -> Size fails Fault {
+  range = @ranges.get(@first_ending_after(address)) else fail :unmapped(address)
+  if address < @mappings[range.mapping].base { fail :unmapped(address) }
+  range.mapping
+}
+
+fn Process.first_ending_after(self, address: u64) -> Size {
+  @ranges.partition_point(range => range.end <= address)
 }
 
 fn Mapping.page_number(self, address: u64) -> Size { Size((address - @base) >> @page_bits) }
 
 fn Mapping.page(self, number: Size, store: Store, start: Size) -> Page {
   Page { address: @base + u64(number << @page_bits), size: 1 << @page_bits, store, start }
-}
-
-fn first_ending_after(mappings: [Mapping], address: u64) -> Size {
-  mappings.partition_point(mapping => mapping.end <= address)
 }
