@@ -43,11 +43,12 @@ pub type Process { name: Text, mappings: List<Mapping> = [], ranges: List<Range>
 
 type Range { end: u64, mapping: Size }
 
-// `written` has the process's private pages by number, and each hides the placement's.
+// `library` is a position in the pager's libraries, which are never removed. `written` has the
+// process's private pages by number, and each hides the placement's.
 type Mapping {
   base: u64,
   end: u64,
-  library: LibraryId,
+  library: Size,
   placement: Id<Placement>,
   page_bits: PageBits,
   written: Map<Size, Frame>,
@@ -114,7 +115,7 @@ pub fn Pager.exit(edit self, process: ProcessId) -> Bool {
   @last_touch = none
   for mapping in ended.mappings {
     for _, frame in mapping.written { @private.release(frame, mapping.page_bits) }
-    edit by_base = @libraries.at(mapping.library).placements
+    edit by_base = @libraries.at(@libraries.id_at(mapping.library)).placements
     edit shared = by_base.get(mapping.base) else panic("a mapping's placement is in its library")
     shared.users -= 1
     if shared.users == 0 {
@@ -136,7 +137,7 @@ pub fn Pager.map(edit self, process: ProcessId, library: LibraryId, base: u64) f
   position = owner.first_ending_after(base)
   if owner.ranges.get(position) is some(range) {
     next = owner.mappings[range.mapping]
-    if next.base < end { fail :overlaps(@libraries.at(next.library).name) }
+    if next.base < end { fail :overlaps(@libraries.values[next.library].name) }
   }
 
   edit shared = found.placements.get_or_insert_by(base, () => {
@@ -147,7 +148,14 @@ pub fn Pager.map(edit self, process: ProcessId, library: LibraryId, base: u64) f
   placement = shared.placement
   page_bits = found.image.page_bits
   owner.ranges.insert(position, Range { end, mapping: owner.mappings.size })
-  owner.mappings.push(Mapping { base, end, library, placement, page_bits, written: Map() })
+  owner.mappings.push(Mapping {
+    base,
+    end,
+    library: @libraries.position_of(library),
+    placement,
+    page_bits,
+    written: Map(),
+  })
 }
 
 // Reads a process's memory, and fixes whichever of those pages aren't in memory yet.
@@ -238,17 +246,17 @@ pub fn Pager.usage(self) -> Usage {
 
 // Says which pages of each library can still be shared, and by whom.
 pub fn Pager.report(self) -> Report {
-  var users = Map<LibraryId, List<(User, List<Size>)>>()
+  var users = List.filled(@libraries.size(), List<(User, List<Size>)>())
   for position, process in @processes.values {
     for mapping in process.mappings {
       user = User { process: @processes.id_at(position), name: process.name, base: mapping.base }
-      users.get_or_insert(mapping.library, []).push((user, mapping.written.keys()))
+      users[mapping.library].push((user, mapping.written.keys()))
     }
   }
 
-  libraries = @libraries.ids().map(id => {
-    library = @libraries.at(id)
-    report.describe(library.name, library.image.value, users.swap_remove(id) else [])
+  libraries = List.filled_by(users.size, i => {
+    library = @libraries.values[i]
+    report.describe(library.name, library.image.value, users[i].take())
   })
 
   Report { libraries }
@@ -269,14 +277,16 @@ inline fn Pager.look_up(edit self, process: ProcessId, address: u64) -> Page fai
 
   mapping = owner.mappings[@last_mapping]
   number = mapping.page_number(address)
-  if mapping.written.get(number) is some(frame) { return mapping.page(number, :private, frame) }
+  if mapping.written.size > 0 and mapping.written.get(number) is some(frame) {
+    return mapping.page(number, :private, frame)
+  }
 
   found = @placements.at(mapping.placement).page_in(number, edit @fixed) catch broken {
-    fail :broken_chain(@libraries.at(mapping.library).name, broken)
+    fail :broken_chain(@libraries.values[mapping.library].name, broken)
   }
 
   if found is some(frame) { return mapping.page(number, :fixed, frame) }
-  mapping.page(number, :image(@libraries.position_of(mapping.library)), number << mapping.page_bits)
+  mapping.page(number, :image(mapping.library), number << mapping.page_bits)
 }
 
 // Returns the bytes from an address to the end of its page.
@@ -311,7 +321,7 @@ fn Pager.make_private(edit self, process: ProcessId, page: Page) -> Frame fails 
   shared = if page.store is :fixed {
     @fixed.bytes(page.start, page.size)
   } else {
-    @libraries.at(mapping.library).image.stored_page(number)
+    @libraries.values[mapping.library].image.stored_page(number)
   }
 
   frame = @private.allocate(mapping.page_bits)

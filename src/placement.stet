@@ -2,6 +2,7 @@
 // have the image there can share one Placement. The pages are kept in Frames, and each call has to
 // be given the same ones.
 
+import hint
 import ./frames { Frame, Frames }
 import ./image { BrokenChain, Image }
 
@@ -22,7 +23,8 @@ pub fn Placement.new(take image: Frozen<Image>, base: u64) -> Placement {
 
 // Returns a page's frame, and fixes the page first if it hasn't one. A page without pointers is the
 // same at every base, so it gets none, and is read straight from the image.
-pub fn Placement.page_in(edit self, page: Size, edit frames: Frames) -> Frame? fails BrokenChain {
+pub inline fn Placement.page_in(edit self, page: Size, edit frames: Frames) -> Frame?
+    fails BrokenChain {
   require page < @image.page_count
   tested claim if (old self).is_valid(old frames) {
     @is_valid(frames) and succeeds == @image.is_sound_page(page)
@@ -35,16 +37,23 @@ pub fn Placement.page_in(edit self, page: Size, edit frames: Frames) -> Frame? f
   tested claim if succeeds { (result is not none) == @image.has_pointers(page) }
 
   if not @image.has_pointers(page) { return none }
-  entry = @entry_of(page)
-  @fixed.grow_to(entry + 1, none)
-  if @fixed[entry] is some(frame) { return frame }
+  if @fixed.get(@entry_of(page)) is some(entry) and entry is some(frame) { return frame }
+  @fix(page, edit frames)
+}
 
+fn Placement.fix(edit self, page: Size, edit frames: Frames) -> Frame fails BrokenChain {
+  require page < @image.page_count, @image.has_pointers(page)
+
+  // Keeping this out of `page_in` keeps the lookup of a page that's in memory short.
+  hint.no_inline()
   frame = frames.allocate(@image.page_bits)
   @image.fix_page(page, @base, edit frames.bytes(frame, @image.page_size())) catch broken {
     frames.release(frame, @image.page_bits)
     fail broken
   }
 
+  entry = @entry_of(page)
+  @fixed.grow_to(entry + 1, none)
   @fixed[entry] = frame
   frame
 }
