@@ -43,8 +43,8 @@ pub simd fn fix(stored: [u8], first: u16, base: u64, image_size: u64, edit fixed
     fails Broken {
   require fixed.size == stored.size, base <= u64.max_value() - image_size
   claim terminates
-  tested claim succeeds == is_sound(stored, first, image_size)
-  tested claim if succeeds {
+  claim succeeds == is_sound(stored, first, image_size)
+  claim if succeeds {
     every i in 0..stored.size { fixed[i] == fixed_byte(stored, first, base, i) }
   }
 
@@ -54,6 +54,14 @@ pub simd fn fix(stored: [u8], first: u16, base: u64, image_size: u64, edit fixed
   var offset: Size = min(first, stored.size)
   if offset > 0 { fixed[..offset].copy_from(stored[..offset]) }
   while offset + row_size <= stored.size and fix_row(stored, offset, base, image_size, edit fixed) {
+    invariant offset <= stored.size
+    invariant is_sound(stored, max(first, offset), image_size)
+      == is_sound(stored, first, image_size)
+    invariant every i in 0..offset { fixed[i] == fixed_byte(stored, first, base, i) }
+    invariant every i in offset..stored.size {
+      fixed_byte(stored, offset, base, i) == fixed_byte(stored, first, base, i)
+    }
+
     offset += row_size
   }
 
@@ -72,16 +80,49 @@ inline fn fix_row(
 ) -> Bool {
   require fixed.size == stored.size, offset + row_size <= stored.size
   require base <= u64.max_value() - image_size
+  claim every i in 0..offset { fixed[i] == (old fixed)[i] }
+  claim if result {
+    is_sound(stored, offset + row_size, image_size) == is_sound(stored, offset, image_size)
+  }
+
+  claim if result {
+    every i in offset..offset + row_size { fixed[i] == fixed_byte(stored, offset, base, i) }
+  }
+
+  claim if result {
+    every i in offset + row_size..stored.size {
+      fixed_byte(stored, offset + row_size, base, i) == fixed_byte(stored, offset, base, i)
+    }
+  }
 
   var slots = [u64(0); row_slots], misfits = u64(0)
   for k in 0..row_slots { slots[k] = stored.load_le64(offset + k * slot_size) }
   for k in 0..row_slots {
+    invariant if misfits == 0 {
+      every done in 0..k {
+        slots[done] & 0xffff == slot_size and target_of(slots[done]) <= image_size
+      }
+    }
+
     misfits |= ((slots[k] & 0xffff) ^ slot_size) | u64(target_of(slots[k]) > image_size)
   }
 
   if misfits != 0 { return false }
   for k in 0..row_slots {
-    fixed.store_le64(offset + k * slot_size, base + target_of(slots[k]))
+    invariant is_sound(stored, offset + k * slot_size, image_size)
+      == is_sound(stored, offset, image_size)
+    invariant every i in 0..offset { fixed[i] == (old fixed)[i] }
+    invariant every i in offset..offset + k * slot_size {
+      fixed[i] == fixed_byte(stored, offset, base, i)
+    }
+
+    invariant every i in offset + k * slot_size..stored.size {
+      fixed_byte(stored, offset + k * slot_size, base, i) == fixed_byte(stored, offset, base, i)
+    }
+
+    at = offset + k * slot_size
+    fixed.store_le64(at, base + target_of(slots[k]))
+    proof slot_is_fixed(stored, at, base, fixed)
   }
 
   true
@@ -91,10 +132,12 @@ inline fn fix_row(
 inline fn fix_slots(stored: [u8], first: Size, base: u64, image_size: u64, edit fixed: [u8])
     fails Broken {
   require fixed.size == stored.size, base <= u64.max_value() - image_size
+  spec was_copied = every i in first..stored.size { (old fixed)[i] == stored[i] }
   claim terminates
-  tested claim succeeds == is_sound(stored, first, image_size)
-  tested claim if succeeds and old fixed == stored {
-    every i in 0..stored.size { fixed[i] == fixed_byte(stored, first, base, i) }
+  claim succeeds == is_sound(stored, first, image_size)
+  claim every i in 0..min(first, stored.size) { fixed[i] == (old fixed)[i] }
+  claim if succeeds and was_copied {
+    every i in first..stored.size { fixed[i] == fixed_byte(stored, first, base, i) }
   }
 
   var offset: Size = first
@@ -105,8 +148,9 @@ inline fn fix_slots(stored: [u8], first: Size, base: u64, image_size: u64, edit 
       fixed_byte(stored, offset, base, i) == fixed_byte(stored, first, base, i)
     }
 
-    invariant if old fixed == stored {
-      every i in 0..min(offset, stored.size) { fixed[i] == fixed_byte(stored, first, base, i) }
+    invariant every i in 0..min(first, stored.size) { fixed[i] == (old fixed)[i] }
+    invariant if was_copied {
+      every i in first..min(offset, stored.size) { fixed[i] == fixed_byte(stored, first, base, i) }
     }
 
     if offset > stored.size - slot_size { fail Broken { offset, flaw: :leaves_page } }
@@ -114,6 +158,7 @@ inline fn fix_slots(stored: [u8], first: Size, base: u64, image_size: u64, edit 
     target = target_of(slot)
     if target > image_size { fail Broken { offset, flaw: :target_outside_image } }
     fixed.store_le64(offset, base + target)
+    proof slot_is_fixed(stored, offset, base, fixed)
 
     distance = distance_of(slot)
     if distance == 0 { return }
@@ -147,4 +192,11 @@ pub spec fn fixed_byte(page: [u8], offset: Int, base: Int, i: Int) -> Int {
   }
 
   if distance == 0 { page[i] } else { fixed_byte(page, offset + distance, base, i) }
+}
+
+// A slot that holds the base plus its target has the right bytes.
+proof fn slot_is_fixed(stored: [u8], offset: Size, base: u64, fixed: [u8]) {
+  require fixed.size == stored.size, offset + slot_size <= stored.size
+  require fixed.load_le64(offset) == base + target_of(stored.load_le64(offset))
+  claim every i in offset..offset + slot_size { fixed[i] == fixed_byte(stored, offset, base, i) }
 }

@@ -30,11 +30,11 @@ pub inline fn Placement.page_in(edit self, page: Size, edit frames: Frames) -> F
     @is_valid(frames) and succeeds == @image.is_sound_page(page)
   }
 
-  tested claim if succeeds {
+  claim if succeeds {
     result == if @image.has_pointers(page) { @fixed[@entry_of(page)] } else { none }
   }
 
-  tested claim if succeeds { (result is not none) == @image.has_pointers(page) }
+  claim if succeeds { (result is not none) == @image.has_pointers(page) }
 
   if not @image.has_pointers(page) { return none }
   if @fixed.get(@entry_of(page)) is some(entry) and entry is some(frame) { return frame }
@@ -76,6 +76,10 @@ fn Placement.entry_of(self, page: Size) -> Int { @image.page_count - 1 - page }
 // Whether no page in memory is stale, partly fixed, or fixed for another base, and none is in a
 // frame that could be given to another.
 pub spec fn Placement.is_valid(self, frames: Frames) -> Bool {
+  if not frames.is_valid() or frames.used_count < @fixed.count(entry => entry is not none) {
+    return false
+  }
+
   every page in 0..@image.page_count {
     if @fixed.get(@entry_of(page)) is some(entry) and entry is some(frame) {
       frames.is_in_use(frame, @image.page_size())
