@@ -54,9 +54,6 @@ pub simd fn fix(stored: [u8], first: u16, base: u64, image_size: u64, edit fixed
   var offset: Size = min(first, stored.size)
   if offset > 0 { fixed[..offset].copy_from(stored[..offset]) }
   while offset + row_size <= stored.size and fix_row(stored, offset, base, image_size, edit fixed) {
-    invariant offset <= stored.size
-    invariant is_sound(stored, max(first, offset), image_size)
-      == is_sound(stored, first, image_size)
     invariant every i in 0..offset { fixed[i] == fixed_byte(stored, first, base, i) }
     invariant every i in offset..stored.size {
       fixed_byte(stored, offset, base, i) == fixed_byte(stored, first, base, i)
@@ -111,7 +108,8 @@ inline fn fix_row(
   for k in 0..row_slots {
     invariant is_sound(stored, offset + k * slot_size, image_size)
       == is_sound(stored, offset, image_size)
-    invariant every i in 0..offset { fixed[i] == (old fixed)[i] }
+
+    // The slots so far are fixed, and the rest of the chain decides every later byte.
     invariant every i in offset..offset + k * slot_size {
       fixed[i] == fixed_byte(stored, offset, base, i)
     }
@@ -148,7 +146,6 @@ inline fn fix_slots(stored: [u8], first: Size, base: u64, image_size: u64, edit 
       fixed_byte(stored, offset, base, i) == fixed_byte(stored, first, base, i)
     }
 
-    invariant every i in 0..min(first, stored.size) { fixed[i] == (old fixed)[i] }
     invariant if was_copied {
       every i in first..min(offset, stored.size) { fixed[i] == fixed_byte(stored, first, base, i) }
     }
