@@ -1,4 +1,5 @@
 import fixups { BrokenChain, Image, LibraryId, Pager, Pointer, ProcessId, Usage }
+import random
 import ./plain
 
 // Four pages of 32 bytes. Pages 1 and 3 each begin with a pointer, to bytes 5 and 40.
@@ -39,6 +40,22 @@ test "memory that's fixed on demand is the same as at load time" (seed: Int, bas
   var pager = Pager.new()
   app = start_new(edit pager, "lib", source.image(), base)
   expect pager.read(app, base, source.contents.size) == source.loaded(base)
+}
+
+test "so is memory that's read many pointers to a page, whether it's stored, fixed or private" {
+  page_size = each(8, 4096, 65_536)
+  source = plain.random_source(2, page_size, 8)
+  base = each(u64(0x7001), u64.max_value() - u64(8 * page_size))
+  var pager = Pager.new(), rng = random.new(1), expected = source.loaded(base)
+  app = start_new(edit pager, "lib", source.image(), base)
+  pager.write(app, base, [0xee])
+  expected[0] = 0xee
+  for turn in 0..16 {
+    for _ in 0..30 {
+      offset = turn % 8 * page_size + rng.below(page_size - 7)
+      expect pager.read_pointer(app, base + u64(offset)) == expected.le64(offset)
+    }
+  }
 }
 
 test "processes share a fixed page only if the library is at the same address" {
