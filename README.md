@@ -58,25 +58,41 @@ demo/main.stet goes on to writes, dropped pages and a damaged image. To run it, 
 The format is described at the top of src/image.stet and src/chain.stet. It has no checksum, so damage that leaves a valid chain isn't noticed.
 
 ## Speed
-bench/main.stet, which is built like the demo, starts an application of 500 libraries, with 500 MiB of pages and 10 million pointers. It needs about 3 GB of memory. These times are from one core of a noisy virtual machine.
+These times are from one core of a noisy virtual machine. Both benchmarks are built like the demo.
+
+bench/day/main.stet runs a day of 40 launches of an application with 600 libraries, 500 MiB of pages and 10 million pointers. It takes 2.2 s, and peaks at 890 MB, nearly all of which is the images and the pages in use.
 
 | | Time |
 |-|-|
-| Copying and fixing everything at load time | 160 to 500 ms, mostly to get fresh memory |
+| Making up the input | 0.2 s |
+| Building and opening the images | 0.16 s |
+| Mapping them in 120 processes | 8 ms |
+| Touching 2 million pages, fixing 700,000 of them and reading 58 million pointers | 1.85 s, mostly waiting for memory |
+| Exits and drops | 17 ms |
+| Four reports | 14 ms |
+
+bench/main.stet compares two ways to start such an application once. It needs about 3 GB of memory.
+
+| | Time |
+|-|-|
+| Copying and fixing everything at load time | 110 to 220 ms, mostly to get fresh memory |
 | Mapping every library | under 0.1 ms |
-| Then touching one page in 21 | 5 ms |
-| Fixing one 4 KiB page, with 320 pointers on average | 2 µs |
-| Reading a pointer from a page that's in memory | 20 to 35 ns |
+| Then touching one page in 21 | 2 to 3 ms |
+| Fixing one 4 KiB page, with 320 pointers on average | about 1 µs |
+| Reading another pointer from the page that was last touched | 2 to 6 ns |
+
+Building an image of 2 MiB or more copies it, so that briefly takes twice its size. The pager keeps a freed page's memory for another of the same size. It gives back that of fixed pages once none is left, as after `drop_fixed_pages`, and likewise that of private pages.
 
 ## What's proved
-- For an image at one address, a page that's fixed on demand is identical to that page fixed at load time, whatever was touched or dropped before (proved.stet).
+- Fixing one page by itself, as `fixed_page` and the pager do, gives the same bytes as fixing it at load time, whatever its memory held before.
 - Fixing a page turns each slot of its chain into the base plus its target, and changes no other byte.
-- A page is refused exactly when its chain leaves the page, overlaps itself or points outside the image, and no part of such a page is kept. `verify` fails exactly when some page would be refused.
+- A page is refused exactly when its chain leaves the page, overlaps itself or points outside the image. `verify` fails exactly when some page would be refused.
 - No input makes building, opening, verifying or loading an image panic, short of running out of memory, and following a chain always ends.
 
 ## What's only tested
-- That `build` threads the pointers that it's given, and that a page and its index entry are read from the right place in the file. Images are compared with a classic loader that has a list of pointers, and damaged ones with a plain reader.
-- That the pager takes each address to the right page of the right library and base. So it's only tested that processes share a page only if its bytes would be the same, that writes stay private and are never dropped, and that the report is true. Interleaved processes are compared with a model in which each has all of its memory to itself.
+- That a page still has those bytes whatever else is touched or dropped, and that no part of a refused page is kept. Both depend on two pages never being given the same memory. They're stated as `tested` claims, in proved.stet and src/placement.stet.
+- That `build` threads the pointers that it's given, and that a page and its index entry are read from the right place in the file. Images are compared with those of a plain builder and with a classic loader that has a list of pointers, and damaged ones with a plain reader.
+- That the pager takes each address to the right page of the right library and base. So it's only tested that processes share a page only if its bytes would be the same, that writes stay private and are never dropped, and that the report is true. Interleaved processes are compared with a model in which each has all of its memory to itself, and with a plain pager that looks up every byte afresh.
 - That starting a process fixes no page.
 
 A page number that's passed to an Image is checked at run time, as is the base in `fixed_page`, and a bad one panics.
