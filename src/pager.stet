@@ -1,6 +1,5 @@
 // Libraries, and the processes that have them in their address spaces.
 
-import hint
 import idmap { Id, IdMap }
 import ./cache
 import ./frames { Frame, Frames }
@@ -191,7 +190,6 @@ pub inline fn Pager.read_pointer(edit self, process: ProcessId, address: u64) ->
 }
 
 fn Pager.look_up_pointer(edit self, process: ProcessId, address: u64) -> u64 fails Fault {
-  hint.no_inline()
   expects_many = @last_touch is some(last) and last.reads >= many_reads
   fixed_before = @fixed.used_count
   page = @touch(process, address)

@@ -2,7 +2,6 @@
 // have the image there can share one Placement. The pages are kept in Frames, and each call has to
 // be given the same ones.
 
-import hint
 import ./frames { Frame, Frames }
 import ./image { BrokenChain, Image }
 
@@ -44,8 +43,6 @@ pub inline fn Placement.page_in(edit self, page: Size, edit frames: Frames) -> F
 fn Placement.fix(edit self, page: Size, edit frames: Frames) -> Frame fails BrokenChain {
   require page < @image.page_count, @image.has_pointers(page)
 
-  // Keeping this out of `page_in` keeps the lookup of a page that's in memory short.
-  hint.no_inline()
   frame = frames.allocate(@image.page_bits)
   @image.fix_page(page, @base, edit frames.bytes(frame, @image.page_size())) catch broken {
     frames.release(frame, @image.page_bits)
