@@ -144,18 +144,24 @@ pub fn Image.index_size(self) -> Size { 2 * @page_count }
 
 pub fn Image.has_pointers(self, page: Size) -> Bool {
   require page < @page_count
+  claim result == @has_chain(page)
 
   @first_slot(page) != no_pointers
 }
 
-pub fn Image.fits_at(self, base: u64) -> Bool { base <= u64.max_value() - u64(@size()) }
+pub fn Image.fits_at(self, base: u64) -> Bool {
+  claim result == (base + (@page_count << @page_bits) < 1 << 64)
+
+  base <= u64.max_value() - u64(@size())
+}
 
 // Returns the whole image as it is in memory at `base`, fixed at load time.
 pub fn Image.load(self, base: u64) -> List<u8> fails BaseTooHigh | BrokenChain {
   claim terminates
   claim succeeds == (@fits_at(base) and @is_sound())
   claim if succeeds {
-    result.size == @size() and every page in 0..@page_count { @holds_page(result, base, page) }
+    result.size == @page_count << @page_bits
+      and every page in 0..@page_count { @holds_page(result, base, page) }
   }
 
   if not @fits_at(base) { fail BaseTooHigh { base } }
@@ -197,6 +203,7 @@ pub fn Image.fixed_page(self, page: Size, base: u64) -> List<u8> fails BrokenCha
 // Returns one page as it's stored, with any pointers still in their chain.
 pub fn Image.stored_page(self, page: Size) -> [u8] {
   require page < @page_count
+  claim result == @page_in_file(page)
 
   start = page << @page_bits
   @bytes[start..start + @page_size()]
@@ -204,6 +211,7 @@ pub fn Image.stored_page(self, page: Size) -> [u8] {
 
 fn Image.first_slot(self, page: Size) -> u16 {
   require page < @page_count
+  claim result == @index_entry(page)
 
   @bytes.load_le16(@size() + 2 * page)
 }
@@ -231,28 +239,50 @@ internal fn Image.fix_page(self, page: Size, base: u64, edit frame: [u8]) fails 
   }
 }
 
+// The rest says what a file means, by the format at the top. It calls none of the code above, so a
+// slip there can't change both a function and the claim that judges it.
+
 pub spec fn Image.is_sound(self) -> Bool {
   every page in 0..@page_count { @is_sound_page(page) }
 }
 
 pub spec fn Image.is_sound_page(self, page: Int) -> Bool {
   0 <= page < @page_count
-    and (not @has_pointers(page) or chain.is_sound(@stored_page(page), @first_slot(page), @size()))
+    and (not @has_chain(page)
+      or chain.is_sound(@page_in_file(page), @index_entry(page), @page_count << @page_bits))
+}
+
+// What a byte of a sound page should be in memory, when the image is at `base`.
+pub spec fn Image.fixed_byte(self, page: Int, base: Int, offset: Int) -> Int {
+  stored = @page_in_file(page)
+  if not @has_chain(page) { return stored.get(offset) else 0 }
+  chain.fixed_byte(stored, @index_entry(page), base, offset)
 }
 
 // Whether these are the bytes that a page should have in memory. Only one list of bytes can be.
 pub spec fn Image.is_fixed_page(self, page: Int, base: Int, bytes: [u8]) -> Bool {
-  if not @is_sound_page(page) { return false }
-  stored = @stored_page(page)
-  if not @has_pointers(page) { return bytes == stored }
-  bytes.size == stored.size and every i in 0..stored.size {
-    bytes[i] == chain.fixed_byte(stored, @first_slot(page), base, i)
-  }
+  @is_sound_page(page)
+    and bytes.size == 1 << @page_bits
+    and every i in 0..bytes.size { bytes[i] == @fixed_byte(page, base, i) }
 }
 
 // Whether a page is fixed, and in its place, in memory that starts with the image.
 pub spec fn Image.holds_page(self, memory: [u8], base: Int, page: Int) -> Bool {
   start = page << @page_bits
-  end = start + @page_size()
+  end = start + (1 << @page_bits)
   0 <= start and end <= memory.size and @is_fixed_page(page, base, memory[start..end])
+}
+
+pub spec fn Image.has_chain(self, page: Int) -> Bool { @index_entry(page) != 0xffff }
+
+spec fn Image.page_in_file(self, page: Int) -> [u8] {
+  if not 0 <= page < @page_count { return [] }
+  start = page << @page_bits
+  @bytes[start..start + (1 << @page_bits)]
+}
+
+spec fn Image.index_entry(self, page: Int) -> Int {
+  if not 0 <= page < @page_count { return 0xffff }
+  at = (@page_count << @page_bits) + 2 * page
+  @bytes[at] + 256 * @bytes[at + 1]
 }

@@ -1,4 +1,5 @@
 import fixups { BaseTooHigh, BrokenChain, Image, Pointer }
+import random
 import ./plain
 
 test "loading agrees with a classic loader" (seed: Int, base: u64, page_count: u8) {
@@ -54,4 +55,13 @@ test "damage to any byte of the pages or the index is treated as a plain reader 
       }
     }
   }
+}
+
+test "each page has its own index entry, even where its number needs more than 16 bits" {
+  // Each of these pages has its chain somewhere else than the page 65,536 before it, or has none.
+  slots = [(0, 0), (1, 8), (65_535, 3), (65_536, 8), (65_538, 0)]
+  pointers = slots.map(((page, offset)) => Pointer { offset: page * 16 + offset, target: page })
+  contents = random.new(1).bytes(65_540 * 16)
+  source = plain.Source { contents, pointers, page_size: 16 }
+  expect Image.open(source.image().bytes).load(0x7001) == source.loaded(0x7001)
 }
