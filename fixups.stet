@@ -8,7 +8,9 @@ pub module
 
 import ./src/chain
 import ./src/image
+import ./src/libraries
 import ./src/pager
+import ./src/process
 import ./src/report
 
 pub type Image = image.Image
@@ -20,10 +22,10 @@ pub type BrokenChain = image.BrokenChain
 pub type Flaw = chain.Flaw
 
 pub type Pager = pager.Pager
-pub type Library = pager.Library
-pub type LibraryId = pager.LibraryId
-pub type Process = pager.Process
-pub type ProcessId = pager.ProcessId
+pub type Library = libraries.Library
+pub type LibraryId = libraries.LibraryId
+pub type Process = process.Process
+pub type ProcessId = process.ProcessId
 pub type MapError = pager.MapError
 pub type Fault = pager.Fault
 pub type Usage = pager.Usage

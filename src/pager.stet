@@ -1,10 +1,11 @@
 // Libraries, and the processes that have them in their address spaces.
 
-import idmap { Id, IdMap }
 import ./cache
-import ./frames { Frame, Frames }
-import ./image { BrokenChain, Image, PageBits }
-import ./placement { Placement }
+import ./frames { Frame }
+import ./image { BrokenChain, Image }
+import ./libraries { Libraries, LibraryId }
+import ./process { Mapping, ProcessId }
+import ./processes { Processes }
 import ./report { Report, User }
 
 // A caller that reads this many pointers from one page will probably do so from the next, and then
@@ -13,11 +14,8 @@ const many_reads = 8
 const prefetch_size = 4096
 
 pub type Pager {
-  libraries: IdMap<Library>,
-  processes: IdMap<Process>,
-  placements: IdMap<Placement>,
-  fixed: Frames = Frames.new(),
-  private: Frames = Frames.new(),
+  libraries: Libraries = Libraries.new(),
+  processes: Processes = Processes.new(),
 
   // Like a processor's TLB, this saves most reads from looking up their page. Whatever frees a
   // frame, or hides one with a private copy, has to clear it.
@@ -25,32 +23,6 @@ pub type Pager {
 
   // Where the last address was found among its process's mappings. It's only a guess at the next.
   last_mapping: Size = 0,
-}
-
-// An id only has a meaning in the pager that returned it.
-pub type LibraryId = Id<Library>
-pub type ProcessId = Id<Process>
-
-pub type Library { name: Text, image: Frozen<Image>, placements: Map<u64, Shared> }
-
-// A placement lasts as long as some mapping uses it.
-type Shared { placement: Id<Placement>, users: Size }
-
-// Each mapping has a range. Those are in order of address, and don't overlap. They're kept apart
-// from the mappings, which are much larger, so that they're quick to search and to insert among.
-pub type Process { name: Text, mappings: List<Mapping> = [], ranges: List<Range> = [] }
-
-type Range { end: u64, mapping: Size }
-
-// `library` is a position in the pager's libraries, which are never removed. `written` has the
-// process's private pages by number, and each hides the placement's.
-type Mapping {
-  base: u64,
-  end: u64,
-  library: Size,
-  placement: Id<Placement>,
-  page_bits: PageBits,
-  written: Map<Size, Frame>,
 }
 
 // A page of a process that's in memory. It begins at `address`, and its bytes at `start` in its
@@ -95,71 +67,43 @@ Fault is Shown {
 // however many processes share it.
 pub data Usage { fixed_pages: Int, private_pages: Int }
 
-pub fn Pager.new() -> Pager {
-  Pager { libraries: IdMap.new(), processes: IdMap.new(), placements: IdMap.new() }
-}
+pub fn Pager.new() -> Pager { Pager {} }
 
 // The name is only for reports and messages. Libraries that were added separately share nothing.
 pub fn Pager.add_library(edit self, name: Str, take image: Image) -> LibraryId {
-  @libraries.add(Library { name, image: Frozen.of(image), placements: Map() })
+  @libraries.add(name, image)
 }
 
 // Starts a process with nothing mapped.
-pub fn Pager.spawn(edit self, name: Str) -> ProcessId { @processes.add(Process { name }) }
+pub fn Pager.spawn(edit self, name: Str) -> ProcessId { @processes.add(name) }
 
 // Ends a process, and frees its private pages and any that nobody else shares. Its id is never used
 // again. Returns false if it had already ended.
 pub fn Pager.exit(edit self, process: ProcessId) -> Bool {
   ended = @processes.remove(process) else return false
   @last_touch = none
-  for mapping in ended.mappings {
-    for _, frame in mapping.written { @private.release(frame, mapping.page_bits) }
-    edit by_base = @libraries.at(@libraries.id_at(mapping.library)).placements
-    edit shared = by_base.get(mapping.base) else panic("a mapping's placement is in its library")
-    shared.users -= 1
-    if shared.users == 0 {
-      _ = by_base.swap_remove(mapping.base)
-      @placements.at(mapping.placement).drop_all(edit @fixed)
-      _ = @placements.remove(mapping.placement)
-    }
-  }
-
+  for mapping in ended.mappings { @libraries.leave(mapping.library, mapping.base) }
   true
 }
 
 // Puts a library in a process at any address, without touching any of its pages.
 pub fn Pager.map(edit self, process: ProcessId, library: LibraryId, base: u64) fails MapError {
-  edit owner = @processes.get(process) else fail :no_such_process
-  edit found = @libraries.at(library)
-  if not found.image.fits_at(base) { fail :base_too_high }
-  end = base + u64(found.image.size())
-  position = owner.first_ending_after(base)
-  if owner.ranges.get(position) is some(range) {
-    next = owner.mappings[range.mapping]
-    if next.base < end { fail :overlaps(@libraries.values[next.library].name) }
+  owner = @processes.all.get(process) else fail :no_such_process
+  position = @libraries.all.position_of(library)
+  image = @libraries.at(position).image
+  if not image.fits_at(base) { fail :base_too_high }
+  (end, page_bits) = (base + u64(image.size()), image.page_bits)
+  if owner.find_overlap(base, end) is some(other) {
+    fail :overlaps(@libraries.at(owner.mappings[other].library).name)
   }
 
-  edit shared = found.placements.get_or_insert_by(base, () => {
-    Shared { placement: @placements.add(Placement.new(found.image, base)), users: 0 }
-  })
-
-  shared.users += 1
-  placement = shared.placement
-  page_bits = found.image.page_bits
-  owner.ranges.insert(position, Range { end, mapping: owner.mappings.size })
-  owner.mappings.push(Mapping {
-    base,
-    end,
-    library: @libraries.position_of(library),
-    placement,
-    page_bits,
-    written: Map(),
-  })
+  placement = @libraries.join(position, base)
+  @processes.add_mapping(process, Mapping { base, end, library: position, placement, page_bits })
 }
 
 // Reads a process's memory, and fixes whichever of those pages aren't in memory yet.
 pub fn Pager.read(edit self, process: ProcessId, address: u64, size: Size) -> List<u8> fails Fault {
-  if not @processes.has(process) { fail :no_such_process }
+  if not @processes.all.has(process) { fail :no_such_process }
   var bytes = List<u8>()
   while bytes.size < size {
     next = address + u64(bytes.size)
@@ -179,9 +123,9 @@ pub inline fn Pager.read_pointer(edit self, process: ProcessId, address: u64) ->
       last.reads += 1
       at = last.page.start + Int(offset)
       return match last.page.store {
-        :image(library) => @libraries.values[library].image.bytes.load_le64(at)
-        :fixed => @fixed.load_le64(at)
-        :private => @private.load_le64(at)
+        :image(library) => @libraries.at(library).image.bytes.load_le64(at)
+        :fixed => @libraries.frames.load_le64(at)
+        :private => @processes.frames.load_le64(at)
       }
     }
   }
@@ -191,11 +135,11 @@ pub inline fn Pager.read_pointer(edit self, process: ProcessId, address: u64) ->
 
 fn Pager.look_up_pointer(edit self, process: ProcessId, address: u64) -> u64 fails Fault {
   expects_many = @last_touch is some(last) and last.reads >= many_reads
-  fixed_before = @fixed.used_count
+  fixed_before = @libraries.frames.used_count
   page = @touch(process, address)
 
   // A page that has just been fixed is in the cache already.
-  if expects_many and @fixed.used_count == fixed_before {
+  if expects_many and @libraries.frames.used_count == fixed_before {
     part = (address - page.address) / prefetch_size * prefetch_size
     cache.prefetch(@bytes_from(page, page.address + part).first_items(prefetch_size))
   }
@@ -207,7 +151,7 @@ fn Pager.look_up_pointer(edit self, process: ProcessId, address: u64) -> u64 fai
 // Writes to a process's memory. It gets a private copy of each of those pages, even one whose bytes
 // don't change. If this fails, nothing is written.
 pub fn Pager.write(edit self, process: ProcessId, address: u64, bytes: [u8]) fails Fault {
-  if not @processes.has(process) { fail :no_such_process }
+  if not @processes.all.has(process) { fail :no_such_process }
   var checked = 0
   while checked < bytes.size {
     next = address + u64(checked)
@@ -225,35 +169,39 @@ pub fn Pager.write(edit self, process: ProcessId, address: u64, bytes: [u8]) fai
 // was one. It's fixed again when it's next touched. A page that was written to is never dropped.
 pub fn Pager.drop_page(edit self, process: ProcessId, address: u64) -> Bool fails Fault {
   @last_touch = none
-  owner = @processes.get(process) else fail :no_such_process
-  mapping = owner.mappings[owner.find_mapping(address)]
+  owner = @processes.all.get(process) else fail :no_such_process
+  mapping = owner.mappings[owner.find_mapping(address) else fail :unmapped(address)]
   number = mapping.page_number(address)
-  not mapping.written.has(number)
-    and @placements.at(mapping.placement).drop_page(number, edit @fixed)
+  not mapping.written.has(number) and @libraries.drop_page(mapping.placement, number)
 }
 
 // Drops every page that can be fixed again, as a system does when it's short of memory.
 pub fn Pager.drop_fixed_pages(edit self) {
   @last_touch = none
-  @placements.each((_, edit placement) => placement.drop_all(edit @fixed))
+  @libraries.drop_all()
 }
 
 pub fn Pager.usage(self) -> Usage {
-  Usage { fixed_pages: @fixed.used_count, private_pages: @private.used_count }
+  Usage { fixed_pages: @libraries.frames.used_count, private_pages: @processes.frames.used_count }
 }
 
 // Says which pages of each library can still be shared, and by whom.
 pub fn Pager.report(self) -> Report {
-  var users = List.filled(@libraries.size(), List<(User, List<Size>)>())
-  for position, process in @processes.values {
+  var users = List.filled(@libraries.all.size(), List<(User, List<Size>)>())
+  for position, process in @processes.all.values {
     for mapping in process.mappings {
-      user = User { process: @processes.id_at(position), name: process.name, base: mapping.base }
+      user = User {
+        process: @processes.all.id_at(position),
+        name: process.name,
+        base: mapping.base,
+      }
+
       users[mapping.library].push((user, mapping.written.keys()))
     }
   }
 
   libraries = List.filled_by(users.size, i => {
-    library = @libraries.values[i]
+    library = @libraries.at(i)
     report.describe(library.name, library.image.value, users[i].take())
   })
 
@@ -268,23 +216,23 @@ inline fn Pager.touch(edit self, process: ProcessId, address: u64) -> Page fails
 }
 
 inline fn Pager.look_up(edit self, process: ProcessId, address: u64) -> Page fails Fault {
-  owner = @processes.get(process) else fail :no_such_process
+  owner = @processes.all.get(process) else fail :no_such_process
   if not (owner.mappings.get(@last_mapping) is some(last) and last.base <= address < last.end) {
-    @last_mapping = owner.find_mapping(address)
+    @last_mapping = owner.find_mapping(address) else fail :unmapped(address)
   }
 
   mapping = owner.mappings[@last_mapping]
   number = mapping.page_number(address)
   if mapping.written.size > 0 and mapping.written.get(number) is some(frame) {
-    return mapping.page(number, :private, frame)
+    return page_of(mapping, number, :private, frame)
   }
 
-  found = @placements.at(mapping.placement).page_in(number, edit @fixed) catch broken {
-    fail :broken_chain(@libraries.values[mapping.library].name, broken)
+  found = @libraries.page_in(mapping.placement, number) catch broken {
+    fail :broken_chain(@libraries.at(mapping.library).name, broken)
   }
 
-  if found is some(frame) { return mapping.page(number, :fixed, frame) }
-  mapping.page(number, :image(mapping.library), number << mapping.page_bits)
+  if found is some(frame) { return page_of(mapping, number, :fixed, frame) }
+  page_of(mapping, number, :image(mapping.library), number << mapping.page_bits)
 }
 
 // Returns the bytes from an address to the end of its page.
@@ -293,9 +241,9 @@ inline fn Pager.bytes_from(self, page: Page, address: u64) -> [u8] {
   start = page.start + offset
   size = page.size - offset
   match page.store {
-    :image(library) => @libraries.values[library].image.bytes[start..start + size]
-    :fixed => @fixed.bytes(start, size)
-    :private => @private.bytes(start, size)
+    :image(library) => @libraries.at(library).image.bytes[start..start + size]
+    :fixed => @libraries.frames.bytes(start, size)
+    :private => @processes.frames.bytes(start, size)
   }
 }
 
@@ -306,41 +254,31 @@ fn Pager.write_in_page(edit self, process: ProcessId, address: u64, bytes: [u8])
   frame = if page.store is :private { page.start } else { @make_private(process, page) }
   offset = Int(address - page.address)
   size = min(bytes.size, page.size - offset)
-  @private.bytes(frame + offset, size).copy_from(bytes[..size])
+  @processes.write(frame, offset, bytes[..size])
   size
 }
 
 // Gives a process its own copy of a page that it shares.
 fn Pager.make_private(edit self, process: ProcessId, page: Page) -> Frame fails Fault {
-  edit owner = @processes.at(process)
-  position = owner.find_mapping(page.address)
-  edit mapping = owner.mappings[position]
-  number = mapping.page_number(page.address)
+  owner = @processes.all.at(process)
+  position = owner.find_mapping(page.address) else fail :unmapped(page.address)
+  number = owner.mappings[position].page_number(page.address)
+  library = owner.mappings[position].library
   shared = if page.store is :fixed {
-    @fixed.bytes(page.start, page.size)
+    @libraries.frames.bytes(page.start, page.size)
   } else {
-    @libraries.values[mapping.library].image.stored_page(number)
+    @libraries.at(library).image.stored_page(number)
   }
 
-  frame = @private.allocate(mapping.page_bits)
-  @private.bytes(frame, page.size).copy_from(shared)
-  mapping.written[number] = frame
   @last_touch = none
-  frame
+  @processes.copy_page(process, position, number, shared)
 }
 
-fn Process.find_mapping(self, address: u64) -> Size fails Fault {
-  range = @ranges.get(@first_ending_after(address)) else fail :unmapped(address)
-  if address < @mappings[range.mapping].base { fail :unmapped(address) }
-  range.mapping
-}
-
-fn Process.first_ending_after(self, address: u64) -> Size {
-  @ranges.partition_point(range => range.end <= address)
-}
-
-fn Mapping.page_number(self, address: u64) -> Size { Size((address - @base) >> @page_bits) }
-
-fn Mapping.page(self, number: Size, store: Store, start: Size) -> Page {
-  Page { address: @base + u64(number << @page_bits), size: 1 << @page_bits, store, start }
+fn page_of(mapping: Mapping, number: Size, store: Store, start: Size) -> Page {
+  Page {
+    address: mapping.base + u64(number << mapping.page_bits),
+    size: 1 << mapping.page_bits,
+    store,
+    start,
+  }
 }

@@ -2,6 +2,7 @@
 // have the image there can share one Placement. The pages are kept in Frames, and each call has to
 // be given the same ones.
 
+import idmap { Id }
 import ./frames { Frame, Frames }
 import ./image { BrokenChain, Image }
 
@@ -12,6 +13,8 @@ pub type Placement {
   pub readonly base: u64,
   fixed: List<Frame?> = [],
 } where image.fits_at(base)
+
+pub type PlacementId = Id<Placement>
 
 pub fn Placement.new(take image: Frozen<Image>, base: u64) -> Placement {
   require image.fits_at(base)

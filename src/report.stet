@@ -3,7 +3,7 @@
 
 import unicode
 import ./image { Image }
-import ./pager { ProcessId }
+import ./process { ProcessId }
 
 // The libraries are in the order in which they were added.
 pub data Report { libraries: List<LibraryReport> }
