@@ -1,8 +1,9 @@
 // Laws about several calls. This file is only here for its claims, and users can't import it.
 
+import idmap { Id }
 import ./src/frames { Frames }
 import ./src/image { Image, Pointer }
-import ./src/placement { Placement }
+import ./src/placement { FixedPage, Placement }
 
 pub type Event = touch(Size) | drop(Size) | drop_all
 
@@ -10,12 +11,14 @@ pub type Event = touch(Size) | drop(Size) | drop_all
 // and dropped before it. It's never refused if the image can be loaded.
 pub fn on_demand_matches_load(image: Image, base: u64, history: [Event], page: Size) -> Bool {
   require page < image.page_count
-  tested claim result
+  claim result
 
   loaded = image.load(base) catch _ { return true }
-  var placement = Placement.new(Frozen.of(image), base), frames = Frames.new()
+  var placement = Placement.new(Id.from_number<Placement>(0), Frozen.of(image), base)
+  var frames = Frames<FixedPage>.new()
   for event in history {
     invariant identical(placement.image.value, image) and placement.base == base
+    invariant placement.is_valid(frames)
 
     match event {
       :touch(other) => if other < image.page_count {

@@ -9,19 +9,69 @@ const slab_size = 1 << 18
 // Where a frame starts, as if the slabs were laid end to end.
 pub type Frame = Size
 
-// `free` has a list of unused frames for each value of PageBits.
-pub type Frames {
+// `free` has a list of unused frames for each value of PageBits. For proofs, `cut` has the size of
+// every frame that's been cut from the slabs, and `owners` says which page each one in use is for.
+pub type Frames<Owner: Plain> {
   slabs: List<List<u8>> = [],
   free: List<List<Frame>> = [],
   pub readonly used_count: Size = 0,
+  cut: ProofOnly<SpecMap<Frame, PageBits>> = proof_only(SpecMap<Frame, PageBits>()),
+  pub readonly owners: ProofOnly<SpecMap<Frame, Owner>> = proof_only(SpecMap<Frame, Owner>()),
+}
+  // Each frame is inside a slab, and no two overlap.
+  claim every slab in @slabs { slab.size <= slab_size }
+  claim every frame: Frame {
+    if @cut.get(frame) is some(bits) { is_inside(@slabs, frame, 1 << bits) }
+  }
+  claim every frame: Frame {
+    every later: Frame {
+      if frame < later and @cut.has(later) and @cut.get(frame) is some(bits) {
+        frame + (1 << bits) <= later
+      }
+    }
+  }
+  // A frame is never both free and in use, or free twice.
+  claim every frame: Frame {
+    if @owners.has(frame) { @cut.has(frame) }
+  }
+  claim every bits, unused in @free {
+    every i, frame in unused {
+      @cut.get(frame) == bits and not @owners.has(frame) and every j in 0..i { unused[j] != frame }
+    }
+  }
+  // No memory leaks. The slabs hold nothing but frames, and each is in use or free at its own size.
+  claim @slabs.sum(slab => slab.size) == @cut.entry_list().sum(entry => 1 << entry.value)
+  claim every frame: Frame {
+    if @cut.get(frame) is some(bits) and not @owners.has(frame) {
+      bits < @free.size and @free[bits].has(frame)
+    }
+  }
+  claim @used_count == @owners.size()
+  claim if @used_count == 0 { @slabs.is_empty() }
+
+pub fn Frames.new() -> Frames<Owner> {
+  claim result.owners.is_empty()
+
+  Frames {}
 }
 
-pub fn Frames.new() -> Frames { Frames {} }
-
 // The frame may still hold another page's bytes, so the caller has to overwrite all of it.
-pub fn Frames.allocate(edit self, page_bits: PageBits) -> Frame {
+pub fn Frames.allocate(edit self, page_bits: PageBits, owner: ProofOnly<Owner>) -> Frame {
+  claim not (old @owners).has(result)
+    and identical(@owners, (old @owners).with_entry(result, owner))
+  claim @contents(result).size == 1 << page_bits
+  claim @keeps_others(old self, result)
+
+  // The slabs only grow if every frame of this size is in use.
+  claim (old @cut).has(result) or every frame: Frame {
+    if (old @cut).get(frame) == page_bits { (old @owners).has(frame) }
+  }
+
   @used_count += 1
-  if edit @free.get(page_bits) is some(unused) and unused.pop() is some(frame) { return frame }
+  if edit @free.get(page_bits) is some(unused) and unused.pop() is some(frame) {
+    @owners = proof_only(@owners.with_entry(frame, owner))
+    return frame
+  }
 
   size = 1 << page_bits
   if (@slabs.last()?.size else slab_size) + size > slab_size {
@@ -33,19 +83,30 @@ pub fn Frames.allocate(edit self, page_bits: PageBits) -> Frame {
   }
 
   last = @slabs.size - 1
-  frame = last * slab_size + @slabs[last].size
+  frame: Frame = last * slab_size + @slabs[last].size
   @slabs[last].grow_by(size, 0)
+  @cut = proof_only(@cut.with_entry(frame, page_bits))
+  @owners = proof_only(@owners.with_entry(frame, owner))
   frame
 }
 
 // Keeps a frame for another page of its size. Once none is in use, the slabs are freed.
 pub fn Frames.release(edit self, frame: Frame, page_bits: PageBits) {
+  proved require @owners.has(frame) and @contents(frame).size == 1 << page_bits
+  claim @used_count == old @used_count - 1
+  claim every other: Frame {
+    identical(@owners.get(other), if other == frame { none } else { (old @owners).get(other) })
+  }
+
+  claim @keeps_others(old self, frame)
+
   @used_count -= 1
   if @used_count == 0 {
     self = Frames.new()
   } else {
     if @free.size <= page_bits { @free.grow_to(page_bits + 1, []) }
     @free[page_bits].push(frame)
+    @owners = proof_only(@owners.without(frame))
   }
 }
 
@@ -61,30 +122,22 @@ pub inline fn Frames.load_le64(self, at: Int) -> u64 {
   @slabs[at / slab_size].load_le64(at % slab_size)
 }
 
-// Whether the free frames are inside the slabs, and none overlaps another or is listed twice.
-pub spec fn Frames.is_valid(self) -> Bool {
-  unused = @unused()
-  @slabs.all(slab => slab.size <= slab_size) and every i in 0..unused.size {
-    @holds(unused[i]) and every j in 0..i { are_apart(unused[i], unused[j]) }
+// All of a frame's bytes.
+pub spec fn Frames.contents(self, frame: Frame) -> [u8] {
+  bits = @cut.get(frame) else return []
+  if not is_inside(@slabs, frame, 1 << bits) { return [] }
+  @slabs[frame / slab_size][frame % slab_size..frame % slab_size + (1 << bits)]
+}
+
+// Whether each frame that was in use has the same bytes as before, apart from one.
+pub spec fn Frames.keeps_others(self, before: Frames<Owner>, changed: Frame) -> Bool {
+  every other: Frame {
+    if other != changed and before.owners.has(other) { @contents(other) == before.contents(other) }
   }
 }
 
-// Whether some bytes are inside a slab, and clear of every free frame.
-pub spec fn Frames.is_in_use(self, start: Int, size: Int) -> Bool {
-  @holds((start, size)) and @unused().all(frame => are_apart(frame, (start, size)))
+spec fn is_inside(slabs: [List<u8>], start: Int, size: Int) -> Bool {
+  0 <= start
+    and start / slab_size < slabs.size
+    and start % slab_size + size <= slabs[start / slab_size].size
 }
-
-// The start and the size of each free frame.
-spec fn Frames.unused(self) -> List<(Int, Int)> {
-  range_list(0, min(@free.size, 17))
-    .flat_map(bits => @free[bits].map(frame => (Int(frame), 1 << bits)))
-}
-
-spec fn Frames.holds(self, span: (Int, Int)) -> Bool {
-  (start, size) = span
-  start >= 0
-    and @slabs.get(start / slab_size) is some(slab)
-    and start % slab_size + size <= slab.size
-}
-
-spec fn are_apart(a: (Int, Int), b: (Int, Int)) -> Bool { a.0 + a.1 <= b.0 or b.0 + b.1 <= a.0 }

@@ -3,13 +3,13 @@
 import idmap { Id, IdMap }
 import ./frames { Frame, Frames }
 import ./image { BrokenChain, Image }
-import ./placement { Placement, PlacementId }
+import ./placement { FixedPage, Placement, PlacementId }
 
 // Libraries are never removed, so each keeps its position in `all`.
 pub type Libraries {
   pub readonly all: IdMap<Library> = IdMap.new(),
   placements: IdMap<Placement> = IdMap.new(),
-  pub readonly frames: Frames = Frames.new(),
+  pub readonly frames: Frames<FixedPage> = Frames.new(),
 }
 
 // An id only has a meaning in the pager that returned it.
@@ -36,7 +36,7 @@ pub inline fn Libraries.at(self, library: Size) -> read Library { @all.values[li
 pub fn Libraries.join(edit self, library: Size, base: u64) -> PlacementId {
   edit found = @all.at(@all.id_at(library))
   edit shared = found.placements.get_or_insert_by(base, () => {
-    Shared { placement: @placements.add(Placement.new(found.image, base)), users: 0 }
+    Shared { placement: @placements.add_by(id => Placement.new(id, found.image, base)), users: 0 }
   })
 
   shared.users += 1

@@ -1,6 +1,6 @@
 // An image at one base address. Its fixed pages depend on nothing else, so all the processes that
-// have the image there can share one Placement. The pages are kept in Frames, and each call has to
-// be given the same ones.
+// have the image there can share one Placement. The pages are kept in Frames that other placements
+// use too, and each call has to be given the same ones.
 
 import idmap { Id }
 import ./frames { Frame, Frames }
@@ -9,49 +9,59 @@ import ./image { BrokenChain, Image }
 // `fixed` has each page's frame, if it has one. It starts from the last page, since data follows
 // code in most libraries, and only grows as far as it's used, so a new placement costs nothing.
 pub type Placement {
+  pub readonly id: ProofOnly<PlacementId>,
   pub readonly image: Frozen<Image>,
   pub readonly base: u64,
   fixed: List<Frame?> = [],
 } where image.fits_at(base)
+  claim @fixed.size <= @image.page_count
 
 pub type PlacementId = Id<Placement>
 
-pub fn Placement.new(take image: Frozen<Image>, base: u64) -> Placement {
-  require image.fits_at(base)
-  claim result.fixed.is_empty()
+// What a frame is being used for.
+pub data FixedPage { placement: PlacementId, page: Size }
 
-  Placement { image, base }
+pub fn Placement.new(id: PlacementId, take image: Frozen<Image>, base: u64) -> Placement {
+  require image.fits_at(base)
+  claim every page: Size { result.frame_of(page) is none }
+
+  Placement { id: proof_only(id), image, base }
 }
 
 // Returns a page's frame, and fixes the page first if it hasn't one. A page without pointers is the
 // same at every base, so it gets none, and is read straight from the image.
-pub inline fn Placement.page_in(edit self, page: Size, edit frames: Frames) -> Frame?
+pub inline fn Placement.page_in(edit self, page: Size, edit frames: Frames<FixedPage>) -> Frame?
     fails BrokenChain {
   require page < @image.page_count
-  tested claim if (old self).is_valid(old frames) {
-    @is_valid(frames) and succeeds == @image.is_sound_page(page)
-  }
-
+  proved require @is_valid(frames)
+  claim @is_valid(frames) and keeps_all(old frames, frames, @id)
+  claim succeeds == @image.is_sound_page(page)
   claim if succeeds {
-    result == if @image.has_pointers(page) { @fixed[@entry_of(page)] } else { none }
+    result == @frame_of(page) and (result is not none) == @image.has_chain(page)
   }
-
-  claim if succeeds { (result is not none) == @image.has_pointers(page) }
 
   if not @image.has_pointers(page) { return none }
   if @fixed.get(@entry_of(page)) is some(entry) and entry is some(frame) { return frame }
   @fix(page, edit frames)
 }
 
-fn Placement.fix(edit self, page: Size, edit frames: Frames) -> Frame fails BrokenChain {
+fn Placement.fix(edit self, page: Size, edit frames: Frames<FixedPage>) -> Frame fails BrokenChain {
   require page < @image.page_count, @image.has_pointers(page)
+  proved require @is_valid(frames) and @frame_of(page) is none
+  claim @is_valid(frames) and keeps_all(old frames, frames, @id)
+  claim succeeds == @image.is_sound_page(page)
+  claim if succeeds { @frame_of(page) == result }
 
-  frame = frames.allocate(@image.page_bits)
+  frame = frames.allocate(@image.page_bits, proof_only(FixedPage { placement: @id, page }))
+  spec allocated = frames
   @image.fix_page(page, @base, edit frames.bytes(frame, @image.page_size())) catch broken {
+    prove frames.keeps_others(allocated, frame)
     frames.release(frame, @image.page_bits)
     fail broken
   }
 
+  prove frames.keeps_others(allocated, frame)
+  prove @image.is_fixed_page(page, @base, frames.contents(frame))
   entry = @entry_of(page)
   @fixed.grow_to(entry + 1, none)
   @fixed[entry] = frame
@@ -59,31 +69,96 @@ fn Placement.fix(edit self, page: Size, edit frames: Frames) -> Frame fails Brok
 }
 
 // Returns whether the page had been fixed.
-pub fn Placement.drop_page(edit self, page: Size, edit frames: Frames) -> Bool {
+pub fn Placement.drop_page(edit self, page: Size, edit frames: Frames<FixedPage>) -> Bool {
+  proved require @is_valid(frames)
+  claim @is_valid(frames) and keeps_others(old frames, frames, @id)
+  claim result == ((old self).frame_of(page) is not none) and @frame_of(page) is none
+  claim frames.used_count == old frames.used_count - Int(result)
+
   edit entry = @fixed.get(@entry_of(page)) else return false
   frames.release(entry.take() else return false, @image.page_bits)
   true
 }
 
-pub fn Placement.drop_all(edit self, edit frames: Frames) {
-  for entry in @fixed.take() {
+pub fn Placement.drop_all(edit self, edit frames: Frames<FixedPage>) {
+  proved require @is_valid(frames)
+  claim @is_valid(frames) and keeps_others(old frames, frames, @id)
+  claim every page: Size { @frame_of(page) is none }
+
+  spec before = frames
+  entries = @fixed.take()
+  for done, entry in entries {
+    invariant every frame: Frame {
+      frames.owners.get(frame)
+        == if before.owners.get(frame) is some(owner)
+            and owner.placement == @id
+            and owner.page >= @image.page_count - done {
+              none
+            } else {
+              before.owners.get(frame)
+            }
+    }
+
+    invariant every frame: Frame {
+      if frames.owners.has(frame) { frames.contents(frame) == before.contents(frame) }
+    }
+
+    prove (old self).frame_of(@image.page_count - 1 - done) == entry
     if entry is some(frame) { frames.release(frame, @image.page_bits) }
   }
 }
 
 fn Placement.entry_of(self, page: Size) -> Int { @image.page_count - 1 - page }
 
-// Whether no page in memory is stale, partly fixed, or fixed for another base, and none is in a
-// frame that could be given to another.
-pub spec fn Placement.is_valid(self, frames: Frames) -> Bool {
-  if not frames.is_valid() or frames.used_count < @fixed.count(entry => entry is not none) {
-    return false
-  }
+pub spec fn Placement.frame_of(self, page: Int) -> Frame? {
+  entry = @image.page_count - 1 - page
+  if 0 <= entry < @fixed.size { @fixed[entry] } else { none }
+}
 
-  every page in 0..@image.page_count {
-    if @fixed.get(@entry_of(page)) is some(entry) and entry is some(frame) {
-      frames.is_in_use(frame, @image.page_size())
-        and @image.is_fixed_page(page, @base, frames.bytes(frame, @image.page_size()))
+// Whether no page in memory is stale, partly fixed, or fixed for another base, and this placement
+// owns exactly the frames that it lists.
+pub spec fn Placement.is_valid(self, frames: Frames<FixedPage>) -> Bool {
+  (every page: Size {
+    if @frame_of(page) is some(frame) {
+      frames.owners.get(frame) == FixedPage { placement: @id, page }
+        and @image.has_chain(page)
+        and @image.is_fixed_page(page, @base, frames.contents(frame))
+    }
+  })
+    and every frame: Frame {
+      if frames.owners.get(frame) is some(owner) and owner.placement == @id {
+        @frame_of(owner.page) == frame
+      }
+    }
+}
+
+// Whether all other placements have the same frames as before, with the same bytes.
+pub spec fn keeps_others(
+  before: Frames<FixedPage>,
+  after: Frames<FixedPage>,
+  changed: PlacementId,
+) -> Bool {
+  (every frame: Frame {
+    if before.owners.get(frame) is some(owner) and owner.placement != changed {
+      after.owners.get(frame) == owner and after.contents(frame) == before.contents(frame)
+    }
+  })
+    and every frame: Frame {
+      if after.owners.get(frame) is some(owner) and owner.placement != changed {
+        before.owners.get(frame) == owner
+      }
+    }
+}
+
+// The same, and the placement that changed hasn't lost a page either.
+pub spec fn keeps_all(
+  before: Frames<FixedPage>,
+  after: Frames<FixedPage>,
+  changed: PlacementId,
+) -> Bool {
+  keeps_others(before, after, changed) and every frame: Frame {
+    if before.owners.get(frame) is some(owner) {
+      after.owners.get(frame) == owner and after.contents(frame) == before.contents(frame)
     }
   }
 }
