@@ -14,7 +14,7 @@ pub fn on_demand_matches_load(image: Image, base: u64, history: [Event], page: S
   claim result
 
   loaded = image.load(base) catch _ { return true }
-  var placement = Placement.new(Id.from_number<Placement>(0), Frozen.of(image), base)
+  var placement = Placement.new(Id.from_number<Placement>(0), 0, Frozen.of(image), base)
   var frames = Frames<FixedPage>.new()
   for event in history {
     invariant identical(placement.image.value, image) and placement.base == base

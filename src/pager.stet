@@ -4,7 +4,7 @@ import ./cache
 import ./frames { Frame }
 import ./image { BrokenChain, Image }
 import ./libraries { Libraries, LibraryId }
-import ./process { Mapping, ProcessId }
+import ./process { Mapping, MappingId, ProcessId }
 import ./processes { Processes }
 import ./report { Report, User }
 
@@ -82,7 +82,10 @@ pub fn Pager.spawn(edit self, name: Str) -> ProcessId { @processes.add(name) }
 pub fn Pager.exit(edit self, process: ProcessId) -> Bool {
   ended = @processes.remove(process) else return false
   @last_touch = none
-  for mapping in ended.mappings { @libraries.leave(mapping.library, mapping.base) }
+  for position, mapping in ended.mappings {
+    @libraries.leave(mapping.library, mapping.base, proof_only(MappingId { process, position }))
+  }
+
   true
 }
 
@@ -97,7 +100,8 @@ pub fn Pager.map(edit self, process: ProcessId, library: LibraryId, base: u64) f
     fail :overlaps(@libraries.at(owner.mappings[other].library).name)
   }
 
-  placement = @libraries.join(position, base)
+  user: ProofOnly<MappingId> = proof_only(MappingId { process, position: owner.mappings.size })
+  placement = @libraries.join(position, base, user)
   @processes.add_mapping(process, Mapping { base, end, library: position, placement, page_bits })
 }
 
@@ -227,7 +231,8 @@ inline fn Pager.look_up(edit self, process: ProcessId, address: u64) -> Page fai
     return page_of(mapping, number, :private, frame)
   }
 
-  found = @libraries.page_in(mapping.placement, number) catch broken {
+  user: ProofOnly<MappingId> = proof_only(MappingId { process, position: @last_mapping })
+  found = @libraries.page_in(mapping.placement, number, user) catch broken {
     fail :broken_chain(@libraries.at(mapping.library).name, broken)
   }
 

@@ -5,7 +5,7 @@ fn damaged(number: u64, page_size: Int) -> Placement {
   pointers = [0, 1, 2].map(page => Pointer { offset: page * page_size, target: page })
   var file = copy Image.build(List.filled(3 * page_size, u8(0)), pointers, page_size).bytes
   file.store_le16(page_size, 0xffff)
-  Placement.new(Id.from_number<Placement>(number), Frozen.of(Image.open(file)), 0x1000)
+  Placement.new(Id.from_number<Placement>(number), 0, Frozen.of(Image.open(file)), 0x1000)
 }
 
 test "a page's memory is used again, however the page lost it" {
