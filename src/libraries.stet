@@ -4,7 +4,7 @@ import idmap { Id, IdMap }
 import ./frames { Frame, Frames }
 import ./image { BrokenChain, Image }
 import ./placement { FixedPage, Placement, PlacementId, keeps_all }
-import ./process { MappingId }
+import ./process { MappingId, Seat }
 
 // Libraries are never removed, so each keeps its position in `all`. For proofs, `seats` says which
 // placement each mapping uses.
@@ -24,6 +24,8 @@ pub type Libraries {
       seat.library < @all.values.size
         and @all.values[seat.library].placements.get(seat.base) is some(shared)
         and shared.placement == seat.placement
+        and seat.page_bits == @all.values[seat.library].image.page_bits
+        and seat.end == seat.base + (@all.values[seat.library].image.page_count << seat.page_bits)
     }
   }
   claim every position, library in @all.values {
@@ -44,8 +46,6 @@ pub type Libraries {
   claim every frame: Frame {
     if @frames.owners.get(frame) is some(owner) { @placements.has(owner.placement) }
   }
-
-pub data Seat { library: Size, base: u64, placement: PlacementId }
 
 // An id only has a meaning in the pager that returned it.
 pub type LibraryId = Id<Library>
@@ -84,7 +84,10 @@ pub fn Libraries.join(
 ) -> PlacementId {
   require library < @all.values.size, @all.values[library].image.fits_at(base)
   proved require not @seats.has(user)
-  claim identical(@seats, (old @seats).with_entry(user, Seat { library, base, placement: result }))
+  claim identical(
+    @seats,
+    (old @seats).with_entry(user, @all.values[library].seat(library, base, result)),
+  )
   claim @keeps_libraries(old self) and identical(@frames, old @frames)
 
   edit found = @all.at(@all.id_at(library))
@@ -97,7 +100,7 @@ pub fn Libraries.join(
 
   shared.users += 1
   placement = shared.placement
-  @seats = proof_only(@seats.with_entry(user, Seat { library, base, placement }))
+  @seats = proof_only(@seats.with_entry(user, @all.values[library].seat(library, base, placement)))
   placement
 }
 
@@ -186,4 +189,16 @@ pub spec fn Libraries.keeps_libraries(self, before: Libraries) -> Bool {
 
 spec fn user_count(seats: SpecMap<MappingId, Seat>, placement: PlacementId) -> Int {
   seats.entry_list().count(entry => entry.value.placement == placement)
+}
+
+internal spec fn Library.seat(self, library: Size, base: u64, placement: PlacementId) -> Seat {
+  require @image.fits_at(base)
+
+  Seat {
+    base,
+    end: u64(base + (@image.page_count << @image.page_bits)),
+    library,
+    placement,
+    page_bits: @image.page_bits,
+  }
 }

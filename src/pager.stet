@@ -5,7 +5,7 @@ import ./frames { Frame }
 import ./image { BrokenChain, Image }
 import ./libraries { Libraries, LibraryId }
 import ./process { Mapping, MappingId, ProcessId }
-import ./processes { Processes }
+import ./processes { PageId, Processes }
 import ./report { Report, User }
 
 // A caller that reads this many pointers from one page will probably do so from the next, and then
@@ -276,7 +276,7 @@ fn Pager.make_private(edit self, process: ProcessId, page: Page) -> Frame fails 
   }
 
   @last_touch = none
-  @processes.copy_page(process, position, number, shared)
+  @processes.copy_page(PageId { mapping: MappingId { process, position }, number }, shared)
 }
 
 fn page_of(mapping: Mapping, number: Size, store: Store, start: Size) -> Page {

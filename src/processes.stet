@@ -2,53 +2,182 @@
 
 import idmap { IdMap }
 import ./frames { Frame, Frames }
-import ./process { Mapping, Process, ProcessId }
+import ./process { Mapping, MappingId, Process, ProcessId, Seat }
 
 pub type Processes {
   pub readonly all: IdMap<Process> = IdMap.new(),
-  pub readonly frames: Frames<PrivatePage> = Frames.new(),
+  pub readonly frames: Frames<PageId> = Frames.new(),
+}
+  // Each private page has a frame to itself, and no frame is kept for nobody.
+  claim every page: PageId {
+    if frame_of(@all, page) is some(frame) {
+      @frames.owners.get(frame) == page
+        and seat_of(@all, page.mapping) is some(seat)
+        and @frames.contents(frame).size == 1 << seat.page_bits
+    }
+  }
+  claim every frame: Frame {
+    if @frames.owners.get(frame) is some(page) { frame_of(@all, page) == frame }
+  }
+
+// One page of one process.
+pub data PageId { mapping: MappingId, number: Size }
+
+pub fn Processes.new() -> Processes {
+  claim every process: ProcessId { not result.all.has(process) }
+
+  Processes {}
 }
 
-// What a frame is being used for. `mapping` is a position in the process's mappings.
-pub data PrivatePage { process: ProcessId, mapping: Size, page: Size }
+pub fn Processes.add(edit self, name: Str) -> ProcessId {
+  claim not (old @all).has(result) and @all.get(result) is some(added) and added.mappings.is_empty()
+  claim @keeps_other_processes(old self, result) and identical(@frames, old @frames)
 
-pub fn Processes.new() -> Processes { Processes {} }
-
-pub fn Processes.add(edit self, name: Str) -> ProcessId { @all.add(Process.new(name)) }
+  @all.add(Process.new(name))
+}
 
 // Frees a process's private pages, and returns what's left of it.
 pub fn Processes.remove(edit self, process: ProcessId) -> Process? {
+  claim identical(result, (old @all).get(process)) and not @all.has(process)
+  claim if result is none { identical(self, old self) }
+  claim @keeps_other_processes(old self, process)
+  claim every frame: Frame {
+    if @frames.owners.has(frame) { @frames.contents(frame) == (old @frames).contents(frame) }
+  }
+
+  spec before = self
   ended = try @all.remove(process)
-  for mapping in ended.mappings {
-    for _, frame in mapping.written { @frames.release(frame, mapping.page_bits) }
+  for position, mapping in ended.mappings {
+    invariant every frame: Frame {
+      @frames.owners.get(frame)
+        == if before.frames.owners.get(frame) is some(page)
+            and page.mapping.process == process
+            and page.mapping.position < position {
+              none
+            } else {
+              before.frames.owners.get(frame)
+            }
+    }
+
+    invariant every frame: Frame {
+      if @frames.owners.has(frame) { @frames.contents(frame) == before.frames.contents(frame) }
+    }
+
+    id: ProofOnly<MappingId> = proof_only(MappingId { process, position })
+    prove every number: Size {
+      frame_of(before.all, PageId { mapping: id, number }) == mapping.written.get(number)
+    }
+
+    release_pages(mapping, id, edit @frames)
   }
 
   ended
 }
 
+fn release_pages(mapping: Mapping, id: ProofOnly<MappingId>, edit frames: Frames<PageId>) {
+  proved require every number, frame in mapping.written {
+    frames.owners.get(frame) == PageId { mapping: id, number }
+      and frames.contents(frame).size == 1 << mapping.page_bits
+  }
+
+  claim every frame: Frame {
+    frames.owners.get(frame)
+      == if (old frames).owners.get(frame) is some(page)
+          and page.mapping == id
+          and mapping.written.get(page.number) == frame {
+            none
+          } else {
+            (old frames).owners.get(frame)
+          }
+  }
+
+  claim every frame: Frame {
+    if frames.owners.has(frame) { frames.contents(frame) == (old frames).contents(frame) }
+  }
+
+  for _, frame in mapping.written {
+    invariant every other: Frame {
+      frames.owners.get(other)
+        == if (old frames).owners.get(other) is some(page)
+            and page.mapping == id
+            and mapping.written.get(page.number) == other
+            and not _rest.has(page.number) {
+              none
+            } else {
+              (old frames).owners.get(other)
+            }
+    }
+
+    invariant every other: Frame {
+      if frames.owners.has(other) { frames.contents(other) == (old frames).contents(other) }
+    }
+
+    frames.release(frame, mapping.page_bits)
+  }
+}
+
 pub fn Processes.add_mapping(edit self, process: ProcessId, take mapping: Mapping) {
+  spec before = (old @all).at(process)
+  proved require @all.has(process) and before.has_room(mapping.base, mapping.end)
+  proved require mapping.base <= mapping.end and mapping.written.is_empty()
+  claim @keeps_other_processes(old self, process) and identical(@frames, old @frames)
+  claim @all.has(process) and identical(@all.at(process).mappings, before.mappings + [mapping])
+  claim every page: PageId { frame_of(@all, page) == frame_of(old @all, page) }
+
   @all.at(process).add_mapping(mapping)
 }
 
 // Gives a process its own copy of a page that it shares.
-pub fn Processes.copy_page(
-  edit self,
-  process: ProcessId,
-  mapping: Size,
-  page: Size,
-  shared: [u8],
-) -> Frame {
-  edit owner = @all.at(process)
-  frame = @frames.allocate(
-    owner.mappings[mapping].page_bits,
-    proof_only(PrivatePage { process, mapping, page }),
-  )
-  @frames.bytes(frame, shared.size).copy_from(shared)
-  owner.add_private_page(mapping, page, frame)
+pub fn Processes.copy_page(edit self, page: PageId, shared: [u8]) -> Frame {
+  proved require seat_of(@all, page.mapping) is some(seat) and shared.size == 1 << seat.page_bits
+  proved require frame_of(@all, page) is none
+  claim @keeps_layout(old self)
+  claim every other: PageId {
+    frame_of(@all, other) == if other == page { result } else { frame_of(old @all, other) }
+  }
+
+  claim @frames.contents(result) == shared
+  claim not (old @frames).owners.has(result) and @frames.keeps_others(old @frames, result)
+
+  edit owner = @all.at(page.mapping.process)
+  frame = @frames.allocate(owner.mappings[page.mapping.position].page_bits, proof_only(page))
+  @frames.write(frame, 0, shared)
+  owner.add_private_page(page.mapping.position, page.number, frame)
   frame
 }
 
 // Overwrites part of a private page.
 pub fn Processes.write(edit self, frame: Frame, offset: Size, bytes: [u8]) {
-  @frames.bytes(frame + offset, bytes.size).copy_from(bytes)
+  spec before = (old @frames).contents(frame)
+  proved require @frames.owners.has(frame)
+    and offset + bytes.size <= before.size
+    and offset < before.size
+  claim identical(@all, old @all) and @frames.keeps_others(old @frames, frame)
+  claim @frames.contents(frame) == before[..offset] + bytes + before[offset + bytes.size..]
+
+  @frames.write(frame, offset, bytes)
+}
+
+pub spec fn seat_of(all: IdMap<Process>, id: MappingId) -> Seat? {
+  owner = try all.get(id.process)
+  if id.position < owner.mappings.size { owner.mappings[id.position].seat() } else { none }
+}
+
+// The frame of a page, if it's private.
+pub spec fn frame_of(all: IdMap<Process>, page: PageId) -> Frame? {
+  owner = try all.get(page.mapping.process)
+  if page.mapping.position >= owner.mappings.size { return none }
+  owner.mappings[page.mapping.position].written.get(page.number)
+}
+
+pub spec fn Processes.keeps_other_processes(self, before: Processes, changed: ProcessId) -> Bool {
+  every other: ProcessId {
+    other == changed or identical(@all.get(other), before.all.get(other))
+  }
+}
+
+// Whether the same processes have the same libraries at the same addresses.
+pub spec fn Processes.keeps_layout(self, before: Processes) -> Bool {
+  (every process: ProcessId { @all.has(process) == before.all.has(process) })
+    and every id: MappingId { seat_of(@all, id) == seat_of(before.all, id) }
 }
