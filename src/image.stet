@@ -259,6 +259,12 @@ pub spec fn Image.fixed_byte(self, page: Int, base: Int, offset: Int) -> Int {
   chain.fixed_byte(stored, @index_entry(page), base, offset)
 }
 
+// The same by its offset in the image, or none if its page is refused.
+pub spec fn Image.loaded_byte(self, base: Int, offset: Int) -> Int? {
+  page = offset >> @page_bits
+  if @is_sound_page(page) { @fixed_byte(page, base, offset - (page << @page_bits)) } else { none }
+}
+
 // Whether these are the bytes that a page should have in memory. Only one list of bytes can be.
 pub spec fn Image.is_fixed_page(self, page: Int, base: Int, bytes: [u8]) -> Bool {
   @is_sound_page(page)

@@ -4,8 +4,9 @@ import ./cache
 import ./frames { Frame }
 import ./image { BrokenChain, Image }
 import ./libraries { Libraries, LibraryId }
+import ./memory
 import ./process { Mapping, MappingId, ProcessId }
-import ./processes { PageId, Processes }
+import ./processes { PageId, Processes, frame_of, seat_of }
 import ./report { Report, User }
 
 // A caller that reads this many pointers from one page will probably do so from the next, and then
@@ -24,6 +25,10 @@ pub type Pager {
   // Where the last address was found among its process's mappings. It's only a guess at the next.
   last_mapping: Size = 0,
 }
+  // Each mapping is a user of the placement for its library and base, and there are no other users.
+  claim every user: MappingId { @libraries.seats.get(user) == seat_of(@processes.all, user) }
+  // The remembered page is never stale.
+  claim if @last_touch is some(last) { is_current(@libraries, @processes, last.process, last.page) }
 
 // A page of a process that's in memory. It begins at `address`, and its bytes at `start` in its
 // store.
@@ -83,6 +88,16 @@ pub fn Pager.exit(edit self, process: ProcessId) -> Bool {
   ended = @processes.remove(process) else return false
   @last_touch = none
   for position, mapping in ended.mappings {
+    invariant @libraries.keeps_libraries(old @libraries)
+    invariant every user: MappingId {
+      @libraries.seats.get(user)
+        == if user.process == process and user.position < position {
+          none
+        } else {
+          (old @libraries).seats.get(user)
+        }
+    }
+
     @libraries.leave(mapping.library, mapping.base, proof_only(MappingId { process, position }))
   }
 
@@ -107,11 +122,21 @@ pub fn Pager.map(edit self, process: ProcessId, library: LibraryId, base: u64) f
 
 // Reads a process's memory, and fixes whichever of those pages aren't in memory yet.
 pub fn Pager.read(edit self, process: ProcessId, address: u64, size: Size) -> List<u8> fails Fault {
+  claim @has_same_tables(old self)
+  claim succeeds == (old self).can_read(process, address, size)
+  claim if succeeds {
+    result.size == size and (old self).shows(process, address, result)
+  }
+
   if not @processes.all.has(process) { fail :no_such_process }
   var bytes = List<u8>()
   while bytes.size < size {
+    invariant @has_same_tables(old self)
+    invariant bytes.size <= size and (old self).shows(process, address, bytes)
+
     next = address + u64(bytes.size)
     page = @touch(process, next)
+    proof shows_page(self, process, page)
     bytes.extend(@bytes_from(page, next).first_items(size - bytes.size))
   }
 
@@ -120,10 +145,15 @@ pub fn Pager.read(edit self, process: ProcessId, address: u64, size: Size) -> Li
 
 // Reads the eight bytes at an address as a pointer.
 pub inline fn Pager.read_pointer(edit self, process: ProcessId, address: u64) -> u64 fails Fault {
+  claim @has_same_tables(old self)
+  claim succeeds == (old self).can_read(process, address, 8)
+  claim if succeeds { (old self).shows(process, address, result.le_bytes()) }
+
   if edit @last_touch is some(last) and last.process == process {
     // An address below the page wraps to an offset beyond it.
     offset = address -% last.page.address
     if offset <= u64(last.page.size - 8) {
+      proof shows_page(old self, process, last.page)
       last.reads += 1
       at = last.page.start + Int(offset)
       return match last.page.store {
@@ -138,9 +168,14 @@ pub inline fn Pager.read_pointer(edit self, process: ProcessId, address: u64) ->
 }
 
 fn Pager.look_up_pointer(edit self, process: ProcessId, address: u64) -> u64 fails Fault {
+  claim @has_same_tables(old self)
+  claim succeeds == (old self).can_read(process, address, 8)
+  claim if succeeds { (old self).shows(process, address, result.le_bytes()) }
+
   expects_many = @last_touch is some(last) and last.reads >= many_reads
   fixed_before = @libraries.frames.used_count
   page = @touch(process, address)
+  proof shows_page(self, process, page)
 
   // A page that has just been fixed is in the cache already.
   if expects_many and @libraries.frames.used_count == fixed_before {
@@ -160,6 +195,7 @@ pub fn Pager.write(edit self, process: ProcessId, address: u64, bytes: [u8]) fai
   while checked < bytes.size {
     next = address + u64(checked)
     page = @touch(process, next)
+    proof shows_page(self, process, page)
     checked += @bytes_from(page, next).size
   }
 
@@ -214,12 +250,28 @@ pub fn Pager.report(self) -> Report {
 
 // Finds the page at an address, and fixes it if it isn't in memory.
 inline fn Pager.touch(edit self, process: ProcessId, address: u64) -> Page fails Fault {
+  claim @has_same_tables(old self)
+  claim succeeds == ((old self).byte_at(process, address) is not none)
+  claim if succeeds {
+    result.has(address) and is_current(@libraries, @processes, process, result)
+  }
+
+  claim if succeeds {
+    @last_touch is some(last) and last.process == process and last.page == result
+  }
+
   page = @look_up(process, address)
   @last_touch = Touch { process, page }
   page
 }
 
 inline fn Pager.look_up(edit self, process: ProcessId, address: u64) -> Page fails Fault {
+  claim @has_same_tables(old self)
+  claim succeeds == ((old self).byte_at(process, address) is not none)
+  claim if succeeds {
+    result.has(address) and is_current(@libraries, @processes, process, result)
+  }
+
   owner = @processes.all.get(process) else fail :no_such_process
   if not (owner.mappings.get(@last_mapping) is some(last) and last.base <= address < last.end) {
     @last_mapping = owner.find_mapping(address) else fail :unmapped(address)
@@ -227,11 +279,12 @@ inline fn Pager.look_up(edit self, process: ProcessId, address: u64) -> Page fai
 
   mapping = owner.mappings[@last_mapping]
   number = mapping.page_number(address)
+  user: ProofOnly<MappingId> = proof_only(MappingId { process, position: @last_mapping })
+  proof page_is_mapped(self, user, address)
   if mapping.written.size > 0 and mapping.written.get(number) is some(frame) {
     return page_of(mapping, number, :private, frame)
   }
 
-  user: ProofOnly<MappingId> = proof_only(MappingId { process, position: @last_mapping })
   found = @libraries.page_in(mapping.placement, number, user) catch broken {
     fail :broken_chain(@libraries.at(mapping.library).name, broken)
   }
@@ -242,6 +295,9 @@ inline fn Pager.look_up(edit self, process: ProcessId, address: u64) -> Page fai
 
 // Returns the bytes from an address to the end of its page.
 inline fn Pager.bytes_from(self, page: Page, address: u64) -> [u8] {
+  proved require page.has(address) and @bytes_of(page).size == page.size
+  claim result == @bytes_of(page)[address - page.address..]
+
   offset = Int(address - page.address)
   start = page.start + offset
   size = page.size - offset
@@ -256,6 +312,7 @@ inline fn Pager.bytes_from(self, page: Page, address: u64) -> [u8] {
 fn Pager.write_in_page(edit self, process: ProcessId, address: u64, bytes: [u8]) -> Size
     fails Fault {
   page = @touch(process, address)
+  proof shows_page(self, process, page)
   frame = if page.store is :private { page.start } else { @make_private(process, page) }
   offset = Int(address - page.address)
   size = min(bytes.size, page.size - offset)
@@ -265,8 +322,15 @@ fn Pager.write_in_page(edit self, process: ProcessId, address: u64, bytes: [u8])
 
 // Gives a process its own copy of a page that it shares.
 fn Pager.make_private(edit self, process: ProcessId, page: Page) -> Frame fails Fault {
+  proved require is_current(@libraries, @processes, process, page) and page.store is not :private
+  claim succeeds
+    and @processes.frames.owners.has(result)
+    and @processes.frames.contents(result).size == page.size
+  claim @last_touch is none
+
   owner = @processes.all.at(process)
   position = owner.find_mapping(page.address) else fail :unmapped(page.address)
+  proof page_is_mapped(self, MappingId { process, position }, page.address)
   number = owner.mappings[position].page_number(page.address)
   library = owner.mappings[position].library
   shared = if page.store is :fixed {
@@ -286,4 +350,112 @@ fn page_of(mapping: Mapping, number: Size, store: Store, start: Size) -> Page {
     store,
     start,
   }
+}
+
+// The byte that a process should see at an address, or none if it should get a fault.
+pub spec fn Pager.byte_at(self, process: ProcessId, address: Int) -> Int? {
+  memory.byte_at(@libraries.all.values, @processes, process, address)
+}
+
+pub spec fn Pager.is_running(self, process: ProcessId) -> Bool { @processes.all.has(process) }
+
+pub spec fn Pager.can_read(self, process: ProcessId, address: Int, size: Int) -> Bool {
+  @is_running(process) and every at in address..address + size { @byte_at(process, at) is not none }
+}
+
+// Whether a process should see these bytes, starting at an address.
+pub spec fn Pager.shows(self, process: ProcessId, address: Int, bytes: [u8]) -> Bool {
+  every at in address..address + bytes.size { @byte_at(process, at) == Int(bytes[at - address]) }
+}
+
+// Whether two pagers differ only in which fixed pages are in memory. Every process then sees the
+// same in both.
+pub spec fn Pager.has_same_tables(self, other: Pager) -> Bool {
+  identical(@processes, other.processes) and identical(@libraries.all, other.libraries.all)
+}
+
+spec fn Page.has(self, address: Int) -> Bool { @address <= address < @address + @size }
+
+spec fn Pager.bytes_of(self, page: Page) -> [u8] {
+  match page.store {
+    :image(position) => {
+      library = @libraries.all.values.get(position) else return []
+      library.image.bytes.slice(page.start, page.start + page.size) else []
+    }
+    :fixed => @libraries.frames.contents(page.start)
+    :private => @processes.frames.contents(page.start)
+  }
+}
+
+// Whether a Page is one of a process's pages, and says where its bytes are now.
+spec fn is_current(
+  libraries: Libraries,
+  processes: Processes,
+  process: ProcessId,
+  page: Page,
+) -> Bool {
+  owner = processes.all.get(process) else return false
+  position = owner.mapping_at(page.address) else return false
+  mapping = owner.mappings[position]
+  library = libraries.all.values.get(mapping.library) else return false
+  number = (page.address - mapping.base) >> mapping.page_bits
+  page.address == mapping.base + (number << mapping.page_bits)
+    and page.size == 1 << mapping.page_bits
+    and mapping.written.get(number) == (if page.store is :private { page.start } else { none })
+    and match page.store {
+      :image(from) => from == mapping.library
+        and not library.image.has_chain(number)
+        and page.start == number << mapping.page_bits
+      :fixed => libraries.frames.owners.has(page.start)
+        and library.image.is_fixed_page(number, mapping.base, libraries.frames.contents(page.start))
+      :private => true
+    }
+}
+
+// Such a page has what the process should see.
+proof fn shows_page(pager: Pager, process: ProcessId, page: Page) {
+  require is_current(pager.libraries, pager.processes, process, page)
+  claim pager.bytes_of(page).size == page.size
+  claim if page.store is :private { pager.processes.frames.owners.has(page.start) }
+  claim pager.shows(process, page.address, pager.bytes_of(page))
+
+  if pager.processes.all.get(process) is some(owner)
+      and owner.mapping_at(page.address) is some(position) {
+    mapping = owner.mappings[position]
+    page_is_mapped(pager, MappingId { process, position: Size(position) }, page.address)
+    prove every at in page.address..page.address + page.size {
+      owner.mapping_at(at) == position
+        and (at - mapping.base) >> mapping.page_bits
+          == (page.address - mapping.base) >> mapping.page_bits
+    }
+  }
+}
+
+// If a mapping has an address, it has all of that page, which is one of its library's. Any private
+// copy is a whole page too.
+proof fn page_is_mapped(pager: Pager, user: MappingId, address: u64) {
+  spec owner = pager.processes.all.at(user.process)
+  spec mapping = owner.mappings[user.position]
+  spec number = (address - mapping.base) >> mapping.page_bits
+  spec start = mapping.base + (number << mapping.page_bits)
+  spec image = pager.libraries.all.values[mapping.library].image.value
+
+  require pager.is_running(user.process), user.position < owner.mappings.size
+  require mapping.base <= address < mapping.end
+
+  claim pager.libraries.seats.get(user) == mapping.seat()
+  claim mapping.library < pager.libraries.all.values.size and mapping.page_bits == image.page_bits
+  claim 0 <= number < image.page_count and start + (1 << mapping.page_bits) <= mapping.end
+  claim owner.mapping_at(address) == user.position and owner.mapping_at(start) == user.position
+  claim (start - mapping.base) >> mapping.page_bits == number
+    and start <= address < start + (1 << mapping.page_bits)
+  claim if mapping.written.get(number) is some(frame) {
+    pager.processes.frames.owners.get(frame) == PageId { mapping: user, number: Size(number) }
+      and pager.processes.frames.contents(frame).size == 1 << mapping.page_bits
+  }
+
+  prove pager.libraries.seats.get(user) == mapping.seat()
+  prove 0 <= number < image.page_count
+  prove frame_of(pager.processes.all, PageId { mapping: user, number: Size(number) })
+    == mapping.written.get(number)
 }
