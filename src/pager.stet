@@ -72,19 +72,45 @@ Fault is Shown {
 // however many processes share it.
 pub data Usage { fixed_pages: Int, private_pages: Int }
 
-pub fn Pager.new() -> Pager { Pager {} }
+pub fn Pager.new() -> Pager {
+  claim every process: ProcessId { not result.is_running(process) }
+
+  Pager {}
+}
 
 // The name is only for reports and messages. Libraries that were added separately share nothing.
 pub fn Pager.add_library(edit self, name: Str, take image: Image) -> LibraryId {
-  @libraries.add(name, image)
+  claim @has_library(result, image) and @keeps_libraries(old self)
+  claim every process: ProcessId { @is_unchanged_for(process, old self) }
+  claim @usage() == (old self).usage()
+
+  library = @libraries.add(name, image)
+  prove every process: ProcessId { @is_unchanged_for(process, old self) } by {
+    sees_same(self, old self, process)
+  }
+
+  library
 }
 
 // Starts a process with nothing mapped.
-pub fn Pager.spawn(edit self, name: Str) -> ProcessId { @processes.add(name) }
+pub fn Pager.spawn(edit self, name: Str) -> ProcessId {
+  claim not (old self).is_running(result) and @is_running(result)
+  claim every address: u64 { @byte_at(result, address) is none }
+  claim every base: u64 {
+    every size: Size { @has_room(result, base, size) }
+  }
+
+  claim @changes_only(result, old self) and @usage() == (old self).usage()
+
+  @processes.add(name)
+}
 
 // Ends a process, and frees its private pages and any that nobody else shares. Its id is never used
 // again. Returns false if it had already ended.
 pub fn Pager.exit(edit self, process: ProcessId) -> Bool {
+  claim result == (old self).is_running(process) and not @is_running(process)
+  claim @changes_only(process, old self)
+
   ended = @processes.remove(process) else return false
   @last_touch = none
   for position, mapping in ended.mappings {
@@ -101,11 +127,36 @@ pub fn Pager.exit(edit self, process: ProcessId) -> Bool {
     @libraries.leave(mapping.library, mapping.base, proof_only(MappingId { process, position }))
   }
 
+  prove every other: ProcessId { other == process or @is_unchanged_for(other, old self) } by {
+    sees_same(self, old self, other)
+  }
+
   true
 }
 
 // Puts a library in a process at any address, without touching any of its pages.
 pub fn Pager.map(edit self, process: ProcessId, library: LibraryId, base: u64) fails MapError {
+  spec listed = (old @libraries).all.at(library).image.value
+  spec size = listed.page_count << listed.page_bits
+  claim if (old @libraries).all.has(library) {
+    succeeds == (base + size < 1 << 64 and (old self).has_room(process, base, size))
+  }
+
+  claim if fails { identical(self, old self) }
+  claim if succeeds { (old @libraries).all.has(library) and @is_running(process) }
+  claim if succeeds {
+    every address: u64 {
+      @byte_at(process, address)
+        == if base <= address < base + size {
+          listed.loaded_byte(base, address - base)
+        } else {
+          (old self).byte_at(process, address)
+        }
+    }
+  }
+
+  claim @changes_only(process, old self) and @usage() == (old self).usage()
+
   owner = @processes.all.get(process) else fail :no_such_process
   position = @libraries.all.position_of(library)
   image = @libraries.at(position).image
@@ -190,9 +241,15 @@ fn Pager.look_up_pointer(edit self, process: ProcessId, address: u64) -> u64 fai
 // Writes to a process's memory. It gets a private copy of each of those pages, even one whose bytes
 // don't change. If this fails, nothing is written.
 pub fn Pager.write(edit self, process: ProcessId, address: u64, bytes: [u8]) fails Fault {
+  claim succeeds == (old self).can_read(process, address, bytes.size)
+  claim if fails { @has_same_tables(old self) }
+  claim if succeeds { @has_written(process, address, bytes, old self) }
+
   if not @processes.all.has(process) { fail :no_such_process }
   var checked = 0
   while checked < bytes.size {
+    invariant @has_same_tables(old self) and (old self).can_read(process, address, checked)
+
     next = address + u64(checked)
     page = @touch(process, next)
     proof shows_page(self, process, page)
@@ -201,6 +258,8 @@ pub fn Pager.write(edit self, process: ProcessId, address: u64, bytes: [u8]) fai
 
   var done = 0
   while done < bytes.size {
+    invariant 0 <= done <= bytes.size and @has_written(process, address, bytes[..done], old self)
+
     done += @write_in_page(process, address + u64(done), bytes[done..])
   }
 }
@@ -208,6 +267,9 @@ pub fn Pager.write(edit self, process: ProcessId, address: u64, bytes: [u8]) fai
 // Drops the fixed page at an address from every process that shares it, and returns whether there
 // was one. It's fixed again when it's next touched. A page that was written to is never dropped.
 pub fn Pager.drop_page(edit self, process: ProcessId, address: u64) -> Bool fails Fault {
+  claim @has_same_tables(old self)
+  claim @usage().fixed_pages == (old self).usage().fixed_pages - Int(succeeds and result)
+
   @last_touch = none
   owner = @processes.all.get(process) else fail :no_such_process
   mapping = owner.mappings[owner.find_mapping(address) else fail :unmapped(address)]
@@ -217,6 +279,8 @@ pub fn Pager.drop_page(edit self, process: ProcessId, address: u64) -> Bool fail
 
 // Drops every page that can be fixed again, as a system does when it's short of memory.
 pub fn Pager.drop_fixed_pages(edit self) {
+  claim @has_same_tables(old self) and @usage().fixed_pages == 0
+
   @last_touch = none
   @libraries.drop_all()
 }
@@ -311,25 +375,35 @@ inline fn Pager.bytes_from(self, page: Page, address: u64) -> [u8] {
 // Writes as many of the bytes as fit in one page, and returns how many that is.
 fn Pager.write_in_page(edit self, process: ProcessId, address: u64, bytes: [u8]) -> Size
     fails Fault {
+  proved require bytes.size > 0 and @can_read(process, address, 1)
+  claim succeeds and 0 < result <= bytes.size
+  claim if succeeds { @has_written(process, address, bytes[..result], old self) }
+
   page = @touch(process, address)
   proof shows_page(self, process, page)
   frame = if page.store is :private { page.start } else { @make_private(process, page) }
   offset = Int(address - page.address)
   size = min(bytes.size, page.size - offset)
+  spec before = self
+  spec private = Page { ..page, store: :private, start: frame }
+  prove every other: ProcessId { @is_unchanged_for(other, old self) } and @keeps_libraries(old self)
+  proof shows_page(before, process, private)
   @processes.write(frame, offset, bytes[..size])
+  proof shows_page(self, process, private)
+  proof changes_one_page(self, before, process, page.address, before.processes.frames.owners[frame])
   size
 }
 
 // Gives a process its own copy of a page that it shares.
-fn Pager.make_private(edit self, process: ProcessId, page: Page) -> Frame fails Fault {
+fn Pager.make_private(edit self, process: ProcessId, page: Page) -> Frame {
   proved require is_current(@libraries, @processes, process, page) and page.store is not :private
-  claim succeeds
-    and @processes.frames.owners.has(result)
-    and @processes.frames.contents(result).size == page.size
   claim @last_touch is none
+    and is_current(@libraries, @processes, process, Page { ..page, store: :private, start: result })
+  claim identical(@libraries, old @libraries)
+  claim every other: ProcessId { @is_unchanged_for(other, old self) }
 
   owner = @processes.all.at(process)
-  position = owner.find_mapping(page.address) else fail :unmapped(page.address)
+  position = owner.find_mapping(page.address) else panic("the page was just looked up")
   proof page_is_mapped(self, MappingId { process, position }, page.address)
   number = owner.mappings[position].page_number(page.address)
   library = owner.mappings[position].library
@@ -340,7 +414,14 @@ fn Pager.make_private(edit self, process: ProcessId, page: Page) -> Frame fails 
   }
 
   @last_touch = none
-  @processes.copy_page(PageId { mapping: MappingId { process, position }, number }, shared)
+  id = PageId { mapping: MappingId { process, position }, number }
+  frame = @processes.copy_page(id, shared)
+  proof shows_page(old self, process, page)
+  prove @processes.frames.contents(frame) == (old self).bytes_of(page)
+  prove is_current(@libraries, @processes, process, Page { ..page, store: :private, start: frame })
+  proof shows_page(self, process, Page { ..page, store: :private, start: frame })
+  proof changes_one_page(self, old self, process, page.address, id)
+  frame
 }
 
 fn page_of(mapping: Mapping, number: Size, store: Store, start: Size) -> Page {
@@ -372,6 +453,50 @@ pub spec fn Pager.shows(self, process: ProcessId, address: Int, bytes: [u8]) -> 
 // same in both.
 pub spec fn Pager.has_same_tables(self, other: Pager) -> Bool {
   identical(@processes, other.processes) and identical(@libraries.all, other.libraries.all)
+}
+
+// Whether a process sees all that it did before, and is running if it was.
+pub spec fn Pager.is_unchanged_for(self, process: ProcessId, before: Pager) -> Bool {
+  @is_running(process) == before.is_running(process) and every address: u64 {
+    @byte_at(process, address) == before.byte_at(process, address)
+  }
+}
+
+// Whether no library has changed, and no other process could tell that anything has.
+pub spec fn Pager.changes_only(self, process: ProcessId, before: Pager) -> Bool {
+  @keeps_libraries(before)
+    and every other: ProcessId { other == process or @is_unchanged_for(other, before) }
+}
+
+// Whether a process sees these bytes at an address, and nothing else has changed for anybody.
+pub spec fn Pager.has_written(
+  self,
+  process: ProcessId,
+  address: Int,
+  bytes: [u8],
+  before: Pager,
+) -> Bool {
+  @changes_only(process, before) and @is_running(process) and every at: u64 {
+    @byte_at(process, at)
+      == if address <= at < address + bytes.size {
+        Int(bytes[at - address])
+      } else {
+        before.byte_at(process, at)
+      }
+  }
+}
+
+pub spec fn Pager.has_library(self, id: LibraryId, image: Image) -> Bool {
+  @libraries.all.get(id) is some(library) and identical(library.image.value, image)
+}
+
+pub spec fn Pager.keeps_libraries(self, before: Pager) -> Bool {
+  @libraries.keeps_libraries(before.libraries)
+}
+
+// Whether a process is running, and has no library in the way of one at `base`.
+pub spec fn Pager.has_room(self, process: ProcessId, base: Int, size: Int) -> Bool {
+  @processes.all.get(process) is some(owner) and owner.has_room(base, base + size)
 }
 
 spec fn Page.has(self, address: Int) -> Bool { @address <= address < @address + @size }
@@ -458,4 +583,88 @@ proof fn page_is_mapped(pager: Pager, user: MappingId, address: u64) {
   prove 0 <= number < image.page_count
   prove frame_of(pager.processes.all, PageId { mapping: user, number: Size(number) })
     == mapping.written.get(number)
+}
+
+// A byte only depends on its mapping, its library and any private copy of its page.
+proof fn same_byte(after: Pager, before: Pager, process: ProcessId, address: u64) {
+  require after.keeps_libraries(before), after.is_running(process) == before.is_running(process)
+  require every position: Size {
+    seat_of(after.processes.all, MappingId { process, position })
+      == seat_of(before.processes.all, MappingId { process, position })
+  }
+
+  require if before.processes.page_at(process, address) is some(page) {
+    after.processes.private_page(page) == before.processes.private_page(page)
+  }
+
+  claim after.byte_at(process, address) == before.byte_at(process, address)
+
+  if after.processes.all.get(process) is some(owner)
+      and owner.mapping_at(address) is some(position) {
+    page_is_mapped(after, MappingId { process, position: Size(position) }, address)
+    prove seat_of(before.processes.all, MappingId { process, position: Size(position) })
+      == owner.mappings[position].seat()
+    page_is_mapped(before, MappingId { process, position: Size(position) }, address)
+  }
+
+  if before.processes.all.get(process) is some(owner)
+      and owner.mapping_at(address) is some(position) {
+    page_is_mapped(before, MappingId { process, position: Size(position) }, address)
+    prove seat_of(after.processes.all, MappingId { process, position: Size(position) })
+      == owner.mappings[position].seat()
+    page_is_mapped(after, MappingId { process, position: Size(position) }, address)
+  }
+}
+
+proof fn sees_same(after: Pager, before: Pager, process: ProcessId) {
+  require after.keeps_libraries(before)
+  require identical(after.processes.all.get(process), before.processes.all.get(process))
+  require every frame: Frame {
+    if after.processes.frames.owners.has(frame) {
+      after.processes.frames.contents(frame) == before.processes.frames.contents(frame)
+    }
+  }
+
+  claim after.is_unchanged_for(process, before)
+
+  prove every address: u64 {
+    after.byte_at(process, address) == before.byte_at(process, address)
+  } by {
+    same_byte(after, before, process, address)
+  }
+}
+
+// A change to one private page can only be seen by its process, at that page's addresses.
+proof fn changes_one_page(
+  after: Pager,
+  before: Pager,
+  process: ProcessId,
+  start: u64,
+  page: PageId,
+) {
+  spec seat = seat_of(before.processes.all, page.mapping)
+
+  require after.keeps_libraries(before), after.processes.keeps_layout(before.processes)
+  require page.mapping.process == process
+    and seat is some(s)
+    and start == s.base + (page.number << s.page_bits)
+  require every other: PageId {
+    other == page or after.processes.private_page(other) == before.processes.private_page(other)
+  }
+
+  claim every other: ProcessId { other == process or after.is_unchanged_for(other, before) }
+  claim every address: u64 {
+    (seat is some(s) and start <= address < start + (1 << s.page_bits))
+      or after.byte_at(process, address) == before.byte_at(process, address)
+  } by {
+    same_byte(after, before, process, address)
+  }
+
+  prove every other: ProcessId { other == process or after.is_unchanged_for(other, before) } by {
+    prove every address: u64 {
+      after.byte_at(other, address) == before.byte_at(other, address)
+    } by {
+      same_byte(after, before, other, address)
+    }
+  }
 }
