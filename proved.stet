@@ -3,7 +3,10 @@
 import idmap { Id }
 import ./src/frames { Frames }
 import ./src/image { Image, Pointer }
+import ./src/libraries { LibraryId }
+import ./src/pager { Pager }
 import ./src/placement { FixedPage, Placement }
+import ./src/process { ProcessId }
 
 pub type Event = touch(Size) | drop(Size) | drop_all
 
@@ -50,4 +53,60 @@ test "the law holds for a real image" (history: List<Event>) {
   })
 
   for page in 0..4 { expect on_demand_matches_load(image, 0x7001, nearby, page) }
+}
+
+// Any call that can change a pager, for any of its processes.
+pub type Call =
+  | add_library(Image)
+  | spawn
+  | exit(ProcessId)
+  | map(ProcessId, LibraryId, u64)
+  | read(ProcessId, u64, Size)
+  | read_pointer(ProcessId, u64)
+  | write(ProcessId, u64, List<u8>)
+  | drop_page(ProcessId, u64)
+  | drop_fixed_pages
+
+// The same law for the pager that users call, whatever it held before. A process maps an image that
+// can be loaded, and then anybody makes any calls. As long as it's running, each byte that it reads
+// is the one that it last wrote there, or else the one that loading gives.
+pub fn pager_matches_load(
+  take pager: Pager,
+  image: Image,
+  base: u64,
+  history: [Call],
+  offset: Size,
+) -> Bool {
+  require offset < image.size()
+  claim result
+
+  loaded = image.load(base) catch _ { return true }
+  library = pager.add_library("library", image)
+  process = pager.spawn("app")
+  pager.map(process, library, base) catch _ { return false }
+  watched = base + u64(offset)
+  var expected = loaded[offset]
+  for call in history {
+    invariant pager.is_running(process) and pager.byte_at(process, watched) == Int(expected)
+
+    match call {
+      :add_library(other) => _ = pager.add_library("other", other)
+      :spawn => _ = pager.spawn("other")
+      :exit(caller) => if caller != process { _ = pager.exit(caller) }
+      :map(caller, other, address) => pager.map(caller, other, address) catch _ {}
+      :read(caller, address, size) => _ = pager.read(caller, address, size) catch _ { continue }
+      :read_pointer(caller, address) => _ = pager.read_pointer(caller, address) catch _ { continue }
+      :write(caller, address, bytes) => {
+        pager.write(caller, address, bytes) catch _ { continue }
+        if caller == process and address <= watched and watched - address < bytes.size {
+          expected = bytes[Int(watched - address)]
+        }
+      }
+      :drop_page(caller, address) => _ = pager.drop_page(caller, address) catch _ { continue }
+      :drop_fixed_pages => pager.drop_fixed_pages()
+    }
+  }
+
+  seen = pager.read(process, watched, 1) catch _ { return false }
+  seen == [expected]
 }

@@ -164,6 +164,10 @@ pub fn Image.load(self, base: u64) -> List<u8> fails BaseTooHigh | BrokenChain {
       and every page in 0..@page_count { @holds_page(result, base, page) }
   }
 
+  claim if succeeds {
+    every offset, byte in result { @loaded_byte(base, offset) == Int(byte) }
+  }
+
   if not @fits_at(base) { fail BaseTooHigh { base } }
   var memory = List<u8>()
   memory.reserve(@size())
@@ -172,6 +176,10 @@ pub fn Image.load(self, base: u64) -> List<u8> fails BaseTooHigh | BrokenChain {
     invariant every done in 0..page { @holds_page(memory, base, done) }
 
     @append_fixed(page, base, edit memory)
+  }
+
+  prove every offset, byte in memory { @loaded_byte(base, offset) == Int(byte) } by {
+    prove @holds_page(memory, base, offset >> @page_bits)
   }
 
   memory
