@@ -1,0 +1,239 @@
+// What it means for a list of pointers to be threaded through some contents, for the claims of
+// threading.stet and of Image.build.
+
+import ./image { PageBits, Pointer }
+
+// Whether each pointer is good by itself, and no two share a byte.
+pub spec fn can_thread(pointers: [Pointer], page_bits: PageBits, size: Int) -> Bool {
+  (every pointer in pointers { fits(pointer, page_bits, size) }) and every j, later in pointers {
+    every i in 0..j {
+      pointers[i].offset + 8 <= later.offset or later.offset + 8 <= pointers[i].offset
+    }
+  }
+}
+
+pub spec fn fits(pointer: Pointer, page_bits: PageBits, size: Int) -> Bool {
+  0 <= pointer.offset <= size - 8
+    and pointer.offset >> page_bits == (pointer.offset + 7) >> page_bits
+    and 0 <= pointer.target <= size
+    and pointer.target < 1 << 48
+}
+
+// Whether each slot has its target, and the index and the distances lead through each page's slots
+// in order. The slots after `last` aren't linked yet.
+pub spec fn is_threaded(
+  pointers: [Pointer],
+  page_bits: PageBits,
+  contents: [u8],
+  index: [u16],
+  last: Int,
+) -> Bool {
+  (every pointer in pointers {
+    slot_at(contents, pointer.offset) / 0x1_0000 == pointer.target
+      and leads_on(
+        pointers,
+        page_bits,
+        pointer.offset,
+        slot_at(contents, pointer.offset) % 0x1_0000,
+        last,
+      )
+  }) and every page, first in index { starts_chain(pointers, page_bits, page, first, last) }
+}
+
+// Whether the next slot of the page is this far from one, or there's none and the distance is 0.
+pub spec fn leads_on(
+  pointers: [Pointer],
+  page_bits: PageBits,
+  offset: Int,
+  distance: Int,
+  last: Int,
+) -> Bool {
+  if distance == 0 {
+    return every other in pointers {
+      if offset < other.offset <= last { other.offset >> page_bits != offset >> page_bits }
+    }
+  }
+
+  next = offset + distance
+  next <= last
+    and has_slot(pointers, next)
+    and next >> page_bits == offset >> page_bits
+    and every other in pointers { not offset < other.offset < next }
+}
+
+// Whether this is the right index entry for a page.
+pub spec fn starts_chain(
+  pointers: [Pointer],
+  page_bits: PageBits,
+  page: Int,
+  first: Int,
+  last: Int,
+) -> Bool {
+  if first == 0xffff {
+    return every other in pointers {
+      if other.offset <= last { other.offset >> page_bits != page }
+    }
+  }
+
+  offset = (page << page_bits) + first
+  offset <= last
+    and has_slot(pointers, offset)
+    and offset >> page_bits == page
+    and every other in pointers {
+      if other.offset < offset { other.offset >> page_bits != page }
+    }
+}
+
+pub spec fn changes_only_slots(pointers: [Pointer], before: [u8], after: [u8]) -> Bool {
+  after.size == before.size and every at in 0..after.size {
+    after[at] == before[at] or any pointer in pointers { pointer.offset <= at < pointer.offset + 8 }
+  }
+}
+
+pub spec fn has_slot(pointers: [Pointer], offset: Int) -> Bool {
+  any pointer in pointers { pointer.offset == offset }
+}
+
+pub spec fn slot_at(contents: [u8], offset: Int) -> Int {
+  if 0 <= offset <= contents.size - 8 { contents.load_le64(offset) } else { 0 }
+}
+
+// A pointer that's before all the others of its page can be put at the start of that page's chain.
+pub proof fn add_in_front(
+  rest: [Pointer],
+  pointer: Pointer,
+  page_bits: PageBits,
+  before: [u8],
+  index_before: [u16],
+  after: [u8],
+  index: [u16],
+) {
+  spec page = pointer.offset >> page_bits
+  spec offset = pointer.offset - (page << page_bits)
+  spec next = index_before[page]
+  spec all = [pointer] + rest
+
+  require can_thread(rest, page_bits, before.size), fits(pointer, page_bits, before.size)
+  require is_threaded(rest, page_bits, before, index_before, before.size)
+  require 0 <= page < index_before.size, next == 0xffff or next >= offset + 8
+  require index.size == index_before.size,
+    every other, first in index {
+      first == if other == page { offset } else { index_before[other] }
+    }
+
+  require after.size == before.size,
+    every at in 0..after.size {
+      after[at] == before[at] or pointer.offset <= at < pointer.offset + 8
+    }
+
+  require slot_at(after, pointer.offset) / 0x1_0000 == pointer.target
+  require slot_at(after, pointer.offset) % 0x1_0000
+    == if next == 0xffff { 0 } else { next - offset }
+
+  claim can_thread(all, page_bits, after.size)
+  claim is_threaded(all, page_bits, after, index, after.size)
+
+  prove starts_chain(rest, page_bits, page, next, before.size)
+  prove every other in rest {
+    if other.offset >> page_bits == page { other.offset >= pointer.offset + 8 }
+  }
+
+  prove every other in rest {
+    other.offset >= pointer.offset + 8 or other.offset + 8 <= pointer.offset
+  }
+
+  prove every other in rest {
+    slot_at(after, other.offset) == slot_at(before, other.offset)
+  }
+
+  prove every other in rest { has_slot(all, other.offset) }
+  prove has_slot(all, pointer.offset)
+  prove leads_on(
+    all,
+    page_bits,
+    pointer.offset,
+    slot_at(after, pointer.offset) % 0x1_0000,
+    after.size,
+  )
+  prove every other in rest {
+    leads_on(all, page_bits, other.offset, slot_at(before, other.offset) % 0x1_0000, after.size)
+  }
+
+  prove every other, first in index { starts_chain(all, page_bits, other, first, after.size) }
+}
+
+// The next slot in order can be linked from the one before it, or from the index if it's the first
+// of its page.
+pub proof fn add_at_end(
+  pointers: [Pointer],
+  previous: Int,
+  slot: Int,
+  page_bits: PageBits,
+  before: [u8],
+  index_before: [u16],
+  after: [u8],
+  index: [u16],
+) {
+  spec page = slot >> page_bits
+  spec is_first = previous < 0 or previous >> page_bits != page
+
+  require can_thread(pointers, page_bits, before.size)
+  require is_threaded(pointers, page_bits, before, index_before, previous)
+  require previous < 0 or has_slot(pointers, previous), previous < slot, has_slot(pointers, slot)
+  require every pointer in pointers { not previous < pointer.offset < slot }
+  require index.size == index_before.size,
+    every other, first in index {
+      first
+        == if is_first and other == page { slot - (page << page_bits) } else { index_before[other] }
+    }
+
+  require after.size == before.size,
+    every at in 0..after.size {
+      after[at] == before[at] or (not is_first and previous <= at < previous + 2)
+    }
+
+  require is_first or after.le16(previous) == slot - previous
+
+  claim is_threaded(pointers, page_bits, after, index, slot)
+
+  prove every pointer in pointers {
+    slot_at(after, pointer.offset) / 0x1_0000 == pointer.target
+      and slot_at(after, pointer.offset) % 0x1_0000
+        == if not is_first and pointer.offset == previous {
+          slot - previous
+        } else {
+          slot_at(before, pointer.offset) % 0x1_0000
+        }
+  }
+
+  prove every pointer in pointers {
+    leads_on(pointers, page_bits, pointer.offset, slot_at(after, pointer.offset) % 0x1_0000, slot)
+  }
+
+  prove every other, first in index { starts_chain(pointers, page_bits, other, first, slot) }
+}
+
+pub proof fn order_is_ignored(
+  a: [Pointer],
+  b: [Pointer],
+  page_bits: PageBits,
+  contents: [u8],
+  index: [u16],
+) {
+  require is_permutation(a, b), is_threaded(a, page_bits, contents, index, contents.size)
+  claim is_threaded(b, page_bits, contents, index, contents.size)
+
+  prove every pointer in a { b.has(pointer) and has_slot(b, pointer.offset) }
+  prove every pointer in b { a.has(pointer) }
+  prove every pointer in a {
+    leads_on(
+      b,
+      page_bits,
+      pointer.offset,
+      slot_at(contents, pointer.offset) % 0x1_0000,
+      contents.size,
+    )
+  }
+
+  prove every page, first in index { starts_chain(b, page_bits, page, first, contents.size) }
+}
