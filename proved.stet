@@ -8,6 +8,36 @@ import ./src/pager { Pager }
 import ./src/placement { FixedPage, Placement }
 import ./src/process { ProcessId }
 
+// An image that's built, saved, opened and loaded has the base plus the target at each pointer that
+// was listed, and the contents everywhere else. It loads at any base where it fits.
+pub fn load_undoes_build(
+  contents: [u8],
+  pointers: [Pointer],
+  page_size: Int,
+  base: u64,
+) -> ProofOnly<Bool> {
+  claim result
+
+  built = Image.build(contents, pointers, page_size) catch _ { return proof_only(true) }
+  opened = Image.open(built.bytes) catch _ { return proof_only(false) }
+  memory = opened.load(base) catch _ { return proof_only(base + opened.size() >= 1 << 64) }
+  prove every pointer in pointers { memory.le64(pointer.offset) == base + pointer.target } by {
+    prove every k in 0..8 {
+      memory[pointer.offset + k] == ((base + pointer.target) >> (8 * k)) % 256
+    }
+  }
+
+  proof_only(
+    memory.size == contents.size.round_up(page_size)
+      and (every pointer in pointers { memory.le64(pointer.offset) == base + pointer.target })
+      and every at,
+    byte in memory {
+      byte == (contents.get(at) else 0)
+        or any pointer in pointers { pointer.offset <= at < pointer.offset + 8 }
+    },
+  )
+}
+
 pub type Event = touch(Size) | drop(Size) | drop_all
 
 // A page that's fixed on demand is identical to one that's fixed at load time, whatever was touched

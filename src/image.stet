@@ -11,7 +11,10 @@
 
 must not panic
 
+part proofs/image
+
 import ./chain { Flaw }
+import ./threaded { can_thread, relocated_byte }
 import ./threading
 
 const magic = "FIX1"
@@ -27,6 +30,7 @@ pub type Image {
   internal readonly page_bits: PageBits,
   pub readonly page_count: Size,
 } where bytes.size == (page_count << page_bits) + 2 * page_count + trailer_size
+  claim has_trailer(@bytes, @page_bits, @page_count)
 
 // The eight bytes at `offset` point to `target`. Both count from the start of the image.
 pub data Pointer { offset: Int, target: Int }
@@ -91,16 +95,32 @@ BaseTooHigh is Shown {
 // contents.
 pub fn Image.build(take contents: List<u8>, pointers: [Pointer], page_size: Int = 4096) -> Image
     fails BuildError {
+  claim terminates
+  claim succeeds == any bits in 3..=16 {
+    page_size == 1 << bits and can_thread(pointers, PageBits(bits), contents.size)
+  }
+
+  claim if succeeds {
+    page_size == 1 << result.page_bits and result.page_count == contents.size.ceil_div(page_size)
+  }
+
+  claim if succeeds { result.is_sound() and result.relocates(contents, pointers) }
+
+  spec original = contents
   page_bits = bits_of_page_size(page_size) else fail :bad_page_size(page_size)
   page_count = contents.size.ceil_div(page_size)
   make_room(edit contents, (page_count << page_bits) + 2 * page_count + trailer_size)
   index = threading.thread(pointers, page_bits, page_count, edit contents)
+  spec chained = contents
   contents.grow_to(page_count << page_bits, 0)
   contents.put_le16s(index, first => first)
   contents.put_le64(u64(page_count))
   contents.push(u8(page_bits))
   contents.extend(magic)
-  Image { bytes: contents, page_bits, page_count }
+  image = Image { bytes: contents, page_bits, page_count }
+  prove every page, first in index { image.index_entry(page) == first }
+  proof loads_as_listed(image, original, pointers, chained, index)
+  image
 }
 
 // Lets a list grow to exactly `size` bytes, where by itself it would double its memory. A large one
@@ -118,11 +138,18 @@ fn make_room(edit bytes: List<u8>, size: Int) {
 }
 
 fn bits_of_page_size(size: Int) -> PageBits? {
+  claim every bits in 3..=16 { (result == bits) == (size == 1 << bits) }
+
   if size > 0 and size.is_power_of_two() { PageBits.of(size.trailing_zeros()) } else { none }
 }
 
 // Reads back an image's `bytes`. This looks at no page, so it doesn't notice a broken chain.
 pub fn Image.open(take bytes: List<u8>) -> Image fails OpenError {
+  claim if succeeds { result.bytes == bytes }
+  claim every image: Image {
+    if image.bytes == bytes { succeeds and result == image }
+  }
+
   trailer = bytes.size - trailer_size
   if trailer < 0 or not bytes.ends_with(magic) { fail :not_an_image }
   page_bits = PageBits.of(bytes[trailer + 8]) else fail :bad_page_size
@@ -299,4 +326,21 @@ spec fn Image.index_entry(self, page: Int) -> Int {
   if not 0 <= page < @page_count { return 0xffff }
   at = (@page_count << @page_bits) + 2 * page
   @bytes[at] + 256 * @bytes[at + 1]
+}
+
+spec fn has_trailer(bytes: [u8], page_bits: Int, page_count: Int) -> Bool {
+  at = bytes.size - 13
+  at >= 0
+    and bytes.load_le64(at) == page_count
+    and bytes[at + 8] == page_bits
+    and bytes[at + 9..] == "FIX1"
+}
+
+// Whether loading the image, at any base, gives what a loader with a list of pointers would.
+pub spec fn Image.relocates(self, contents: [u8], pointers: [Pointer]) -> Bool {
+  every base: u64 {
+    every at in 0..@page_count << @page_bits {
+      @loaded_byte(base, at) == relocated_byte(contents, pointers, base, at)
+    }
+  }
 }

@@ -1,7 +1,17 @@
 // What it means for a list of pointers to be threaded through some contents, for the claims of
 // threading.stet and of Image.build.
 
+import ./chain
 import ./image { PageBits, Pointer }
+
+// What a classic loader, which has the list of pointers, puts at an offset. Padding is zero.
+pub spec fn relocated_byte(contents: [u8], pointers: [Pointer], base: Int, at: Int) -> Int {
+  if pointers.first_where(pointer => pointer.offset <= at < pointer.offset + 8) is some(pointer) {
+    return ((base + pointer.target) >> (8 * (at - pointer.offset))) % 256
+  }
+
+  contents.get(at) else 0
+}
 
 // Whether each pointer is good by itself, and no two share a byte.
 pub spec fn can_thread(pointers: [Pointer], page_bits: PageBits, size: Int) -> Bool {
@@ -236,4 +246,69 @@ pub proof fn order_is_ignored(
   }
 
   prove every page, first in index { starts_chain(b, page_bits, page, first, contents.size) }
+}
+
+// From any of a page's slots, its chain is sound and has just the pointers from there on.
+pub proof fn chain_has_pointers(
+  contents: [u8],
+  pointers: [Pointer],
+  page_bits: PageBits,
+  chained: [u8],
+  index: [u16],
+  page: Int,
+  stored: [u8],
+  slot: Int,
+  image_size: Int,
+  base: Int,
+  offset: Int,
+) {
+  spec start = page << page_bits
+
+  require can_thread(pointers, page_bits, contents.size), contents.size <= image_size
+  require changes_only_slots(pointers, contents, chained)
+  require is_threaded(pointers, page_bits, chained, index, chained.size)
+  require page >= 0,
+    stored.size == 1 << page_bits,
+    every i, byte in stored { byte == (chained.get(start + i) else 0) }
+  require 0 <= slot < stored.size, has_slot(pointers, start + slot), 0 <= offset < stored.size
+  decreases stored.size - slot
+
+  claim chain.is_sound(stored, slot, image_size)
+  claim chain.fixed_byte(stored, slot, base, offset)
+    == if offset < slot {
+      stored[offset]
+    } else {
+      relocated_byte(contents, pointers, base, start + offset)
+    }
+
+  if pointers.first_where(pointer => pointer.offset == start + slot) is some(pointer) {
+    distance = slot_at(chained, pointer.offset) % 0x1_0000
+    prove pointer.offset >> page_bits == page and slot + 8 <= stored.size
+    prove stored.load_le64(slot) == slot_at(chained, pointer.offset)
+    prove leads_on(pointers, page_bits, pointer.offset, distance, chained.size)
+    prove every other in pointers {
+      other == pointer or other.offset + 8 <= pointer.offset or pointer.offset + 8 <= other.offset
+    }
+
+    prove every other in pointers {
+      if other.offset <= start + offset < other.offset + 8 { other.offset >> page_bits == page }
+    }
+
+    if distance != 0 {
+      prove distance >= 8 and slot + distance < stored.size
+      chain_has_pointers(
+        contents,
+        pointers,
+        page_bits,
+        chained,
+        index,
+        page,
+        stored,
+        slot + distance,
+        image_size,
+        base,
+        offset,
+      )
+    }
+  }
 }
