@@ -1,5 +1,7 @@
 // A pager's libraries, and the fixed pages that its processes share.
 
+must only panic explicitly
+
 import idmap { Id, IdMap }
 import ./frames { Frame, Frames }
 import ./image { BrokenChain, Image }
@@ -73,7 +75,11 @@ pub fn Libraries.add(edit self, name: Str, take image: Image) -> LibraryId {
   @all.add(Library { name, image: Frozen.of(image) })
 }
 
-pub inline fn Libraries.at(self, library: Size) -> read Library { @all.values[library] }
+pub inline fn Libraries.at(self, library: Size) -> read Library {
+  proved require library < @all.values.size
+
+  @all.values[library]
+}
 
 // Adds a user to a library's placement at a base, which is made if it's the first.
 pub fn Libraries.join(
@@ -112,7 +118,7 @@ pub fn Libraries.leave(edit self, library: Size, base: u64, user: ProofOnly<Mapp
 
   @seats = proof_only(@seats.without(user))
   edit by_base = @all.at(@all.id_at(library)).placements
-  edit shared = by_base.get(base) else panic("a mapping's placement is in its library")
+  edit shared = by_base.get(base) else never
   shared.users -= 1
   if shared.users == 0 {
     placement = shared.placement
@@ -143,7 +149,13 @@ pub inline fn Libraries.page_in(
   @placements.at(placement).page_in(page, edit @frames)
 }
 
-pub fn Libraries.drop_page(edit self, placement: PlacementId, page: Size) -> Bool {
+pub fn Libraries.drop_page(
+  edit self,
+  placement: PlacementId,
+  page: Size,
+  user: ProofOnly<MappingId>,
+) -> Bool {
+  proved require @seats.get(user) is some(seat) and seat.placement == placement
   claim identical(@seats, old @seats) and identical(@all, old @all)
   claim @frames.used_count == old @frames.used_count - Int(result)
 

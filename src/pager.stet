@@ -1,5 +1,7 @@
 // Libraries, and the processes that have them in their address spaces.
 
+must only panic explicitly
+
 part proofs/pager
 
 import ./cache
@@ -160,11 +162,14 @@ pub fn Pager.map(edit self, process: ProcessId, library: LibraryId, base: u64) f
   claim @changes_only(process, old self) and @usage() == (old self).usage()
 
   owner = @processes.all.get(process) else fail :no_such_process
+  if not @libraries.all.has(library) { panic("the library is from another pager") }
   position = @libraries.all.position_of(library)
   image = @libraries.at(position).image
   if not image.fits_at(base) { fail :base_too_high }
   (end, page_bits) = (base + u64(image.size()), image.page_bits)
   if owner.find_overlap(base, end) is some(other) {
+    prove @libraries.seats.get(MappingId { process, position: other })
+      == owner.mappings[other].seat()
     fail :overlaps(@libraries.at(owner.mappings[other].library).name)
   }
 
@@ -175,6 +180,7 @@ pub fn Pager.map(edit self, process: ProcessId, library: LibraryId, base: u64) f
 
 // Reads a process's memory, and fixes whichever of those pages aren't in memory yet.
 pub fn Pager.read(edit self, process: ProcessId, address: u64, size: Size) -> List<u8> fails Fault {
+  claim terminates
   claim @has_same_tables(old self)
   claim succeeds == (old self).can_read(process, address, size)
   claim if succeeds {
@@ -198,6 +204,7 @@ pub fn Pager.read(edit self, process: ProcessId, address: u64, size: Size) -> Li
 
 // Reads the eight bytes at an address as a pointer.
 pub inline fn Pager.read_pointer(edit self, process: ProcessId, address: u64) -> u64 fails Fault {
+  claim terminates
   claim @has_same_tables(old self)
   claim succeeds == (old self).can_read(process, address, 8)
   claim if succeeds { (old self).shows(process, address, result.le_bytes()) }
@@ -243,6 +250,7 @@ fn Pager.look_up_pointer(edit self, process: ProcessId, address: u64) -> u64 fai
 // Writes to a process's memory. It gets a private copy of each of those pages, even one whose bytes
 // don't change. If this fails, nothing is written.
 pub fn Pager.write(edit self, process: ProcessId, address: u64, bytes: [u8]) fails Fault {
+  claim terminates
   claim succeeds == (old self).can_read(process, address, bytes.size)
   claim if fails { @has_same_tables(old self) }
   claim if succeeds { @has_written(process, address, bytes, old self) }
@@ -274,9 +282,12 @@ pub fn Pager.drop_page(edit self, process: ProcessId, address: u64) -> Bool fail
 
   @last_touch = none
   owner = @processes.all.get(process) else fail :no_such_process
-  mapping = owner.mappings[owner.find_mapping(address) else fail :unmapped(address)]
+  position = owner.find_mapping(address) else fail :unmapped(address)
+  mapping = owner.mappings[position]
+  user: ProofOnly<MappingId> = proof_only(MappingId { process, position })
+  proof page_is_mapped(self, user, address)
   number = mapping.page_number(address)
-  not mapping.written.has(number) and @libraries.drop_page(mapping.placement, number)
+  not mapping.written.has(number) and @libraries.drop_page(mapping.placement, number, user)
 }
 
 // Drops every page that can be fixed again, as a system does when it's short of memory.
@@ -295,7 +306,9 @@ pub fn Pager.usage(self) -> Usage {
 pub fn Pager.report(self) -> Report {
   var users = List.filled(@libraries.all.size(), List<(User, List<Size>)>())
   for position, process in @processes.all.values {
-    for mapping in process.mappings {
+    for k, mapping in process.mappings {
+      prove @libraries.seats.get(MappingId { process: @processes.all.id_at(position), position: k })
+        == mapping.seat()
       user = User {
         process: @processes.all.id_at(position),
         name: process.name,
@@ -405,7 +418,7 @@ fn Pager.make_private(edit self, process: ProcessId, page: Page) -> Frame {
   claim every other: ProcessId { @is_unchanged_for(other, old self) }
 
   owner = @processes.all.at(process)
-  position = owner.find_mapping(page.address) else panic("the page was just looked up")
+  position = owner.find_mapping(page.address) else never
   proof page_is_mapped(self, MappingId { process, position }, page.address)
   number = owner.mappings[position].page_number(page.address)
   library = owner.mappings[position].library
@@ -427,6 +440,8 @@ fn Pager.make_private(edit self, process: ProcessId, page: Page) -> Frame {
 }
 
 fn page_of(mapping: Mapping, number: Size, store: Store, start: Size) -> Page {
+  proved require number << mapping.page_bits <= min(mapping.end - mapping.base, 1 << 56)
+
   Page {
     address: mapping.base + u64(number << mapping.page_bits),
     size: 1 << mapping.page_bits,
