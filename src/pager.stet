@@ -2,16 +2,16 @@
 
 must only panic explicitly
 
-part proofs/pager
+part reporting, proofs/pager
 
 import ./cache
 import ./frames { Frame }
 import ./image { BrokenChain, Image }
 import ./libraries { Libraries, LibraryId }
 import ./memory
-import ./process { Mapping, MappingId, ProcessId }
+import ./process { Mapping, MappingId, ProcessId, Seat }
 import ./processes { PageId, Processes, frame_of, seat_of }
-import ./report { Report, User }
+import ./report { LibraryReport, Report, Run, User, Writes }
 
 // A caller that reads this many pointers from one page will probably do so from the next, and then
 // it's quicker to fetch that page all at once. Of a larger page, only this many bytes are fetched.
@@ -300,31 +300,6 @@ pub fn Pager.drop_fixed_pages(edit self) {
 
 pub fn Pager.usage(self) -> Usage {
   Usage { fixed_pages: @libraries.frames.used_count, private_pages: @processes.frames.used_count }
-}
-
-// Says which pages of each library can still be shared, and by whom.
-pub fn Pager.report(self) -> Report {
-  var users = List.filled(@libraries.all.size(), List<(User, List<Size>)>())
-  for position, process in @processes.all.values {
-    for k, mapping in process.mappings {
-      prove @libraries.seats.get(MappingId { process: @processes.all.id_at(position), position: k })
-        == mapping.seat()
-      user = User {
-        process: @processes.all.id_at(position),
-        name: process.name,
-        base: mapping.base,
-      }
-
-      users[mapping.library].push((user, mapping.written.keys()))
-    }
-  }
-
-  libraries = List.filled_by(users.size, i => {
-    library = @libraries.at(i)
-    report.describe(library.name, library.image.value, users[i].take())
-  })
-
-  Report { libraries }
 }
 
 // Finds the page at an address, and fixes it if it isn't in memory.

@@ -25,29 +25,64 @@ pub data Run {
   copies: Int,
 }
 
-// Each user comes with the numbers of the pages that it has written to.
-pub fn describe(name: Str, image: Image, take writes: List<(User, List<Size>)>) -> LibraryReport {
-  writes.sort_by(((user, _)) => user.base)
-  users = writes.map(((user, _)) => user)
-  var writers_of = Map<Size, List<Size>>(), users_at = Map<u64, Int>()
-  for position, (user, written) in writes {
-    users_at.increment(user.base)
-    for page in written { writers_of.get_or_insert(page, []).push(position) }
+// A user, with the numbers of the pages that it has written to.
+pub data Writes { user: User, pages: List<Size> }
+
+pub fn describe(name: Str, image: Image, take writes: List<Writes>) -> LibraryReport {
+  claim result.name == name and result.covers(image) and result.users.size == writes.size
+  claim every position, user in result.users {
+    any one in writes { one.user == user and result.has_writer(position, one.pages) }
   }
+
+  claim every one in writes { result.users.has(one.user) }
+  claim every j, later in result.users {
+    every i in 0..j { result.users[i].base <= later.base }
+  }
+
+  writes.sort_by(one => one.user.base)
+  users = writes.map(one => one.user)
+  described = LibraryReport {
+    name,
+    page_count: image.page_count,
+    users,
+    runs: find_runs(image, writes),
+  }
+
+  prove every position, one in writes {
+    (old writes).has(one) and described.has_writer(position, one.pages)
+  }
+
+  prove every one in old writes { writes.has(one) }
+  described
+}
+
+fn find_runs(image: Image, writes: [Writes]) -> List<Run> {
+  claim are_consecutive(result, image.page_count)
+  claim every run in result { run.is_true(image, writes) }
+
+  var writers_of = find_writers(writes), users_at = Map<u64, Int>()
+  spec all_writers = writers_of
+  for one in writes { users_at.increment(one.user.base) }
 
   var runs = List<Run>()
   for page in 0..image.page_count {
+    invariant are_consecutive(runs, page) and every run in runs { run.is_true(image, writes) }
+    invariant every later: Size {
+      later < page or writers_of.get(later) == all_writers.get(later)
+    }
+
     has_pointers = image.has_pointers(page)
     writers = writers_of.swap_remove(page) else []
+    prove lists_writers(writers, writes, page)
     if edit runs.last() is some(run)
         and run.has_pointers == has_pointers
         and run.writers == writers {
       run.page_count += 1
     } else {
       shared_copies = if has_pointers {
-        bases_still_shared(users_at, writers.map(position => users[position].base))
+        bases_still_shared(users_at, writers.map(position => writes[position].user.base))
       } else {
-        Int(writers.size < users.size)
+        Int(writers.size < writes.size)
       }
 
       copies = shared_copies + writers.size
@@ -55,7 +90,33 @@ pub fn describe(name: Str, image: Image, take writes: List<(User, List<Size>)>) 
     }
   }
 
-  LibraryReport { name, page_count: image.page_count, users, runs }
+  runs
+}
+
+// Returns the positions of each page's writers.
+fn find_writers(writes: [Writes]) -> Map<Size, List<Size>> {
+  claim every page: Size { lists_writers(result.get(page) else [], writes, page) }
+
+  var writers_of = Map<Size, List<Size>>()
+  for position, one in writes {
+    invariant every page: Size {
+      lists_writers(writers_of.get(page) else [], writes[..position], page)
+    }
+
+    for done, written in one.pages {
+      invariant every page: Size {
+        every other: Size {
+          (writers_of.get(page) else []).has(other)
+            == ((other < position and writes[other].pages.has(page))
+              or (other == position and one.pages[..done].has(page)))
+        }
+      }
+
+      writers_of.get_or_insert(written, []).push(position)
+    }
+  }
+
+  writers_of
 }
 
 // Counts the bases that have a user who isn't a writer. The writers' bases are in order.
@@ -122,4 +183,59 @@ fn LibraryReport.row(self, run: Run) -> List<Text> {
   }
 
   [pages, run.copies.with_noun("copy", "copies"), sharing]
+}
+
+// Whether the runs have each of an image's pages once, in order, and say which have pointers.
+internal spec fn LibraryReport.covers(self, image: Image) -> Bool {
+  @page_count == image.page_count and are_consecutive(@runs, @page_count) and every run in @runs {
+    (every writer in run.writers { writer < @users.size })
+      and every page in run.first_page..run.first_page + run.page_count {
+        run.has_pointers == image.has_chain(page)
+      }
+  }
+}
+
+// Whether a user is given as a writer of just these pages.
+internal spec fn LibraryReport.has_writer(self, position: Size, pages: [Size]) -> Bool {
+  every run in @runs {
+    every page: Size {
+      if run.first_page <= page < run.first_page + run.page_count {
+        run.writers.has(position) == pages.has(page)
+      }
+    }
+  }
+}
+
+spec fn Run.is_true(self, image: Image, writes: [Writes]) -> Bool {
+  @page_count > 0 and every page in @first_page..@first_page + @page_count {
+    @has_pointers == image.has_chain(page) and lists_writers(@writers, writes, page)
+  }
+}
+
+spec fn lists_writers(writers: [Size], writes: [Writes], page: Int) -> Bool {
+  every position: Size {
+    writers.has(position) == (position < writes.size and writes[position].pages.has(page))
+  }
+}
+
+spec fn are_consecutive(runs: [Run], page_count: Int) -> Bool {
+  end_of(runs, runs.size) == page_count and every i, run in runs {
+    run.page_count > 0
+      and run.first_page == end_of(runs, i)
+      and run.first_page + run.page_count <= page_count
+  }
+}
+
+// The page after the first `count` runs.
+spec fn end_of(runs: [Run], count: Int) -> Int {
+  if runs.get(count - 1) is some(last) { last.first_page + last.page_count } else { 0 }
+}
+
+// Whether the report says that the users at two positions can share a run's pages.
+internal spec fn LibraryReport.can_share(self, run: Run, a: Int, b: Int) -> Bool {
+  0 <= a < @users.size
+    and 0 <= b < @users.size
+    and not run.writers.has(a)
+    and not run.writers.has(b)
+    and (not run.has_pointers or @users[a].base == @users[b].base)
 }
