@@ -35,9 +35,7 @@ pub fn describe(name: Str, image: Image, take writes: List<Writes>) -> LibraryRe
   }
 
   claim every one in writes { result.users.has(one.user) }
-  claim every j, later in result.users {
-    every i in 0..j { result.users[i].base <= later.base }
-  }
+  claim result.is_in_order()
 
   writes.sort_by(one => one.user.base)
   users = writes.map(one => one.user)
@@ -127,9 +125,16 @@ fn bases_still_shared(users_at: Map<u64, Int>, writer_bases: [u64]) -> Int {
 
 // Divides the users into groups that each share one copy of a run's pages.
 pub fn LibraryReport.groups(self, run: Run) -> List<List<User>> {
+  require every position in run.writers { position < @users.size }
+  spec shared_count = result.size - run.writers.size
+  claim shared_count >= 0 and @groups_sharers(run, result[..shared_count], @users.size)
+  claim every i, position in run.writers { result[shared_count + i] == [@users[position]] }
+
   writers = Set.of(run.writers)
   var groups = List<List<User>>()
   for position, user in @users {
+    invariant @groups_sharers(run, groups, position)
+
     if writers.has(position) { continue }
     if edit groups.last() is some(group) and (not run.has_pointers or group[0].base == user.base) {
       group.push(user)
@@ -195,6 +200,12 @@ internal spec fn LibraryReport.covers(self, image: Image) -> Bool {
   }
 }
 
+internal spec fn LibraryReport.is_in_order(self) -> Bool {
+  every j, later in @users {
+    every i in 0..j { @users[i].base <= later.base }
+  }
+}
+
 // Whether a user is given as a writer of just these pages.
 internal spec fn LibraryReport.has_writer(self, position: Size, pages: [Size]) -> Bool {
   every run in @runs {
@@ -238,4 +249,19 @@ internal spec fn LibraryReport.can_share(self, run: Run, a: Int, b: Int) -> Bool
     and not run.writers.has(a)
     and not run.writers.has(b)
     and (not run.has_pointers or @users[a].base == @users[b].base)
+}
+
+// Whether some groups have each of the first few users who isn't a writer, in order, and a new
+// group starts exactly where a user can't share with the one before.
+pub spec fn LibraryReport.groups_sharers(self, run: Run, groups: [List<User>], count: Int) -> Bool {
+  if not 0 <= count <= @users.size { return false }
+  sharers =
+    range_list(0, count).filter(position => not run.writers.any(writer => writer == position))
+  groups.flat_map(group => group) == sharers.map(position => @users[position])
+    and (every group in groups {
+      group.size > 0 and every user in group { not run.has_pointers or user.base == group[0].base }
+    })
+    and every i in 1..groups.size {
+      run.has_pointers and groups[i - 1][0].base != groups[i][0].base
+    }
 }

@@ -90,6 +90,7 @@ spec fn Pager.is_described(self, library: Int, described: LibraryReport) -> Bool
   listed = @libraries.all.values.get(library) else return false
   described.name == listed.name
     and described.covers(listed.image.value)
+    and described.is_in_order()
     and described.users.size == @mapping_count(library, @processes.all.values.size)
     and (every position, user in described.users {
       @processes.all.get(user.process) is some(owner)
