@@ -118,7 +118,6 @@ pub fn Image.build(take contents: List<u8>, pointers: [Pointer], page_size: Int 
   contents.push(u8(page_bits))
   contents.extend(magic)
   image = Image { bytes: contents, page_bits, page_count }
-  prove every page, first in index { image.index_entry(page) == first }
   proof loads_as_listed(image, original, pointers, chained, index)
   image
 }
@@ -203,10 +202,6 @@ pub fn Image.load(self, base: u64) -> List<u8> fails BaseTooHigh | BrokenChain {
     invariant every done in 0..page { @holds_page(memory, base, done) }
 
     @append_fixed(page, base, edit memory)
-  }
-
-  prove every offset, byte in memory { @loaded_byte(base, offset) == Int(byte) } by {
-    prove @holds_page(memory, base, offset >> @page_bits)
   }
 
   memory

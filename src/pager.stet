@@ -193,6 +193,9 @@ pub fn Pager.read(edit self, process: ProcessId, address: u64, size: Size) -> Li
     invariant @has_same_tables(old self)
     invariant bytes.size <= size and (old self).shows(process, address, bytes)
 
+    // No page has the very last byte, so the next address can't overflow.
+    invariant address + bytes.size <= u64.max_value()
+
     next = address + u64(bytes.size)
     page = @touch(process, next)
     proof shows_page(self, process, page)
@@ -285,7 +288,6 @@ pub fn Pager.drop_page(edit self, process: ProcessId, address: u64) -> Bool fail
   position = owner.find_mapping(address) else fail :unmapped(address)
   mapping = owner.mappings[position]
   user: ProofOnly<MappingId> = proof_only(MappingId { process, position })
-  proof page_is_mapped(self, user, address)
   number = mapping.page_number(address)
   not mapping.written.has(number) and @libraries.drop_page(mapping.placement, number, user)
 }

@@ -46,11 +46,6 @@ pub fn describe(name: Str, image: Image, take writes: List<Writes>) -> LibraryRe
     runs: find_runs(image, writes),
   }
 
-  prove every position, one in writes {
-    (old writes).has(one) and described.has_writer(position, one.pages)
-  }
-
-  prove every one in old writes { writes.has(one) }
   described
 }
 

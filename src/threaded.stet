@@ -144,20 +144,7 @@ pub proof fn add_in_front(
   claim is_threaded(all, page_bits, after, index, after.size)
 
   prove starts_chain(rest, page_bits, page, next, before.size)
-  prove every other in rest {
-    if other.offset >> page_bits == page { other.offset >= pointer.offset + 8 }
-  }
 
-  prove every other in rest {
-    other.offset >= pointer.offset + 8 or other.offset + 8 <= pointer.offset
-  }
-
-  prove every other in rest {
-    slot_at(after, other.offset) == slot_at(before, other.offset)
-  }
-
-  prove every other in rest { has_slot(all, other.offset) }
-  prove has_slot(all, pointer.offset)
   prove leads_on(
     all,
     page_bits,
@@ -168,8 +155,6 @@ pub proof fn add_in_front(
   prove every other in rest {
     leads_on(all, page_bits, other.offset, slot_at(before, other.offset) % 0x1_0000, after.size)
   }
-
-  prove every other, first in index { starts_chain(all, page_bits, other, first, after.size) }
 }
 
 // The next slot in order can be linked from the one before it, or from the index if it's the first
@@ -206,20 +191,6 @@ pub proof fn add_at_end(
 
   claim is_threaded(pointers, page_bits, after, index, slot)
 
-  prove every pointer in pointers {
-    slot_at(after, pointer.offset) / 0x1_0000 == pointer.target
-      and slot_at(after, pointer.offset) % 0x1_0000
-        == if not is_first and pointer.offset == previous {
-          slot - previous
-        } else {
-          slot_at(before, pointer.offset) % 0x1_0000
-        }
-  }
-
-  prove every pointer in pointers {
-    leads_on(pointers, page_bits, pointer.offset, slot_at(after, pointer.offset) % 0x1_0000, slot)
-  }
-
   prove every other, first in index { starts_chain(pointers, page_bits, other, first, slot) }
 }
 
@@ -232,20 +203,6 @@ pub proof fn order_is_ignored(
 ) {
   require is_permutation(a, b), is_threaded(a, page_bits, contents, index, contents.size)
   claim is_threaded(b, page_bits, contents, index, contents.size)
-
-  prove every pointer in a { b.has(pointer) and has_slot(b, pointer.offset) }
-  prove every pointer in b { a.has(pointer) }
-  prove every pointer in a {
-    leads_on(
-      b,
-      page_bits,
-      pointer.offset,
-      slot_at(contents, pointer.offset) % 0x1_0000,
-      contents.size,
-    )
-  }
-
-  prove every page, first in index { starts_chain(b, page_bits, page, first, contents.size) }
 }
 
 // From any of a page's slots, its chain is sound and has just the pointers from there on.
@@ -286,16 +243,12 @@ pub proof fn chain_has_pointers(
     prove pointer.offset >> page_bits == page and slot + 8 <= stored.size
     prove stored.load_le64(slot) == slot_at(chained, pointer.offset)
     prove leads_on(pointers, page_bits, pointer.offset, distance, chained.size)
-    prove every other in pointers {
-      other == pointer or other.offset + 8 <= pointer.offset or pointer.offset + 8 <= other.offset
-    }
 
     prove every other in pointers {
       if other.offset <= start + offset < other.offset + 8 { other.offset >> page_bits == page }
     }
 
     if distance != 0 {
-      prove distance >= 8 and slot + distance < stored.size
       chain_has_pointers(
         contents,
         pointers,

@@ -74,19 +74,11 @@ fn thread_sorted(
     spec (contents_before, index_before) = (contents, index)
     check(pointer, page_bits, contents.size)
     offset = offset_in_page(pointer.offset, page_bits)
-    prove starts_chain(
-      sorted[at + 1..],
-      page_bits,
-      pointer.offset >> page_bits,
-      index[pointer.offset >> page_bits],
-      contents.size,
-    )
     edit next = index[pointer.offset >> page_bits]
     if next != no_pointers and next < Int(offset) + slot_size { fail :overlaps(pointer) }
     distance = if next == no_pointers { 0 } else { next - offset }
     contents.store_le64(pointer.offset, chain.encode(u64(pointer.target), distance))
     next = offset
-    prove sorted[at..] == [pointer] + sorted[at + 1..]
     proof threaded.add_in_front(
       sorted[at + 1..],
       pointer,
@@ -120,21 +112,16 @@ fn thread_by_marks(
   marks = try mark_slots(pointers, page_bits, edit contents)
   var index = List.filled(page_count, no_pointers), previous = -slot_size, unlinked = pointers.size
   for word, all_bits in marks {
-    invariant changes_only_slots(pointers, old contents, contents)
     invariant has_reached(pointers, previous, unlinked) and previous < 64 * word
     invariant every pointer in pointers { not previous < pointer.offset < 64 * word }
     invariant if are_good { is_threaded(pointers, page_bits, contents, index, previous) }
 
     var bits = all_bits
     while bits != 0 {
-      invariant changes_only_slots(pointers, old contents, contents)
-      invariant has_reached(pointers, previous, unlinked) and previous < 64 * word + 64
       invariant every pointer in pointers { not previous < pointer.offset < 64 * word }
       invariant every k in 0..64 {
         is_set(bits, k) == (is_set(all_bits, k) and 64 * word + k > previous)
       }
-
-      invariant if are_good { is_threaded(pointers, page_bits, contents, index, previous) }
 
       slot = 64 * word + masks.first_set_bit(bits)
       prove is_marked(marks, slot)
@@ -189,8 +176,6 @@ inline fn mark_slots(pointers: [Pointer], page_bits: PageBits, edit contents: [u
 
   var marks = List.filled(contents.size / 64 + 1, u64(0))
   for i, pointer in pointers {
-    invariant changes_only_slots(pointers, old contents, contents)
-    invariant every done in 0..i { fits(pointers[done], page_bits, contents.size) }
     invariant every at in 0..64 * marks.size { is_marked(marks, at) == has_slot(pointers[..i], at) }
     invariant if can_thread(pointers, page_bits, contents.size) {
       every done in 0..i {
@@ -201,7 +186,6 @@ inline fn mark_slots(pointers: [Pointer], page_bits: PageBits, edit contents: [u
     if pointers.get(i + lookahead) is some(later) { contents.prefetch(later.offset) }
     check(pointer, page_bits, contents.size) catch _ { return none }
     contents.store_le64(pointer.offset, chain.encode(u64(pointer.target), 0))
-    proof sets_one_bit(marks[pointer.offset / 64], pointer.offset % 64)
     marks[pointer.offset / 64] |= u64(1) << (pointer.offset % 64)
   }
 
@@ -241,13 +225,6 @@ spec fn is_marked(marks: [u64], at: Int) -> Bool {
   0 <= at < 64 * marks.size and is_set(marks[at / 64], at % 64)
 }
 
-proof fn sets_one_bit(word: u64, bit: Int) {
-  require 0 <= bit < 64
-  claim every k in 0..64 {
-    is_set(word | u64(u64(1) << bit), k) == (k == bit or is_set(word, k))
-  }
-}
-
 // Whether the slots up to `last` are clear of each other, and `unlinked` counts the pointers after
 // it. If two so far have the same offset, it counts more.
 spec fn has_reached(pointers: [Pointer], last: Int, unlinked: Int) -> Bool {
@@ -265,14 +242,4 @@ proof fn reach_next(pointers: [Pointer], previous: Int, unlinked: Int, slot: Int
   require has_reached(pointers, previous, unlinked), has_slot(pointers, slot), previous + 8 <= slot
   require every pointer in pointers { not previous < pointer.offset < slot }
   claim has_reached(pointers, slot, unlinked - 1)
-
-  here = pointers.count(pointer => pointer.offset == slot)
-  prove pointers.count(pointer => pointer.offset > previous)
-    == here + pointers.count(pointer => pointer.offset > slot)
-  prove here >= 1
-  prove every i, one in pointers {
-    every j, other in pointers {
-      if i != j and one.offset == slot and other.offset == slot { here >= 2 }
-    }
-  }
 }
