@@ -161,10 +161,18 @@ pub fn Image.open(take bytes: List<u8>) -> Image fails OpenError {
   Image { bytes, page_bits, page_count }
 }
 
-pub fn Image.page_size(self) -> Size { 1 << @page_bits }
+pub fn Image.page_size(self) -> Size {
+  claim result == 1 << @bytes[@bytes.size - 5]
+
+  1 << @page_bits
+}
 
 // Returns how many bytes the image takes up once it's loaded.
-pub fn Image.size(self) -> Size { @page_count << @page_bits }
+pub fn Image.size(self) -> Size {
+  claim result == @page_count * (1 << @page_bits)
+
+  @page_count << @page_bits
+}
 
 pub fn Image.index_size(self) -> Size { 2 * @page_count }
 

@@ -158,6 +158,7 @@ pub fn Libraries.drop_page(
   proved require @seats.get(user) is some(seat) and seat.placement == placement
   claim identical(@seats, old @seats) and identical(@all, old @all)
   claim @frames.used_count == old @frames.used_count - Int(result)
+  claim result == (old self).has_page(placement, page) and not @has_page(placement, page)
 
   @placements.at(placement).drop_page(page, edit @frames)
 }
@@ -183,6 +184,10 @@ pub fn Libraries.drop_all(edit self) {
 
     @placements.at(@placements.id_at(position)).drop_all(edit @frames)
   }
+}
+
+pub spec fn Libraries.has_page(self, id: PlacementId, page: Int) -> Bool {
+  @placements.get(id) is some(placement) and placement.frame_of(page) is not none
 }
 
 // Whether each library that there was has the same id, position, name and image.

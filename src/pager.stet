@@ -282,6 +282,8 @@ pub fn Pager.write(edit self, process: ProcessId, address: u64, bytes: [u8]) fai
 pub fn Pager.drop_page(edit self, process: ProcessId, address: u64) -> Bool fails Fault {
   claim @has_same_tables(old self)
   claim @usage().fixed_pages == (old self).usage().fixed_pages - Int(succeeds and result)
+  claim (succeeds and result) == (old self).uses_fixed_page(process, address)
+  claim not @uses_fixed_page(process, address)
 
   @last_touch = none
   owner = @processes.all.get(process) else fail :no_such_process
@@ -491,6 +493,13 @@ pub spec fn Pager.keeps_libraries(self, before: Pager) -> Bool {
 // Whether a process is running, and has no library in the way of one at `base`.
 pub spec fn Pager.has_room(self, process: ProcessId, base: Int, size: Int) -> Bool {
   @processes.all.get(process) is some(owner) and owner.has_room(base, base + size)
+}
+
+// Whether a process has a shared page at an address, which is fixed and in memory now.
+pub spec fn Pager.uses_fixed_page(self, process: ProcessId, address: u64) -> Bool {
+  page = @processes.page_at(process, address) else return false
+  seat = seat_of(@processes.all, page.mapping) else return false
+  frame_of(@processes.all, page) is none and @libraries.has_page(seat.placement, page.number)
 }
 
 spec fn Page.has(self, address: Int) -> Bool { @address <= address < @address + @size }
