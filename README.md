@@ -84,15 +84,34 @@ bench/main.stet compares two ways to start such an application once. It needs ab
 Building an image of 2 MiB or more copies it, so that briefly takes twice its size. The pager keeps a freed page's memory for another of the same size. It gives back that of fixed pages once none is left, as after `drop_fixed_pages`, and likewise that of private pages.
 
 ## What's proved
-- Fixing one page by itself, as `fixed_page` and the pager do, gives the same bytes as fixing it at load time, whatever its memory held before.
-- Fixing a page turns each slot of its chain into the base plus its target, and changes no other byte.
+These hold for every input. The laws about several calls are in proved.stet, and src/memory.stet says what a process should see.
+
+**Images**
+- Building an image, opening its bytes and loading it gives the base plus the target at each listed pointer, the contents everywhere else, and zeros as padding. The pointers may be in any order. `build` fails exactly when the page size is bad, or a pointer is out of range, split between pages or overlaps another.
+- Fixing a page turns each slot of its chain into the base plus its target, and changes no other byte. `fixed_page` and `load` give the same bytes. These claims read the page and its two-byte index entry from the file by themselves, and share no helper with the code.
 - A page is refused exactly when its chain leaves the page, overlaps itself or points outside the image. `verify` fails exactly when some page would be refused.
 - No input makes building, opening, verifying or loading an image panic, short of running out of memory, and following a chain always ends.
 
-## What's only tested
-- That a page still has those bytes whatever else is touched or dropped, and that no part of a refused page is kept. Both depend on two pages never being given the same memory. They're stated as `tested` claims, in proved.stet and src/placement.stet.
-- That `build` threads the pointers that it's given, and that a page and its index entry are read from the right place in the file. Images are compared with those of a plain builder and with a classic loader that has a list of pointers, and damaged ones with a plain reader.
-- That the pager takes each address to the right page of the right library and base. So it's only tested that processes share a page only if its bytes would be the same, that writes stay private and are never dropped, and that the report is true. Interleaved processes are compared with a model in which each has all of its memory to itself, and with a plain pager that looks up every byte afresh.
-- That starting a process fixes no page.
+**The pager**
+- Each byte that a process reads is the one that it last wrote there, or else the one that loading its library at its base gives. That holds whatever it and other processes have mapped, touched, written or dropped, and with any mix of page sizes. So nobody sees another's addresses or writes, and no drop loses a write.
+- A read or a write fails exactly when its process has ended, or one of its bytes is unmapped or in a refused page. A write that fails changes nothing that anyone can see, and one that succeeds changes just its own bytes.
+- `map` fails exactly when the process has ended, or the library doesn't fit or would overlap another. `spawn` and `map` bring no page into memory.
+- Every fixed page in memory has the right bytes for its library and base, and all the processes that have that library there use the one copy. No part of a refused page is kept.
+- No memory for pages leaks. Two pages never have the same memory, a page is only kept while a running process has it mapped, and a freed page's memory is used for the next of its size and kind. `drop_page` frees the shared page at its address if that's in memory, and `drop_fixed_pages` frees them all.
+- No image or address makes a read, a write, a drop, `map` or `exit` panic, short of running out of memory or overflowing a count, and reads and writes always end.
 
-A page number that's passed to an Image is checked at run time, as is the base in `fixed_page`, and a bad one panics.
+**The report**
+- A library's users are just the processes that have it mapped, in order of base. Its runs cover each page once, and say rightly whether it has pointers and who has a private copy of it.
+- Users that the report lets share a page see the same bytes in it. `groups` puts each writer alone, and divides the others by base only if the run has pointers.
+
+The proofs stop at Stet's compiler and standard library, whose claims they assume. They say nothing about time, or about when freed memory goes back to the system.
+
+## What's only tested
+- The report's `copies` and `pages_needed`, its text, that its runs are as long as they can be, and that making it doesn't panic. Interleaved processes are compared with a model in which each has all of its memory to itself. That has mixed page sizes and library sizes, addresses up to the top of memory, and a broken chain.
+- Which failure a call gives, and what it holds, such as the pointer at fault. Images are compared with those of a plain builder, and the pager with a plain one that looks up every byte afresh.
+- That a read or a write fixes only the pages that it touches, and that a write makes just those private, even if no byte changes. The plain pager has to have the same `usage()` after each call.
+- That `open` refuses a file that isn't an image, and why. It's proved to give back any image from its bytes.
+- That the optimized build, with its vector code, gives the same answers. test/day.sh runs a full day of launches.
+
+## What's checked at run time
+These are a caller's mistakes, and panic: a page number that an Image doesn't have, a base that doesn't fit in `fixed_page`, a library id that the pager doesn't have, and a run whose writers aren't among the users in `groups`.
