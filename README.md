@@ -88,7 +88,7 @@ These hold for every input. The laws about several calls are in proved.stet, and
 
 **Images**
 - Building an image, opening its bytes and loading it gives the base plus the target at each listed pointer, the contents everywhere else, and zeros as padding. The pointers may be in any order. `build` fails exactly when the page size is bad, or a pointer is out of range, split between pages or overlaps another.
-- Fixing a page turns each slot of its chain into the base plus its target, and changes no other byte. `fixed_page` and `load` give the same bytes. These claims read the page and its two-byte index entry from the file by themselves, and share no helper with the code.
+- Fixing a page turns each slot of its chain into the base plus its target, and changes no other byte. `fixed_page` and `load` give the same bytes. These claims read the page and its two-byte index entry from the file's bytes, and not through the code's helpers.
 - A page is refused exactly when its chain leaves the page, overlaps itself or points outside the image. `verify` fails exactly when some page would be refused.
 - No input makes building, opening, verifying or loading an image panic, short of running out of memory, and following a chain always ends.
 
