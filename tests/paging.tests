@@ -110,6 +110,19 @@ test "libraries can't overlap" {
   pager.map(app, second, 0x1080)
 }
 
+test "an empty library has no addresses, so it overlaps nothing" {
+  var pager = Pager.new()
+  empty = pager.add_library("empty", Image.build([], []))
+  library = pager.add_library("lib", sample())
+  app = pager.spawn("app")
+  var order = [(empty, u64(0x1010)), (library, u64(0x1000))]
+  if each(false, true) { order.reverse() }
+  for (id, base) in order { expect pager.map(app, id, base) succeeds }
+  expect pager.read(app, 0x1000, 128) == sample().load(0x1000)
+  expect pager.map(app, library, 0x1008) fails :overlaps("lib")
+  expect pager.report().libraries.map(described => described.users.size) == [1, 1]
+}
+
 test "addresses don't wrap around the top of memory" {
   var pager = Pager.new()
   library = pager.add_library("lib", sample())
