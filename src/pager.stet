@@ -490,9 +490,14 @@ pub spec fn Pager.keeps_libraries(self, before: Pager) -> Bool {
   @libraries.keeps_libraries(before.libraries)
 }
 
-// Whether a process is running, and has no library in the way of one at `base`.
+// Whether a process is running, and has nothing mapped at any of `size` addresses from `base`.
 pub spec fn Pager.has_room(self, process: ProcessId, base: Int, size: Int) -> Bool {
-  @processes.all.get(process) is some(owner) and owner.has_room(base, base + size)
+  @is_running(process) and every at in base..base + size { not @is_mapped(process, at) }
+}
+
+// Whether an address is in one of a running process's libraries, even if its page is refused.
+pub spec fn Pager.is_mapped(self, process: ProcessId, address: Int) -> Bool {
+  @processes.all.get(process) is some(owner) and owner.mapping_at(address) is not none
 }
 
 // Whether a process has a shared page at an address, which is fixed and in memory now.

@@ -129,9 +129,8 @@ fn World.take_step(edit self, step: Step, edit rng: random.Rng) {
       end = base + library.source.contents.size
       if end > room {
         expect @pager.map(app.id, library.id, origin + u64(base)) fails :base_too_high
-      } else if app.loaded.any(
-        other => base < other.base + other.memory.size and other.base < end
-      ) {
+      } else if bases.any(start => base <= start < end and app.holder(start) is not none) {
+        // If two libraries share any address, they share the base of one of them.
         expect @pager.map(app.id, library.id, origin + u64(base)) fails :overlaps(_)
       } else {
         @pager.map(app.id, library.id, origin + u64(base))

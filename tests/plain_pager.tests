@@ -33,8 +33,11 @@ pub fn PlainPager.exit(edit self, process: Int) -> Bool {
 pub fn PlainPager.map(edit self, process: Int, library: Int, base: u64) fails MapError {
   edit mappings = @processes[process] else fail :no_such_process
   end = base.checked_add(u64(@libraries[library].1.size())) else fail :base_too_high
-  if mappings.first_where(other => base < other.end and other.base < end) is some(other) {
-    fail :overlaps(@libraries[other.library].0)
+
+  // If any address is taken, the lowest is where the new library or another one begins.
+  for address in [base] + mappings.map(other => other.base) {
+    other = mappings.first_where(one => one.base <= address < one.end) else continue
+    if base <= address < end { fail :overlaps(@libraries[other.library].0) }
   }
 
   mappings.push(Mapping { library, base, end, written: Map() })
