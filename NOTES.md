@@ -30,6 +30,7 @@
 - A slot may have any alignment, but can't overlap another or be split between two pages.
 - A write makes a page private for the rest of its process's life, even if no byte changes.
 - A read or write of no bytes succeeds at any address of a running process.
+- An empty library has no addresses, so it overlaps nothing. The report still lists its users.
 - A process may map one library at several addresses, and then appears once for each in the report.
 - Libraries that were added separately share nothing, even if their bytes are the same.
 - Pages are only dropped when the caller asks, or when the last process that shares them exits.

@@ -170,6 +170,7 @@ pub fn Pager.map(edit self, process: ProcessId, library: LibraryId, base: u64) f
   if owner.find_overlap(base, end) is some(other) {
     prove @libraries.seats.get(MappingId { process, position: other })
       == owner.mappings[other].seat()
+    prove @is_mapped(process, max(base, owner.mappings[other].base))
     fail :overlaps(@libraries.at(owner.mappings[other].library).name)
   }
 
