@@ -56,3 +56,34 @@ test "there may be no libraries, or no pages" {
   pager.map(app, library, 0)
   expect "{pager.report()}" == "empty: 0 pages, taking 0 in all (0 without sharing)\n  at 0x0: app"
 }
+
+test "a name can't add a line to a report or a message, or hide one" {
+  (name, shown) = each(
+    ("a\n  page 0  1 copy  shareable", `a\u{a}  page 0  1 copy  shareable`),
+    ("a\u{1b}[8m", `a\u{1b}[8m`),
+    ("a\u{202e}b", `a\u{202e}b`),
+    (`C:\Café 図書\ui.dll`, `C:\Café 図書\ui.dll`),
+  )
+
+  // The second page's index entry is outside it.
+  var file = copy Image.build(List.filled(32, u8(0)), [], page_size: 16).bytes
+  file.store_le16(34, 16)
+  var pager = Pager.new()
+  library = pager.add_library(name, Image.open(file))
+  app = pager.spawn(name)
+  pager.map(app, library, 0)
+  pager.write(app, 0, [1])
+
+  report = pager.report()
+  expect report.libraries[0].name == name and report.libraries[0].users[0].name == name
+  expect "{report}" == """
+    {shown}: 2 pages, taking 2 in all (2 without sharing)
+      at 0x0: {shown}
+      page 0  1 copy  private to {shown}
+      page 1  1 copy  shareable at the same address
+    """
+  expect pager.map(app, library, 0) fails fixups.MapError(e)
+    and "{e}" == "{shown} is already at some of those addresses"
+  expect pager.read(app, 16, 1) fails fixups.Fault(e)
+    and "{e}" == "in {shown}, the chain of page 1 leaves its page, at offset 16"
+}
