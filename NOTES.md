@@ -35,5 +35,7 @@
 - Libraries that were added separately share nothing, even if their bytes are the same.
 - Pages are only dropped when the caller asks, or when the last process that shares them exits.
 - The report reads only the index, so it lists a page with a bad chain like any other with pointers.
+- Any name is accepted. In a report's text or a message, its control characters are escaped, as in
+  `\u{a}`. The names in a Report or a failure itself are as they were given.
 - An id only has a meaning in the pager that returned it. Another pager may panic, or take it for one
   of its own.

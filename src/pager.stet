@@ -9,6 +9,7 @@ import ./frames { Frame }
 import ./image { BrokenChain, Image }
 import ./libraries { Libraries, LibraryId }
 import ./memory
+import ./names { printable }
 import ./process { Mapping, MappingId, ProcessId, Seat }
 import ./processes { PageId, Processes, frame_of, seat_of }
 import ./report { LibraryReport, Report, Run, User, Writes }
@@ -54,7 +55,7 @@ MapError is Shown {
     match self {
       :no_such_process => "there's no such process"
       :base_too_high => "the library doesn't fit in memory at that address"
-      :overlaps(library) => "{library} is already at some of those addresses"
+      :overlaps(library) => "{printable(library)} is already at some of those addresses"
     }
   }
 }
@@ -67,7 +68,7 @@ Fault is Shown {
     match self {
       :no_such_process => "there's no such process"
       :unmapped(address) => "nothing is mapped at 0x{address.hex(1)}"
-      :broken_chain(library, broken) => "in {library}, {broken}"
+      :broken_chain(library, broken) => "in {printable(library)}, {broken}"
     }
   }
 }

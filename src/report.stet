@@ -3,6 +3,7 @@
 
 import unicode
 import ./image { Image }
+import ./names { printable }
 import ./process { ProcessId }
 
 // The libraries are in the order in which they were added.
@@ -150,12 +151,13 @@ Report is Shown {
 
 LibraryReport is Shown {
   fn text(self) -> Text {
-    var out = "{@name}: {@page_count.with_noun("page", "pages")}"
+    var out = "{printable(@name)}: {@page_count.with_noun("page", "pages")}"
     if @users.is_empty() { return "{out}, not in use" }
     out.add(", taking {@pages_needed().with_commas()} in all")
     out.add(" ({(@page_count * @users.size).with_commas()} without sharing)")
     for neighbors in @users.chunks_by(user => user.base) {
-      out.add("\n  at 0x{neighbors[0].base.hex(1)}: {neighbors.map(user => user.name).join(", ")}")
+      listed = neighbors.map(user => printable(user.name)).join(", ")
+      out.add("\n  at 0x{neighbors[0].base.hex(1)}: {listed}")
     }
 
     table = unicode.format_table(@runs.map(run => @row(run)), [])
@@ -173,7 +175,7 @@ fn LibraryReport.row(self, run: Run) -> List<Text> {
   }
 
   where_shared = if run.has_pointers { "at the same address" } else { "at any address" }
-  writers = run.writers.map(position => @users[position].name).join(", ")
+  writers = run.writers.map(position => printable(@users[position].name)).join(", ")
   sharing = if run.writers.is_empty() {
     "shareable {where_shared}"
   } else if run.writers.size < @users.size {
