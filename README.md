@@ -97,7 +97,7 @@ These hold for every input. The laws about several calls are in proved.stet, and
 - A read or a write fails exactly when its process has ended, or one of its bytes is unmapped or in a refused page. A write that fails changes nothing that anyone can see, and one that succeeds changes just its own bytes.
 - `map` fails exactly when the process has ended, the library doesn't fit, or one of its addresses is already mapped. `spawn` and `map` bring no page into memory.
 - Every fixed page in memory has the right bytes for its library and base, and all the processes that have that library there use the one copy. No part of a refused page is kept.
-- No memory for pages leaks. Two pages never have the same memory, a page is only kept while a running process has it mapped, and a freed page's memory is used for the next of its size and kind. `drop_page` frees the shared page at its address if that's in memory, and `drop_fixed_pages` frees them all.
+- No memory for pages leaks. Two pages never have the same memory, a page is only kept while a running process has it mapped, and a freed page's memory is used for the next of its size and kind. `drop_page` fails exactly when its process has ended or its address is unmapped, and otherwise frees the shared page there if that's in memory. `drop_fixed_pages` frees them all.
 - No image or address makes a read, a write, a drop, `map` or `exit` panic, short of running out of memory or overflowing a count, and reads and writes always end.
 
 **The report**

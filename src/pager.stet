@@ -5,7 +5,7 @@ must only panic explicitly
 part reporting, proofs/pager
 
 import ./cache
-import ./frames { Frame }
+import ./frames { Frame, Frames }
 import ./image { BrokenChain, Image }
 import ./libraries { Libraries, LibraryId }
 import ./memory
@@ -43,6 +43,8 @@ type PageSize = Int where 8 <= it <= 1 << 16
 
 // `reads` counts the pointers that have been read from the page since it was looked up.
 type Touch { process: ProcessId, page: Page, reads: Int = 0 }
+
+inline fn Touch.count_read(edit self) { @reads += 1 }
 
 // `image` has the library's position.
 type Store = image(Size) | fixed | private
@@ -113,6 +115,7 @@ pub fn Pager.spawn(edit self, name: Str) -> ProcessId {
 // Ends a process, and frees its private pages and any that nobody else shares. Its id is never used
 // again. Returns false if it had already ended.
 pub fn Pager.exit(edit self, process: ProcessId) -> Bool {
+  claim never panics
   claim result == (old self).is_running(process) and not @is_running(process)
   claim @changes_only(process, old self)
 
@@ -143,6 +146,7 @@ pub fn Pager.exit(edit self, process: ProcessId) -> Bool {
 pub fn Pager.map(edit self, process: ProcessId, library: LibraryId, base: u64) fails MapError {
   spec listed = (old @libraries).all.at(library).image.value
   spec size = listed.page_count << listed.page_bits
+  claim never panics except [from_another_pager, Libraries.join]
   claim if (old @libraries).all.has(library) {
     succeeds == (base + size < 1 << 64 and (old self).has_room(process, base, size))
   }
@@ -163,7 +167,7 @@ pub fn Pager.map(edit self, process: ProcessId, library: LibraryId, base: u64) f
   claim @changes_only(process, old self) and @usage() == (old self).usage()
 
   owner = @processes.all.get(process) else fail :no_such_process
-  if not @libraries.all.has(library) { panic("the library is from another pager") }
+  if not @libraries.all.has(library) { from_another_pager() }
   position = @libraries.all.position_of(library)
   image = @libraries.at(position).image
   if not image.fits_at(base) { fail :base_too_high }
@@ -180,8 +184,11 @@ pub fn Pager.map(edit self, process: ProcessId, library: LibraryId, base: u64) f
   @processes.add_mapping(process, Mapping { base, end, library: position, placement, page_bits })
 }
 
+fn from_another_pager() -> never { panic("the library is from another pager") }
+
 // Reads a process's memory, and fixes whichever of those pages aren't in memory yet.
 pub fn Pager.read(edit self, process: ProcessId, address: u64, size: Size) -> List<u8> fails Fault {
+  claim never panics except [Frames.allocate]
   claim terminates
   claim @has_same_tables(old self)
   claim succeeds == (old self).can_read(process, address, size)
@@ -209,6 +216,7 @@ pub fn Pager.read(edit self, process: ProcessId, address: u64, size: Size) -> Li
 
 // Reads the eight bytes at an address as a pointer.
 pub inline fn Pager.read_pointer(edit self, process: ProcessId, address: u64) -> u64 fails Fault {
+  claim never panics except [Frames.allocate, Touch.count_read]
   claim terminates
   claim @has_same_tables(old self)
   claim succeeds == (old self).can_read(process, address, 8)
@@ -219,7 +227,7 @@ pub inline fn Pager.read_pointer(edit self, process: ProcessId, address: u64) ->
     offset = address -% last.page.address
     if offset <= u64(last.page.size - 8) {
       proof shows_page(old self, process, last.page)
-      last.reads += 1
+      last.count_read()
       at = last.page.start + Int(offset)
       return match last.page.store {
         :image(library) => @libraries.at(library).image.bytes.load_le64(at)
@@ -255,6 +263,7 @@ fn Pager.look_up_pointer(edit self, process: ProcessId, address: u64) -> u64 fai
 // Writes to a process's memory. It gets a private copy of each of those pages, even one whose bytes
 // don't change. If this fails, nothing is written.
 pub fn Pager.write(edit self, process: ProcessId, address: u64, bytes: [u8]) fails Fault {
+  claim never panics except [Frames.allocate]
   claim terminates
   claim succeeds == (old self).can_read(process, address, bytes.size)
   claim if fails { @has_same_tables(old self) }
@@ -282,6 +291,8 @@ pub fn Pager.write(edit self, process: ProcessId, address: u64, bytes: [u8]) fai
 // Drops the fixed page at an address from every process that shares it, and returns whether there
 // was one. It's fixed again when it's next touched. A page that was written to is never dropped.
 pub fn Pager.drop_page(edit self, process: ProcessId, address: u64) -> Bool fails Fault {
+  claim never panics
+  claim succeeds == (old self).is_mapped(process, address)
   claim @has_same_tables(old self)
   claim @usage().fixed_pages == (old self).usage().fixed_pages - Int(succeeds and result)
   claim (succeeds and result) == (old self).uses_fixed_page(process, address)
@@ -298,6 +309,7 @@ pub fn Pager.drop_page(edit self, process: ProcessId, address: u64) -> Bool fail
 
 // Drops every page that can be fixed again, as a system does when it's short of memory.
 pub fn Pager.drop_fixed_pages(edit self) {
+  claim never panics
   claim @has_same_tables(old self) and @usage().fixed_pages == 0
 
   @last_touch = none
