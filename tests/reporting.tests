@@ -87,3 +87,23 @@ test "a name can't add a line to a report or a message, or hide one" {
   expect pager.read(app, 16, 1) fails fixups.Fault(e)
     and "{e}" == "in {shown}, the chain of page 1 leaves its page, at offset 16"
 }
+
+test "the counts are right for long runs, far pages and many users" {
+  // Only the last of 70,000 pages has a pointer. At each of 300 bases there are two processes, of
+  // which the first writes to the last two pages.
+  size = 70_000 * 8
+  image = Image.build(List.filled(size, u8(0)), [Pointer { offset: size - 8, target: 0 }], 8)
+  var pager = Pager.new()
+  library = pager.add_library("lib", image)
+  for i in 0..600 {
+    app = pager.spawn("app")
+    pager.map(app, library, u64(i / 2))
+    if i % 2 == 0 { pager.write(app, u64(i / 2 + size - 9), [1, 1]) }
+  }
+
+  described = pager.report().libraries[0]
+  expect described.runs.map(run => (run.page_count, run.writers.size, run.copies))
+    == [(69_998, 0, 1), (1, 300, 301), (1, 300, 600)]
+  expect described.runs.map(run => described.groups(run).size) == [1, 301, 600]
+  expect described.pages_needed() == 69_998 + 301 + 600
+}
