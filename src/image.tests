@@ -60,3 +60,20 @@ test "an impossible trailer is refused" {
   expect Image.open(concat([[0; 8], [each(0, 2, 17, 255)], "FIX1"])) fails :bad_page_size
   expect Image.open(concat([[0xff; 8], [12], "FIX1"])) fails :wrong_size
 }
+
+test "a refusal's message says what's at fault" {
+  pointer = Pointer { offset: 3, target: 9 }
+  messages: List<(BuildError, Text)> = [
+    (:bad_page_size(24), "a page size of 24 isn't a power of two from 8 to 65,536"),
+    (:slot_outside_image(pointer), "the pointer at 3 isn't inside the image"),
+    (:target_outside_image(pointer), "the pointer at 3 leads outside the image"),
+    (:target_too_far(pointer), "the target of the pointer at 3 needs over 48 bits"),
+    (:straddles_pages(pointer), "the pointer at 3 is split between two pages"),
+    (:overlaps(pointer), "the pointer at 3 overlaps another"),
+  ]
+
+  for (refusal, message) in messages { expect "{refusal}" == message }
+  expect "{OpenError.not_an_image}" == "this isn't an image, or its end is missing"
+  expect "{OpenError.bad_page_size}" == "the image has an impossible page size"
+  expect "{OpenError.wrong_size}" == "the image's size doesn't match its count of pages"
+}

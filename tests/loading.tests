@@ -25,7 +25,8 @@ test "a chain can cross the largest page in one step, or start in its last slot"
 test "an image can land as high as its end has an address" {
   image = Image.build(List.filled(16, u8(0)), [Pointer { offset: 0, target: 16 }], page_size: 16)
   expect image.load(u64.max_value() - 16).le64(0) == u64.max_value()
-  expect image.load(u64.max_value() - 15) fails BaseTooHigh { .. }
+  expect image.load(u64.max_value() - 15) fails BaseTooHigh(e)
+    and "{e}" == "the image doesn't fit in memory at 0xfffffffffffffff0"
 }
 
 test "a chain that runs into the next page's slot is rejected" {
@@ -36,6 +37,16 @@ test "a chain that runs into the next page's slot is rejected" {
   expect image.load(0) fails BrokenChain { page: 1, offset: 16, flaw: :leaves_page }
   expect image.verify() fails BrokenChain(broken)
     and "{broken}" == "the chain of page 1 leaves its page, at offset 16"
+}
+
+test "of several broken pages, verify and load both name the first" {
+  pointers = [0, 16, 32].map(offset => Pointer { offset, target: 0 })
+  var file = copy Image.build(List.filled(48, u8(0)), pointers, page_size: 16).bytes
+  for offset in [16, 32] { file[offset] = 3 }
+  image = Image.open(file)
+  message = "the chain of page 1 has slots that overlap, at offset 3"
+  expect image.verify() fails BrokenChain(e) and "{e}" == message
+  expect image.load(0) fails BrokenChain(e) and "{e}" == message
 }
 
 test "damage to any byte of the pages or the index is treated as a plain reader treats it" {
