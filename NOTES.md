@@ -5,7 +5,11 @@
   pointers, so every pointer leads into its own image. There are no imports or symbols.
 - **When is a bad chain rejected?** Checking every chain as an image is opened would touch every
   page, which is the cost that this package avoids. So a page is refused each time it's touched, and
-  the image's other pages still work. A release can check a whole image beforehand.
+  the image's other pages still work. A release can check a whole image beforehand. The report reads
+  only the index, so it lists a page with a bad chain like any other with pointers.
+- **Should damage that leaves a valid chain be noticed?** It isn't, so one flipped bit can leave
+  pointers unfixed in an image that passes `verify`. A checksum for each page would catch that, for a
+  new format, a few more bytes a page, and a pass over each page as it's first touched.
 - **What stops a page from staying shareable?** We take it to be a different load address, if the
   page has pointers, or a write. So processes can write, and get a private copy when they do.
 
@@ -25,8 +29,9 @@
 ## Other rules
 - A base needn't be aligned. Pages are counted from it, and each image has its own page size.
 - The address just past an image's end has to fit in 64 bits, so the very last byte is never mapped.
-- A pointer's target may be the end of the contents, but no further. A null pointer is plain data, so
-  leave it out of the list of pointers.
+- In `build`, a pointer's target may be the end of the contents, but no further. A file doesn't say
+  where its padding starts, so loading accepts a target up to the end of the last page.
+- A null pointer is plain data, so leave it out of the list of pointers.
 - A slot may have any alignment, but can't overlap another or be split between two pages.
 - A write makes a page private for the rest of its process's life, even if no byte changes.
 - A read or write of no bytes succeeds at any address of a running process.
@@ -34,7 +39,6 @@
 - A process may map one library at several addresses, and then appears once for each in the report.
 - Libraries that were added separately share nothing, even if their bytes are the same.
 - Pages are only dropped when the caller asks, or when the last process that shares them exits.
-- The report reads only the index, so it lists a page with a bad chain like any other with pointers.
 - Any name is accepted. In a report's text or a message, its control characters are escaped, as in
   `\u{a}`. The names in a Report or a failure itself are as they were given.
 - An id only has a meaning in the pager that returned it. Another pager may panic, or take it for one

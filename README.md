@@ -55,7 +55,7 @@ demo/main.stet goes on to writes, dropped pages and a damaged image. To run it, 
 | `pager.usage()` | Counts the fixed and private pages in memory. A page without pointers is read straight from its image. |
 | `pager.report()` | Says which pages stayed shareable. Print it, or ask one of its `libraries` for the `groups(run)` that share each of its `runs`. |
 
-The format is described at the top of src/image.stet and src/chain.stet. It has no checksum, so damage that leaves a valid chain isn't noticed.
+The format is described at the top of src/image.stet and src/chain.stet. It has no checksum, so damage that leaves a valid chain isn't noticed, even by `verify`. One flipped bit can cut a chain short, and the pointers that it lost are then never fixed.
 
 ## Speed
 These times are from one core of a noisy virtual machine. Both benchmarks are built like the demo.

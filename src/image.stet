@@ -7,7 +7,8 @@
 //   4 bytes    "FIX1"
 //
 // Numbers are little-endian. The pages come first so that each is aligned in a file. There's no
-// checksum, so a flipped bit can give a wrong pointer, though never one that's outside the image.
+// checksum, so a flipped bit can give a wrong pointer. A slot that's fixed never leads outside the
+// image, but one that damage has cut from its chain is left as it's stored, and can lead anywhere.
 
 must not panic
 
