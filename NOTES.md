@@ -12,6 +12,12 @@
   new format, a few more bytes a page, and a pass over each page as it's first touched.
 - **What stops a page from staying shareable?** We take it to be a different load address, if the
   page has pointers, or a write. So processes can write, and get a private copy when they do.
+- **Should a fixed page be freed once all its users have private copies?** It's kept for the next
+  process at that base, and only `drop_fixed_pages` or their exits free it. So `usage()` can count up
+  to twice the report's `pages_needed`. Freeing it would take a count of writers for each page.
+- **Will a program have several pagers?** We assume that it keeps their ids apart. Given another's
+  id, a pager may fail or panic, or silently take it for one of its own, and so map the wrong library
+  or end the wrong process. To refuse it, `Pager.new` would need a tag from its caller or from Random.
 
 ## Rules that must always hold
 1. A page that's fixed on demand has the same bytes as one fixed at load time, even after it's
@@ -38,8 +44,7 @@
 - An empty library has no addresses, so it overlaps nothing. The report still lists its users.
 - A process may map one library at several addresses, and then appears once for each in the report.
 - Libraries that were added separately share nothing, even if their bytes are the same.
-- Pages are only dropped when the caller asks, or when the last process that shares them exits.
+- Pages are only dropped when the caller asks, or when the last process that has their library at
+  that base exits.
 - Any name is accepted. In a report's text or a message, its control characters are escaped, as in
   `\u{a}`. The names in a Report or a failure itself are as they were given.
-- An id only has a meaning in the pager that returned it. Another pager may panic, or take it for one
-  of its own.

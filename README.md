@@ -83,6 +83,10 @@ bench/main.stet compares two ways to start such an application once. It needs ab
 
 Building an image of 2 MiB or more copies it, so that briefly takes twice its size. The pager keeps a freed page's memory for another of the same size. It gives back that of fixed pages once none is left, as after `drop_fixed_pages`, and likewise that of private pages.
 
+Two costs only show at extreme sizes:
+- At each base, a library has a table of 8 bytes a page, from its lowest fixed page to its end, which `usage()` doesn't count. Fixing the first page of a 256 MiB library at 2,000 bases takes 1 s and 1 GB. Its last page takes 3 ms.
+- `map` moves 16 bytes for each of the process's mappings at a higher address. Making 50,000 from the top down takes 0.3 s, and 200,000 take 8 s.
+
 ## What's proved
 These hold for every input. The laws about several calls are in proved.stet, and src/memory.stet says what a process should see.
 
@@ -107,11 +111,11 @@ These hold for every input. The laws about several calls are in proved.stet, and
 The proofs stop at Stet's compiler and standard library, whose claims they assume. They say nothing about time, or about when freed memory goes back to the system.
 
 ## What's only tested
-- The report's `copies` and `pages_needed`, its text, that its runs are as long as they can be, and that making it doesn't panic. Interleaved processes are compared with a model in which each has all of its memory to itself. That has mixed page sizes and library sizes, addresses up to the top of memory, and a broken chain.
+- The report's `copies` and `pages_needed`, its text, that its runs are as long as they can be and list no writer twice, and that making it doesn't panic. Interleaved processes are compared with a model in which each has all of its memory to itself. That has mixed page sizes and library sizes, addresses up to the top of memory, and a broken chain.
 - Which failure a call gives, and what it holds, such as the pointer at fault. Images are compared with those of a plain builder, and the pager with a plain one that looks up every byte afresh.
 - That a read or a write fixes only the pages that it touches, and that a write makes just those private, even if no byte changes. The plain pager has to have the same `usage()` after each call.
 - That `open` refuses a file that isn't an image, and why. It's proved to give back any image from its bytes.
 - That the optimized build, with its vector code, gives the same answers. test/day.sh runs a full day of launches.
 
 ## What's checked at run time
-These are a caller's mistakes, and panic: a page number that an Image doesn't have, a base that doesn't fit in `fixed_page`, a library id that the pager doesn't have, and a run whose writers aren't among the users in `groups`.
+These are a caller's mistakes, and panic: a page number that an Image doesn't have, a base that doesn't fit in `fixed_page`, a library id that the pager doesn't have, and a run whose writers aren't among the users, in `groups` or when a report is printed. An id from another pager isn't always noticed (NOTES.md).

@@ -112,8 +112,8 @@ pub fn Pager.spawn(edit self, name: Str) -> ProcessId {
   @processes.add(name)
 }
 
-// Ends a process, and frees its private pages and any that nobody else shares. Its id is never used
-// again. Returns false if it had already ended.
+// Ends a process, and frees its private pages, and the fixed pages of each library that nobody else
+// has at the same base. Its id is never used again. Returns false if it had already ended.
 pub fn Pager.exit(edit self, process: ProcessId) -> Bool {
   claim never panics
   claim result == (old self).is_running(process) and not @is_running(process)

@@ -142,7 +142,8 @@ pub fn LibraryReport.groups(self, run: Run) -> List<List<User>> {
   groups + run.writers.map(position => [@users[position]])
 }
 
-// Returns how many pages of memory the library takes if every user touches all of it.
+// Returns how many pages of memory the library needs if every user touches all of it. The pager may
+// hold more, since a fixed page stays until it's dropped, even if all its users have written to it.
 pub fn LibraryReport.pages_needed(self) -> Int { @runs.sum(run => run.page_count * run.copies) }
 
 Report is Shown {
