@@ -388,7 +388,7 @@ fn Pager.write_in_page(edit self, process: ProcessId, address: u64, bytes: [u8])
   claim if succeeds { @has_written(process, address, bytes[..result], old self) }
 
   page = @touch(process, address)
-  proof shows_page(self, process, page)
+  proof shows_page(self, process, page)  // It has what the process saw before the write.
   frame = if page.store is :private { page.start } else { @make_private(process, page) }
   offset = Int(address - page.address)
   size = min(bytes.size, page.size - offset)
