@@ -1,27 +1,16 @@
 # Notes
 
 ## Open questions about the spec
-- **Do pointers cross from one library to another?** SPEC.md speaks only of a library's internal
-  pointers, so every pointer leads into its own image. There are no imports or symbols.
-- **When is a bad chain rejected?** Checking every chain as an image is opened would touch every
-  page, which is the cost that this package avoids. So a page is refused each time it's touched, and
-  the image's other pages still work. A release can check a whole image beforehand. The report reads
-  only the index, so it lists a page with a bad chain like any other with pointers.
-- **Should damage that leaves a valid chain be noticed?** It isn't, so one flipped bit can leave
-  pointers unfixed in an image that passes `verify`. A checksum for each page would catch that, for a
-  new format, a few more bytes a page, and a pass over each page as it's first touched.
-- **What stops a page from staying shareable?** We take it to be a different load address, if the
-  page has pointers, or a write. So processes can write, and get a private copy when they do.
-- **Should a fixed page be freed once all its users have private copies?** It's kept for the next
-  process at that base, and only `drop_fixed_pages` or their exits free it. So `usage()` can count up
-  to twice the report's `pages_needed`. Freeing it would take a count of writers for each page.
-- **Will a program have several pagers?** We assume that it keeps their ids apart. Given another's
-  id, a pager may fail or panic, or silently take it for one of its own, and so map the wrong library
-  or end the wrong process. To refuse it, `Pager.new` would need a tag from its caller or from Random.
+- **Do neighboring pages that every user has written to make one run, if only one has pointers?**
+  Their groups and rows agree, so by the rule for runs they do, but programs without imports keep
+  their answers, in which they don't. So they're joined only in a library that has imports. Such a
+  run's `has_pointers` and `has_imports` say whether any of its pages does.
+- **Is a bad chain preferred to a missing name in an earlier page?** We take the preference to be
+  within one page. `load`, like a read, fails for the first page that's refused.
 
 ## Rules that must always hold
-1. A page that's fixed on demand has the same bytes as one fixed at load time, even after it's
-   dropped and reloaded.
+1. A page that's fixed on demand has the same bytes as one fixed at load time with the same addresses,
+   even after it's dropped and reloaded.
 2. Fixing a page makes each pointer lead to its target, wherever the library landed, and changes no
    other byte.
 3. Processes share a page only if its fixed bytes would be the same. Nobody sees another process's
@@ -31,6 +20,10 @@
 5. Dropping pages never loses a write.
 6. Starting a process fixes no page, and the index takes two bytes for each page.
 7. The report tells the truth about who can share each page.
+8. An import that a process hasn't overwritten leads to its supplier in that process, which is the
+   earliest mapping there that exports the name. Later mappings, drops and other processes never
+   change it.
+9. Nobody sees any of a page while one of its imports is missing for them.
 
 ## Other rules
 - A base needn't be aligned. Pages are counted from it, and each image has its own page size.
@@ -41,10 +34,22 @@
 - A slot may have any alignment, but can't overlap another or be split between two pages.
 - A write makes a page private for the rest of its process's life, even if no byte changes.
 - A read or write of no bytes succeeds at any address of a running process.
-- An empty library has no addresses, so it overlaps nothing. The report still lists its users.
+- An empty library has no addresses, so it overlaps nothing. It can still supply names, and the
+  report lists its users.
 - A process may map one library at several addresses, and then appears once for each in the report.
-- Libraries that were added separately share nothing, even if their bytes are the same.
-- Pages are only dropped when the caller asks, or when the last process that has their library at
-  that base exits.
+- Libraries that were added separately share nothing, even if their bytes are the same. Two with one
+  name are both listed, among missing imports or after "split by".
+- Pages are only dropped when the caller asks, or when an exit leaves no process that has their
+  library at that base with the same addresses for their imports. A process counts even if it has
+  never touched the page, or has a private copy of it, so `usage()` can exceed `pages_needed`.
+- Dropping a page that has a missing import drops nothing, and doesn't fail.
+- A bad chain is rejected each time its page is touched, and not when its image is opened. The other
+  pages still work. The report lists that page as one with pointers and no imports.
+- A slot that stands for no name has the flaw `target_outside_image`.
+- There's no checksum, so damage that leaves a valid chain or a valid name isn't noticed.
+- Missing imports are listed from an image's names, so they include one that only a page with a bad
+  chain uses.
+- A program with several pagers has to keep their ids apart. Given another's id, a pager may fail,
+  panic, or take it for one of its own.
 - Any name is accepted. In a report's text or a message, its control characters are escaped, as in
   `\u{a}`. The names in a Report or a failure itself are as they were given.
