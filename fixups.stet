@@ -12,9 +12,11 @@ import ./src/libraries
 import ./src/pager
 import ./src/process
 import ./src/report
+import ./src/symbols
 
 pub type Image = image.Image
 pub type Pointer = image.Pointer
+pub type Export = symbols.Export
 pub type BuildError = image.BuildError
 pub type OpenError = image.OpenError
 pub type BaseTooHigh = image.BaseTooHigh

@@ -2,9 +2,10 @@
 //
 //   the pages  page_count * page_size bytes
 //   the index  2 bytes for each page: the offset of its first slot, or 0xffff if it has none
+//   the names  what it imports and exports, if anything (symbols.stet)
 //   8 bytes    page_count
 //   1 byte     the base-2 logarithm of page_size, from 3 to 16
-//   4 bytes    "FIX1"
+//   4 bytes    "FIX2" if it has names, and otherwise "FIX1"
 //
 // Numbers are little-endian. The pages come first so that each is aligned in a file. There's no
 // checksum, so a flipped bit can give a wrong pointer. A slot that's fixed never leads outside the
@@ -15,10 +16,13 @@ must not panic
 part proofs/image
 
 import ./chain { Flaw }
+import ./names { printable }
+import ./symbols { Export, Symbols, are_good_exports }
 import ./threaded { can_thread, relocated_byte }
 import ./threading
 
 const magic = "FIX1"
+const magic_with_names = "FIX2"
 const trailer_size = 13
 const huge_page_size = 2 << 20
 internal const no_pointers: u16 = 0xffff
@@ -30,8 +34,11 @@ pub type Image {
   pub readonly bytes: List<u8>,
   internal readonly page_bits: PageBits,
   pub readonly page_count: Size,
-} where bytes.size == (page_count << page_bits) + 2 * page_count + trailer_size
+  internal readonly symbols: Symbols,
+} where bytes.size >= (page_count << page_bits) + 2 * page_count + trailer_size
   claim has_trailer(@bytes, @page_bits, @page_count)
+  claim symbols.decode(names_in_file(@bytes, @page_bits, @page_count), @page_count << @page_bits)
+    == @symbols
 
 // The eight bytes at `offset` point to `target`. Both count from the start of the image.
 pub data Pointer { offset: Int, target: Int }
@@ -43,6 +50,8 @@ pub type BuildError =
   | target_too_far(Pointer)
   | straddles_pages(Pointer)
   | overlaps(Pointer)
+  | export_outside_image(Export)
+  | exported_twice(Text)
 
 BuildError is Shown {
   fn text(self) -> Text {
@@ -53,11 +62,13 @@ BuildError is Shown {
       :target_too_far(pointer) => "the target of the pointer at {pointer.offset} needs over 48 bits"
       :straddles_pages(pointer) => "the pointer at {pointer.offset} is split between two pages"
       :overlaps(pointer) => "the pointer at {pointer.offset} overlaps another"
+      :export_outside_image(one) => "the export {printable(one.name)} leads outside the image"
+      :exported_twice(name) => "{printable(name)} is exported twice"
     }
   }
 }
 
-pub type OpenError = not_an_image | bad_page_size | wrong_size
+pub type OpenError = not_an_image | bad_page_size | wrong_size | bad_names
 
 OpenError is Shown {
   fn text(self) -> Text {
@@ -65,6 +76,7 @@ OpenError is Shown {
       :not_an_image => "this isn't an image, or its end is missing"
       :bad_page_size => "the image has an impossible page size"
       :wrong_size => "the image's size doesn't match its count of pages"
+      :bad_names => "the image's names or exports are malformed"
     }
   }
 }
@@ -92,13 +104,19 @@ BaseTooHigh is Shown {
 }
 
 // Threads the pointers, which may be in any order, through the contents. Whatever was in their
-// slots is overwritten, and the last page is padded with zeros. A target may be the end of the
-// contents.
-pub fn Image.build(take contents: List<u8>, pointers: [Pointer], page_size: Int = 4096) -> Image
-    fails BuildError {
+// slots is overwritten, and the last page is padded with zeros. A target or an export may be
+// the end of the contents.
+pub fn Image.build(
+  take contents: List<u8>,
+  pointers: [Pointer],
+  page_size: Int = 4096,
+  exports: [Export] = [],
+) -> Image fails BuildError {
   claim terminates
   claim succeeds == any bits in 3..=16 {
-    page_size == 1 << bits and can_thread(pointers, PageBits(bits), contents.size)
+    page_size == 1 << bits
+      and can_thread(pointers, PageBits(bits), contents.size)
+      and are_good_exports(exports, contents.size)
   }
 
   claim if succeeds {
@@ -106,19 +124,30 @@ pub fn Image.build(take contents: List<u8>, pointers: [Pointer], page_size: Int 
   }
 
   claim if succeeds { result.is_sound() and result.relocates(contents, pointers) }
+  claim if succeeds { result.symbols.exports == exports }
 
   spec original = contents
   page_bits = bits_of_page_size(page_size) else fail :bad_page_size(page_size)
   page_count = contents.size.ceil_div(page_size)
-  make_room(edit contents, (page_count << page_bits) + 2 * page_count + trailer_size)
+  symbols.check_exports(exports, contents.size) catch bad {
+    match bad {
+      :outside_image(one) => fail :export_outside_image(one)
+      :repeated(name) => fail :exported_twice(name)
+    }
+  }
+
+  named = Symbols { exports }
+  table = named.encode()
+  make_room(edit contents, (page_count << page_bits) + 2 * page_count + table.size + trailer_size)
   index = threading.thread(pointers, page_bits, page_count, edit contents)
   spec chained = contents
   contents.grow_to(page_count << page_bits, 0)
   contents.put_le16s(index, first => first)
+  contents.extend(table)
   contents.put_le64(u64(page_count))
   contents.push(u8(page_bits))
-  contents.extend(magic)
-  image = Image { bytes: contents, page_bits, page_count }
+  contents.extend(if table.is_empty() { magic } else { magic_with_names })
+  image = Image { bytes: contents, page_bits, page_count, symbols: named }
   proof loads_as_listed(image, original, pointers, chained, index)
   image
 }
@@ -151,15 +180,16 @@ pub fn Image.open(take bytes: List<u8>) -> Image fails OpenError {
   }
 
   trailer = bytes.size - trailer_size
-  if trailer < 0 or not bytes.ends_with(magic) { fail :not_an_image }
+  has_names = bytes.ends_with(magic_with_names)
+  if trailer < 0 or not (has_names or bytes.ends_with(magic)) { fail :not_an_image }
   page_bits = PageBits.of(bytes[trailer + 8]) else fail :bad_page_size
-  page_count = trailer / ((1 << page_bits) + 2)
-  if bytes.load_le64(trailer) != page_count
-      or (page_count << page_bits) + 2 * page_count != trailer {
-    fail :wrong_size
-  }
-
-  Image { bytes, page_bits, page_count }
+  page_count = Size.of(bytes.load_le64(trailer)) else fail :wrong_size
+  if page_count > trailer >> page_bits { fail :wrong_size }
+  size = page_count << page_bits
+  index_end = size + 2 * page_count
+  if index_end > trailer or has_names != (index_end < trailer) { fail :wrong_size }
+  named = symbols.decode(bytes[index_end..trailer], size) else fail :bad_names
+  Image { bytes, page_bits, page_count, symbols: named }
 }
 
 pub fn Image.page_size(self) -> Size {
@@ -332,12 +362,18 @@ spec fn Image.index_entry(self, page: Int) -> Int {
   @bytes[at] + 256 * @bytes[at + 1]
 }
 
-spec fn has_trailer(bytes: [u8], page_bits: Int, page_count: Int) -> Bool {
+spec fn has_trailer(bytes: [u8], page_bits: PageBits, page_count: Int) -> Bool {
   at = bytes.size - 13
   at >= 0
     and bytes.load_le64(at) == page_count
     and bytes[at + 8] == page_bits
-    and bytes[at + 9..] == "FIX1"
+    and bytes[at + 9..]
+      == if names_in_file(bytes, page_bits, page_count).is_empty() { "FIX1" } else { "FIX2" }
+}
+
+spec fn names_in_file(bytes: [u8], page_bits: PageBits, page_count: Int) -> [u8] {
+  start = (page_count << page_bits) + 2 * page_count
+  if 0 <= start <= bytes.size - 13 { bytes[start..bytes.size - 13] } else { [] }
 }
 
 // Whether loading the image, at any base, gives what a loader with a list of pointers would.
