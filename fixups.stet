@@ -8,6 +8,7 @@ pub module
 
 import ./src/chain
 import ./src/image
+import ./src/importing
 import ./src/libraries
 import ./src/pager
 import ./src/process
@@ -17,10 +18,12 @@ import ./src/symbols
 pub type Image = image.Image
 pub type Pointer = image.Pointer
 pub type Export = symbols.Export
+pub type Import = importing.Import
 pub type BuildError = image.BuildError
 pub type OpenError = image.OpenError
 pub type BaseTooHigh = image.BaseTooHigh
 pub type BrokenChain = image.BrokenChain
+pub type MissingName = image.MissingName
 pub type Flaw = chain.Flaw
 
 pub type Pager = pager.Pager

@@ -12,7 +12,7 @@ fn page_with(slots: [(Int, Target, u16)]) -> List<u8> {
 // Fixes a page of an image of 100 bytes, into a frame that held something else.
 fn fixed(stored: [u8], first: u16, base: u64 = 0x7000) -> List<u8> {
   var page = List.filled(stored.size, u8(0xdd))
-  fix(stored, first, base, 100, edit page)
+  fix(stored, first, base, Targets { image_size: 100, name_count: 0 }, [], edit page)
   page
 }
 

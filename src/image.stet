@@ -8,18 +8,19 @@
 //   4 bytes    "FIX2" if it has names, and otherwise "FIX1"
 //
 // Numbers are little-endian. The pages come first so that each is aligned in a file. There's no
-// checksum, so a flipped bit can give a wrong pointer. A slot that's fixed never leads outside the
-// image, but one that damage has cut from its chain is left as it's stored, and can lead anywhere.
+// checksum, so a flipped bit can give a wrong pointer. A slot that's fixed leads into the image
+// or to an import, but one that damage has cut from its chain is left as it's stored, and can lead
+// anywhere.
 
 must not panic
 
 part proofs/image
 
-import ./chain { Flaw }
+import ./chain { Flaw, Targets }
+import ./importing { Import }
 import ./names { printable }
 import ./symbols { Export, Symbols, are_good_exports }
-import ./threaded { can_thread, relocated_byte }
-import ./threading
+import ./threaded { can_thread, relocated_byte, targets_at_most }
 
 const magic = "FIX1"
 const magic_with_names = "FIX2"
@@ -50,6 +51,9 @@ pub type BuildError =
   | target_too_far(Pointer)
   | straddles_pages(Pointer)
   | overlaps(Pointer)
+  | import_outside_image(Import)
+  | import_straddles_pages(Import)
+  | import_overlaps(Import)
   | export_outside_image(Export)
   | exported_twice(Text)
 
@@ -62,6 +66,9 @@ BuildError is Shown {
       :target_too_far(pointer) => "the target of the pointer at {pointer.offset} needs over 48 bits"
       :straddles_pages(pointer) => "the pointer at {pointer.offset} is split between two pages"
       :overlaps(pointer) => "the pointer at {pointer.offset} overlaps another"
+      :import_outside_image(one) => "the import at {one.offset} isn't inside the image"
+      :import_straddles_pages(one) => "the import at {one.offset} is split between two pages"
+      :import_overlaps(one) => "the import at {one.offset} overlaps a pointer or another import"
       :export_outside_image(one) => "the export {printable(one.name)} leads outside the image"
       :exported_twice(name) => "{printable(name)} is exported twice"
     }
@@ -96,6 +103,13 @@ BrokenChain is Shown {
   }
 }
 
+// Of the page's imports that have no address, this is the one at the lowest offset.
+pub data MissingName { page: Size, name: Text }
+
+MissingName is Shown {
+  fn text(self) -> Text { "page {@page} imports {printable(@name)}, which is missing" }
+}
+
 // The address of the image's end wouldn't fit in 64 bits.
 pub data BaseTooHigh { base: u64 }
 
@@ -103,19 +117,20 @@ BaseTooHigh is Shown {
   fn text(self) -> Text { "the image doesn't fit in memory at 0x{@base.hex(1)}" }
 }
 
-// Threads the pointers, which may be in any order, through the contents. Whatever was in their
-// slots is overwritten, and the last page is padded with zeros. A target or an export may be
-// the end of the contents.
+// Threads the pointers and imports, which may be in any order, through the contents. Whatever was
+// in their slots is overwritten, and the last page is padded with zeros. A target or an export may
+// be the end of the contents.
 pub fn Image.build(
   take contents: List<u8>,
   pointers: [Pointer],
   page_size: Int = 4096,
   exports: [Export] = [],
+  imports: [Import] = [],
 ) -> Image fails BuildError {
   claim terminates
   claim succeeds == any bits in 3..=16 {
     page_size == 1 << bits
-      and can_thread(pointers, PageBits(bits), contents.size)
+      and importing.are_good_slots(pointers, imports, PageBits(bits), contents.size)
       and are_good_exports(exports, contents.size)
   }
 
@@ -123,7 +138,10 @@ pub fn Image.build(
     page_size == 1 << result.page_bits and result.page_count == contents.size.ceil_div(page_size)
   }
 
-  claim if succeeds { result.is_sound() and result.relocates(contents, pointers) }
+  claim if succeeds {
+    result.is_sound() and result.relocates(contents, pointers, imports)
+  }
+
   claim if succeeds { result.symbols.exports == exports }
 
   spec original = contents
@@ -136,10 +154,11 @@ pub fn Image.build(
     }
   }
 
-  named = Symbols { exports }
+  (names, stand_ins) = importing.number_names(imports, page_count << page_bits)
+  named = Symbols { imports: names, exports }
   table = named.encode()
   make_room(edit contents, (page_count << page_bits) + 2 * page_count + table.size + trailer_size)
-  index = threading.thread(pointers, page_bits, page_count, edit contents)
+  index = importing.thread(pointers, imports, stand_ins, page_bits, page_count, edit contents)
   spec chained = contents
   contents.grow_to(page_count << page_bits, 0)
   contents.put_le16s(index, first => first)
@@ -148,7 +167,7 @@ pub fn Image.build(
   contents.push(u8(page_bits))
   contents.extend(if table.is_empty() { magic } else { magic_with_names })
   image = Image { bytes: contents, page_bits, page_count, symbols: named }
-  proof loads_as_listed(image, original, pointers, chained, index)
+  proof loads_as_listed(image, original, pointers, imports, stand_ins, chained, index)
   image
 }
 
@@ -220,17 +239,20 @@ pub fn Image.fits_at(self, base: u64) -> Bool {
   base <= u64.max_value() - u64(@size())
 }
 
-// Returns the whole image as it is in memory at `base`, fixed at load time.
-pub fn Image.load(self, base: u64) -> List<u8> fails BaseTooHigh | BrokenChain {
+// Returns the whole image as it is in memory at `base`, fixed at load time. `addresses` needs
+// each name that it imports.
+pub fn Image.load(self, base: u64, addresses: Map<Text, u64> = Map()) -> List<u8>
+    fails BaseTooHigh | BrokenChain | MissingName {
+  spec known = SpecMap.of(addresses)
   claim terminates
-  claim succeeds == (@fits_at(base) and @is_sound())
+  claim succeeds == (@fits_at(base) and @is_sound() and @is_supplied(known))
   claim if succeeds {
     result.size == @page_count << @page_bits
-      and every page in 0..@page_count { @holds_page(result, base, page) }
+      and every page in 0..@page_count { @holds_page(result, base, known, page) }
   }
 
   claim if succeeds {
-    every offset, byte in result { @loaded_byte(base, offset) == Int(byte) }
+    every offset, byte in result { @loaded_byte(base, known, offset) == Int(byte) }
   }
 
   if not @fits_at(base) { fail BaseTooHigh { base } }
@@ -238,34 +260,39 @@ pub fn Image.load(self, base: u64) -> List<u8> fails BaseTooHigh | BrokenChain {
   memory.reserve(@size())
   for page in 0..@page_count {
     invariant memory.size == page << @page_bits
-    invariant every done in 0..page { @holds_page(memory, base, done) }
+    invariant every done in 0..page { @holds_page(memory, base, known, done) }
 
-    @append_fixed(page, base, edit memory)
+    @append_fixed(page, base, addresses, edit memory)
   }
 
   memory
 }
 
-// Checks every chain, so that no page of this image can be refused later, at any base.
+// Checks every chain, so that no page of this image can be refused later, at any base, except
+// for a missing name.
 pub fn Image.verify(self) fails BrokenChain {
   claim terminates
   claim succeeds == @is_sound()
 
   var scratch = List.filled(@page_size(), u8(0))
   for page in 0..@page_count {
-    if @has_pointers(page) { @fix_page(page, 0, edit scratch) }
+    if @has_pointers(page) {
+      @fix_page(page, 0, List.filled(@imports_in(page).size, u64(0)), edit scratch)
+    }
   }
 }
 
-// Returns one page as it is in memory when the image is at `base`.
-pub fn Image.fixed_page(self, page: Size, base: u64) -> List<u8> fails BrokenChain {
+// Returns one page as it is in memory when the image is at `base`. `addresses` only needs the names
+// that this page imports.
+pub fn Image.fixed_page(self, page: Size, base: u64, addresses: Map<Text, u64> = Map()) -> List<u8>
+    fails BrokenChain | MissingName {
   require page < @page_count, @fits_at(base)
   claim terminates
-  claim succeeds == @is_sound_page(page)
-  claim if succeeds { @is_fixed_page(page, base, result) }
+  claim succeeds == @can_load_page(page, SpecMap.of(addresses))
+  claim if succeeds { @is_loaded_page(page, base, SpecMap.of(addresses), result) }
 
   var fixed = List<u8>()
-  @append_fixed(page, base, edit fixed)
+  @append_fixed(page, base, addresses, edit fixed)
   fixed
 }
 
@@ -285,25 +312,81 @@ fn Image.first_slot(self, page: Size) -> u16 {
   @bytes.load_le16(@size() + 2 * page)
 }
 
-fn Image.append_fixed(self, page: Size, base: u64, edit memory: List<u8>) fails BrokenChain {
+fn Image.targets(self) -> Targets {
+  claim result == @targets_in_file()
+
+  Targets { image_size: u64(@size()), name_count: @symbols.imports.size }
+}
+
+internal fn Image.has_imports(self) -> Bool { not @symbols.imports.is_empty() }
+
+// Returns the number of the name in each of a page's imports, from the lowest offset up. It only
+// reads the page if the image has imports.
+internal inline fn Image.imports_in(self, page: Size) -> List<Size> fails BrokenChain {
+  require page < @page_count
+  claim succeeds == (@symbols.imports.is_empty() or @is_sound_page(page))
+  claim if succeeds { result == @page_imports(page) }
+
+  if not (@has_imports() and @has_pointers(page)) { return [] }
+  chain.find_imports(@stored_page(page), @first_slot(page), @targets()) catch broken {
+    fail BrokenChain { page, offset: broken.offset, flaw: broken.flaw }
+  }
+}
+
+// Returns the address for each of a page's imports. For proofs, `known` is what `address_of` gives.
+internal fn Image.resolve(
+  self,
+  page: Size,
+  known: ProofOnly<Addresses>,
+  address_of: pure fn(Text) -> u64?,
+) -> List<u64> fails BrokenChain | MissingName {
+  require page < @page_count
+  proved require every name: Text { address_of(name) == known.get(name) }
+  claim succeeds == (@symbols.imports.is_empty() or @can_load_page(page, known))
+  claim if succeeds { @resolves_to(page, known, result) }
+
+  var addresses = List<u64>()
+  for done, number in @imports_in(page) {
+    invariant addresses.size == done
+      and every i, address in addresses { known.get(@page_names(page)[i]) == address }
+
+    name = @symbols.imports[number]
+    addresses.push(address_of(name) else fail MissingName { page, name })
+  }
+
+  addresses
+}
+
+fn Image.append_fixed(self, page: Size, base: u64, given: Map<Text, u64>, edit memory: List<u8>)
+    fails BrokenChain | MissingName {
   require page < @page_count, @fits_at(base)
-  claim succeeds == @is_sound_page(page)
-  claim memory.size == old memory.size + @page_size() and memory[..old memory.size] == old memory
-  claim if succeeds { @is_fixed_page(page, base, memory[old memory.size..]) }
+  claim succeeds == @can_load_page(page, SpecMap.of(given))
+  claim if succeeds {
+    memory.size == old memory.size + @page_size() and memory[..old memory.size] == old memory
+  }
+
+  claim if succeeds {
+    @is_loaded_page(page, base, SpecMap.of(given), memory[old memory.size..])
+  }
 
   if not @has_pointers(page) { return memory.extend(@stored_page(page)) }
+  addresses = @resolve(page, proof_only(SpecMap.of(given)), name => given.get(name))
   start = memory.size
   memory.grow_by(@page_size(), 0)
-  @fix_page(page, base, edit memory[start..])
+  @fix_page(page, base, addresses, edit memory[start..])
 }
 
 // Overwrites all of a frame with a page that has pointers, or some of it if the chain is broken.
-internal fn Image.fix_page(self, page: Size, base: u64, edit frame: [u8]) fails BrokenChain {
+// The addresses are those from `resolve`.
+internal fn Image.fix_page(self, page: Size, base: u64, addresses: [u64], edit frame: [u8])
+    fails BrokenChain {
   require page < @page_count, @has_pointers(page), @fits_at(base), frame.size == @page_size()
+  proved require addresses.size == @page_imports(page).size
   claim succeeds == @is_sound_page(page)
-  claim if succeeds { @is_fixed_page(page, base, frame) }
+  claim if succeeds { @is_fixed_page(page, base, addresses, frame) }
 
-  chain.fix(@stored_page(page), @first_slot(page), base, u64(@size()), edit frame) catch broken {
+  stored = @stored_page(page)
+  chain.fix(stored, @first_slot(page), base, @targets(), addresses, edit frame) catch broken {
     fail BrokenChain { page, offset: broken.offset, flaw: broken.flaw }
   }
 }
@@ -318,34 +401,102 @@ pub spec fn Image.is_sound(self) -> Bool {
 pub spec fn Image.is_sound_page(self, page: Int) -> Bool {
   0 <= page < @page_count
     and (not @has_chain(page)
-      or chain.is_sound(@page_in_file(page), @index_entry(page), @page_count << @page_bits))
+      or chain.is_sound(@page_in_file(page), @index_entry(page), @targets_in_file()))
 }
 
-// What a byte of a sound page should be in memory, when the image is at `base`.
-pub spec fn Image.fixed_byte(self, page: Int, base: Int, offset: Int) -> Int {
+// The address of each name that has one.
+pub type Addresses = SpecMap<Text, u64>
+
+// The number of the name in each of a page's imports, from the lowest offset up.
+pub spec fn Image.page_imports(self, page: Int) -> [Int] {
+  claim every number in result { 0 <= number < @symbols.imports.size }
+
+  if not @has_chain(page) { return [] }
+  chain.imports_of(@page_in_file(page), @index_entry(page), @targets_in_file())
+}
+
+pub spec fn Image.page_names(self, page: Int) -> [Text] {
+  opaque
+
+  claim result.size == @page_imports(page).size
+  claim every i, name in result { name == @symbols.imports[@page_imports(page)[i]] }
+
+  @page_imports(page).map(number => @symbols.imports.get(number) else "")
+}
+
+pub spec fn Image.is_supplied(self, known: Addresses) -> Bool {
+  every page in 0..@page_count { @is_supplied_page(page, known) }
+}
+
+pub spec fn Image.is_supplied_page(self, page: Int, known: Addresses) -> Bool {
+  every name in @page_names(page) { known.has(name) }
+}
+
+pub spec fn Image.can_load_page(self, page: Int, known: Addresses) -> Bool {
+  @is_sound_page(page) and @is_supplied_page(page, known)
+}
+
+// Whether each of a page's imports has an address, and these are they.
+pub spec fn Image.resolves_to(self, page: Int, known: Addresses, addresses: [u64]) -> Bool {
+  claim result == (@is_supplied_page(page, known) and addresses == @page_addresses(page, known))
+
+  addresses.size == @page_names(page).size
+    and every i, name in @page_names(page) { known.get(name) == addresses[i] }
+}
+
+// The address for each import of a page that's supplied.
+pub spec fn Image.page_addresses(self, page: Int, known: Addresses) -> [u64] {
+  opaque
+
+  claim result.size == @page_names(page).size
+  claim every i, name in @page_names(page) { result[i] == (known.get(name) else 0) }
+
+  @page_names(page).map(name => known.get(name) else 0)
+}
+
+// What a byte of a sound page should be in memory, when the image is at `base` and the page's
+// imports have these addresses.
+pub spec fn Image.fixed_byte(self, page: Int, base: Int, addresses: [u64], offset: Int) -> Int {
   stored = @page_in_file(page)
   if not @has_chain(page) { return stored.get(offset) else 0 }
-  chain.fixed_byte(stored, @index_entry(page), base, offset)
+  chain.fixed_byte(stored, @index_entry(page), base, @targets_in_file(), addresses, offset)
 }
 
 // The same by its offset in the image, or none if its page is refused.
-pub spec fn Image.loaded_byte(self, base: Int, offset: Int) -> Int? {
+pub spec fn Image.loaded_byte(self, base: Int, known: Addresses, offset: Int) -> Int? {
   page = offset >> @page_bits
-  if @is_sound_page(page) { @fixed_byte(page, base, offset - (page << @page_bits)) } else { none }
+  if not @can_load_page(page, known) { return none }
+  @fixed_byte(page, base, @page_addresses(page, known), offset - (page << @page_bits))
 }
 
 // Whether these are the bytes that a page should have in memory. Only one list of bytes can be.
-pub spec fn Image.is_fixed_page(self, page: Int, base: Int, bytes: [u8]) -> Bool {
+pub spec fn Image.is_fixed_page(self, page: Int, base: Int, addresses: [u64], bytes: [u8]) -> Bool {
   @is_sound_page(page)
+    and addresses.size == @page_imports(page).size
     and bytes.size == 1 << @page_bits
-    and every i in 0..bytes.size { bytes[i] == @fixed_byte(page, base, i) }
+    and every i in 0..bytes.size { bytes[i] == @fixed_byte(page, base, addresses, i) }
+}
+
+// The same, with the addresses given by name.
+pub spec fn Image.is_loaded_page(
+  self,
+  page: Int,
+  base: Int,
+  known: Addresses,
+  bytes: [u8],
+) -> Bool {
+  @is_supplied_page(page, known) and @is_fixed_page(page, base, @page_addresses(page, known), bytes)
 }
 
 // Whether a page is fixed, and in its place, in memory that starts with the image.
-pub spec fn Image.holds_page(self, memory: [u8], base: Int, page: Int) -> Bool {
+pub spec fn Image.holds_page(self, memory: [u8], base: Int, known: Addresses, page: Int) -> Bool {
   start = page << @page_bits
   end = start + (1 << @page_bits)
-  0 <= start and end <= memory.size and @is_fixed_page(page, base, memory[start..end])
+  0 <= start and end <= memory.size and @is_loaded_page(page, base, known, memory[start..end])
+}
+
+spec fn Image.targets_in_file(self) -> Targets {
+  Targets { image_size: u64(@page_count << @page_bits), name_count: @symbols.imports.size }
 }
 
 pub spec fn Image.has_chain(self, page: Int) -> Bool { @index_entry(page) != 0xffff }
@@ -376,11 +527,26 @@ spec fn names_in_file(bytes: [u8], page_bits: PageBits, page_count: Int) -> [u8]
   if 0 <= start <= bytes.size - 13 { bytes[start..bytes.size - 13] } else { [] }
 }
 
-// Whether loading the image, at any base, gives what a loader with a list of pointers would.
-pub spec fn Image.relocates(self, contents: [u8], pointers: [Pointer]) -> Bool {
-  every base: u64 {
+// Whether the image needs an address for just these imports, and loading it, at any base, gives
+// what a loader with lists of pointers and imports would.
+pub spec fn Image.relocates(self, contents: [u8], pointers: [Pointer], imports: [Import]) -> Bool {
+  every given: Map<Text, u64> {
+    @relocates_with(contents, pointers, imports, SpecMap.of(given))
+  }
+}
+
+pub spec fn Image.relocates_with(
+  self,
+  contents: [u8],
+  pointers: [Pointer],
+  imports: [Import],
+  known: Addresses,
+) -> Bool {
+  if not (every one in imports { known.has(one.name) }) { return not @is_supplied(known) }
+  @is_supplied(known) and every base: u64 {
     every at in 0..@page_count << @page_bits {
-      @loaded_byte(base, at) == relocated_byte(contents, pointers, base, at)
+      @loaded_byte(base, known, at)
+        == importing.linked_byte(contents, pointers, imports, base, known, at)
     }
   }
 }

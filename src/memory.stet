@@ -20,5 +20,5 @@ pub spec fn byte_at(
     return try processes.frames.contents(frame).get(offset - (number << mapping.page_bits))
   }
 
-  (try libraries.get(mapping.library)).image.loaded_byte(mapping.base, offset)
+  (try libraries.get(mapping.library)).image.loaded_byte(mapping.base, SpecMap<Text, u64>(), offset)
 }

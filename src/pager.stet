@@ -157,7 +157,7 @@ pub fn Pager.map(edit self, process: ProcessId, library: LibraryId, base: u64) f
     every address: u64 {
       @byte_at(process, address)
         == if base <= address < base + size {
-          listed.loaded_byte(base, address - base)
+          listed.loaded_byte(base, SpecMap<Text, u64>(), address - base)
         } else {
           (old self).byte_at(process, address)
         }
@@ -554,7 +554,12 @@ spec fn is_current(
         and not library.image.has_chain(number)
         and page.start == number << mapping.page_bits
       :fixed => libraries.frames.owners.has(page.start)
-        and library.image.is_fixed_page(number, mapping.base, libraries.frames.contents(page.start))
+        and library.image.is_fixed_page(
+          number,
+          mapping.base,
+          [],
+          libraries.frames.contents(page.start),
+        )
       :private => true
     }
 }

@@ -65,7 +65,7 @@ fn Placement.fix(edit self, page: Size, edit frames: Frames<FixedPage>) -> Frame
   frames.edit_bytes(
     frame,
     @image.page_size(),
-    (edit bytes) => @image.fix_page(page, @base, edit bytes),
+    (edit bytes) => @image.fix_page(page, @base, [], edit bytes),
   ) catch broken {
     prove frames.keeps_others(allocated, frame)
     frames.release(frame, @image.page_bits)
@@ -73,7 +73,7 @@ fn Placement.fix(edit self, page: Size, edit frames: Frames<FixedPage>) -> Frame
   }
 
   prove frames.keeps_others(allocated, frame)
-  prove @image.is_fixed_page(page, @base, frames.contents(frame))
+  prove @image.is_fixed_page(page, @base, [], frames.contents(frame))
   entry = @entry_of(page)
   @fixed.grow_to(entry + 1, none)
   @fixed[entry] = frame
@@ -142,7 +142,7 @@ pub spec fn Placement.is_valid(self, frames: Frames<FixedPage>) -> Bool {
     if @frame_of(page) is some(frame) {
       frames.owners.get(frame) == FixedPage { placement: @id, page }
         and @image.has_chain(page)
-        and @image.is_fixed_page(page, @base, frames.contents(frame))
+        and @image.is_fixed_page(page, @base, [], frames.contents(frame))
     }
   })
     and every frame: Frame {

@@ -1,13 +1,27 @@
 // What it means for a list of pointers to be threaded through some contents, for the claims of
 // threading.stet and of Image.build.
 
-import ./chain
+import ./chain { Targets }
 import ./image { PageBits, Pointer }
 
-// What a classic loader, which has the list of pointers, puts at an offset. Padding is zero.
-pub spec fn relocated_byte(contents: [u8], pointers: [Pointer], base: Int, at: Int) -> Int {
+// What a classic loader, which has the list of pointers, puts at an offset. Padding is zero. A
+// target beyond the image's end is an import's, and `by_name` has the address of each name.
+pub spec fn relocated_byte(
+  contents: [u8],
+  pointers: [Pointer],
+  base: Int,
+  image_size: Int,
+  by_name: [u64],
+  at: Int,
+) -> Int {
   if pointers.first_where(pointer => pointer.offset <= at < pointer.offset + 8) is some(pointer) {
-    return ((base + pointer.target) >> (8 * (at - pointer.offset))) % 256
+    address = if by_name.get(pointer.target - image_size - 1) is some(imported) {
+      Int(imported)
+    } else {
+      base + pointer.target
+    }
+
+    return (address >> (8 * (at - pointer.offset))) % 256
   }
 
   contents.get(at) else 0
@@ -25,8 +39,11 @@ pub spec fn can_thread(pointers: [Pointer], page_bits: PageBits, size: Int) -> B
 pub spec fn fits(pointer: Pointer, page_bits: PageBits, size: Int) -> Bool {
   0 <= pointer.offset <= size - 8
     and pointer.offset >> page_bits == (pointer.offset + 7) >> page_bits
-    and 0 <= pointer.target <= size
-    and pointer.target < 1 << 48
+    and 0 <= pointer.target < 1 << 48
+}
+
+pub spec fn targets_at_most(pointers: [Pointer], max_target: Int) -> Bool {
+  every pointer in pointers { pointer.target <= max_target }
 }
 
 // Whether each slot has its target, and the index and the distances lead through each page's slots
@@ -215,13 +232,17 @@ pub proof fn chain_has_pointers(
   page: Int,
   stored: [u8],
   slot: Int,
-  image_size: Int,
+  targets: Targets,
   base: Int,
+  by_name: [u64],
+  addresses: [u64],
   offset: Int,
 ) {
   spec start = page << page_bits
+  spec names = chain.imports_of(stored, slot, targets)
 
-  require can_thread(pointers, page_bits, contents.size), contents.size <= image_size
+  require can_thread(pointers, page_bits, contents.size)
+  require targets_at_most(pointers, targets.image_size + targets.name_count)
   require changes_only_slots(pointers, contents, chained)
   require is_threaded(pointers, page_bits, chained, index, chained.size)
   require page >= 0,
@@ -230,13 +251,22 @@ pub proof fn chain_has_pointers(
   require 0 <= slot < stored.size, has_slot(pointers, start + slot), 0 <= offset < stored.size
   decreases stored.size - slot
 
-  claim chain.is_sound(stored, slot, image_size)
-  claim chain.fixed_byte(stored, slot, base, offset)
-    == if offset < slot {
-      stored[offset]
-    } else {
-      relocated_byte(contents, pointers, base, start + offset)
+  claim chain.is_sound(stored, slot, targets)
+  claim every one in pointers {
+    if start + slot <= one.offset < start + stored.size and one.target > targets.image_size {
+      names.has(one.target - targets.image_size - 1)
     }
+  }
+
+  claim if addresses.size == names.size
+      and (every i, name in names { by_name.get(name) == addresses[i] }) {
+    chain.fixed_byte(stored, slot, base, targets, addresses, offset)
+      == if offset < slot {
+        stored[offset]
+      } else {
+        relocated_byte(contents, pointers, base, targets.image_size, by_name, start + offset)
+      }
+  }
 
   if pointers.first_where(pointer => pointer.offset == start + slot) is some(pointer) {
     distance = slot_at(chained, pointer.offset) % 0x1_0000
@@ -258,8 +288,14 @@ pub proof fn chain_has_pointers(
         page,
         stored,
         slot + distance,
-        image_size,
+        targets,
         base,
+        by_name,
+        if pointer.target > targets.image_size and addresses.size > 0 {
+          addresses[1..]
+        } else {
+          addresses
+        },
         offset,
       )
     }

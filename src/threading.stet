@@ -7,6 +7,7 @@ import ./chain { slot_size }
 import ./image { BuildError, PageBits, Pointer, no_pointers }
 import ./threaded {
   can_thread, changes_only_slots, fits, has_slot, is_threaded, leads_on, slot_at, starts_chain,
+  targets_at_most,
 }
 
 // With fewer pointers than one in this many bytes, sorting them is quicker than marking them.
@@ -22,25 +23,28 @@ pub fn thread(
   pointers: [Pointer],
   page_bits: PageBits,
   page_count: Size,
+  max_target: Int,
   edit contents: [u8],
 ) -> List<u16> fails BuildError {
   require contents.size <= page_count << page_bits
   claim if succeeds { result.size == page_count }
   claim changes_only_slots(pointers, old contents, contents)
-  claim succeeds == can_thread(pointers, page_bits, contents.size)
+  claim succeeds
+    == (can_thread(pointers, page_bits, contents.size) and targets_at_most(pointers, max_target))
   claim if succeeds {
     is_threaded(pointers, page_bits, contents, result, contents.size)
   }
 
-  thread_sorted(pointers, page_bits, page_count, edit contents) catch _ {
+  thread_sorted(pointers, page_bits, page_count, max_target, edit contents) catch _ {
     if pointers.size >= contents.size / sparse_gap
-        and thread_by_marks(pointers, page_bits, page_count, edit contents) is some(index) {
+        and thread_by_marks(pointers, page_bits, page_count, max_target, edit contents)
+          is some(index) {
       return index
     }
 
     var sorted = copy pointers
     sorted.sort_by_int(pointer => pointer.offset)
-    index = thread_sorted(sorted, page_bits, page_count, edit contents)
+    index = thread_sorted(sorted, page_bits, page_count, max_target, edit contents)
     proof threaded.order_is_ignored(sorted, pointers, page_bits, contents, index)
     index
   }
@@ -53,17 +57,25 @@ fn thread_sorted(
   sorted: [Pointer],
   page_bits: PageBits,
   page_count: Size,
+  max_target: Int,
   edit contents: [u8],
 ) -> List<u16> fails BuildError {
   require contents.size <= page_count << page_bits
   claim if succeeds { result.size == page_count }
   claim changes_only_slots(sorted, old contents, contents)
-  claim if succeeds { can_thread(sorted, page_bits, contents.size) }
+  claim if succeeds {
+    can_thread(sorted, page_bits, contents.size) and targets_at_most(sorted, max_target)
+  }
+
   claim if succeeds {
     is_threaded(sorted, page_bits, contents, result, contents.size)
   }
 
-  claim if is_in_order(sorted) and can_thread(sorted, page_bits, contents.size) { succeeds }
+  claim if is_in_order(sorted)
+      and can_thread(sorted, page_bits, contents.size)
+      and targets_at_most(sorted, max_target) {
+    succeeds
+  }
 
   var index = List.filled(page_count, no_pointers)
   for at, pointer in reverse sorted {
@@ -72,7 +84,7 @@ fn thread_sorted(
     invariant is_threaded(sorted[at..], page_bits, contents, index, contents.size)
 
     spec (contents_before, index_before) = (contents, index)
-    check(pointer, page_bits, contents.size)
+    check(pointer, page_bits, contents.size, max_target)
     offset = offset_in_page(pointer.offset, page_bits)
     edit next = index[pointer.offset >> page_bits]
     if next != no_pointers and next < Int(offset) + slot_size { fail :overlaps(pointer) }
@@ -99,6 +111,7 @@ fn thread_by_marks(
   pointers: [Pointer],
   page_bits: PageBits,
   page_count: Size,
+  max_target: Int,
   edit contents: [u8],
 ) -> List<u16>? {
   require contents.size <= page_count << page_bits
@@ -106,10 +119,12 @@ fn thread_by_marks(
   claim if result is some(index) { index.size == page_count }
   claim changes_only_slots(pointers, old contents, contents)
   claim if result is some(index) {
-    are_good and is_threaded(pointers, page_bits, contents, index, contents.size)
+    are_good
+      and targets_at_most(pointers, max_target)
+      and is_threaded(pointers, page_bits, contents, index, contents.size)
   }
 
-  marks = try mark_slots(pointers, page_bits, edit contents)
+  marks = try mark_slots(pointers, page_bits, max_target, edit contents)
   var index = List.filled(page_count, no_pointers), previous = -slot_size, unlinked = pointers.size
   for word, all_bits in marks {
     invariant has_reached(pointers, previous, unlinked) and previous < 64 * word
@@ -160,11 +175,17 @@ fn thread_by_marks(
 }
 
 // Writes each pointer's target, and returns a bitmap with a bit for each byte that starts a slot.
-inline fn mark_slots(pointers: [Pointer], page_bits: PageBits, edit contents: [u8]) -> List<u64>? {
+inline fn mark_slots(
+  pointers: [Pointer],
+  page_bits: PageBits,
+  max_target: Int,
+  edit contents: [u8],
+) -> List<u64>? {
   claim changes_only_slots(pointers, old contents, contents)
   claim if result is some(marks) {
     marks.size == contents.size / 64 + 1
       and (every pointer in pointers { fits(pointer, page_bits, contents.size) })
+      and targets_at_most(pointers, max_target)
       and every at in 0..64 * marks.size { is_marked(marks, at) == has_slot(pointers, at) }
   }
 
@@ -184,7 +205,7 @@ inline fn mark_slots(pointers: [Pointer], page_bits: PageBits, edit contents: [u
     }
 
     if pointers.get(i + lookahead) is some(later) { contents.prefetch(later.offset) }
-    check(pointer, page_bits, contents.size) catch _ { return none }
+    check(pointer, page_bits, contents.size, max_target) catch _ { return none }
     contents.store_le64(pointer.offset, chain.encode(u64(pointer.target), 0))
     marks[pointer.offset / 64] |= u64(1) << (pointer.offset % 64)
   }
@@ -193,15 +214,16 @@ inline fn mark_slots(pointers: [Pointer], page_bits: PageBits, edit contents: [u
 }
 
 // Checks all that doesn't depend on the other pointers.
-inline fn check(pointer: Pointer, page_bits: PageBits, size: Size) fails BuildError {
-  claim succeeds == fits(pointer, page_bits, size)
+pub inline fn check(pointer: Pointer, page_bits: PageBits, size: Size, max_target: Int)
+    fails BuildError {
+  claim succeeds == (fits(pointer, page_bits, size) and pointer.target <= max_target)
   claim if succeeds {
     0 <= pointer.offset <= size - slot_size and 0 <= pointer.target < 1 << 48
   }
 
   if not 0 <= pointer.offset <= size - slot_size { fail :slot_outside_image(pointer) }
   if pointer.target >= 1 << 48 { fail :target_too_far(pointer) }
-  if not 0 <= pointer.target <= size { fail :target_outside_image(pointer) }
+  if not 0 <= pointer.target <= max_target { fail :target_outside_image(pointer) }
   if offset_in_page(pointer.offset, page_bits) > (1 << page_bits) - slot_size {
     fail :straddles_pages(pointer)
   }

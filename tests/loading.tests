@@ -1,4 +1,4 @@
-import fixups { BaseTooHigh, BrokenChain, Image, Pointer }
+import fixups { BaseTooHigh, BrokenChain, Image, Import, MissingName, Pointer }
 import random
 import ./plain
 
@@ -75,4 +75,36 @@ test "each page has its own index entry, even where its number needs more than 1
   contents = random.new(1).bytes(65_540 * 16)
   source = plain.Source { contents, pointers, page_size: 16 }
   expect Image.open(source.image().bytes).load(0x7001) == source.loaded(0x7001)
+}
+
+// Page 0 imports z and then a, around a pointer. Page 1 imports m.
+fn importer() -> Image {
+  imports = [(32, "m"), (19, "a"), (0, "z")].map(((offset, name)) => Import { offset, name })
+  Image.build(List.filled(64, u8(7)), [Pointer { offset: 8, target: 64 }], 32, imports: imports)
+}
+
+test "an import's slot becomes the address that's given for its name" {
+  addresses = Map<Text, u64>.of_pairs([("a", 0), ("z", u64.max_value()), ("m", 5), ("spare", 6)])
+  memory = importer().load(0x1000, addresses)
+  expect [0, 8, 19, 32].map(at => memory.load_le64(at)) == [u64.max_value(), 0x1040, 0, 5]
+  expect memory[16..19] == [7, 7, 7]
+  expect importer().fixed_page(1, 0x1000, addresses) == memory[32..]
+}
+
+test "a page only needs its own names, and fails for the missing one at the lowest offset" {
+  image = importer()
+  expect image.verify() succeeds
+  expect image.load(0) fails MissingName(e) and "{e}" == "page 0 imports z, which is missing"
+  only_m = Map<Text, u64>.of_pairs([("m", 5)])
+  expect image.fixed_page(0, 0, only_m) fails MissingName { page: 0, name: "z" }
+  expect image.fixed_page(1, 0, only_m) succeeds
+}
+
+test "a slot that stands for no name makes a bad chain, which is preferred to a missing name" {
+  var file = copy importer().bytes
+  file[21] = 64 + 4
+  image = Image.open(file)
+  broken = BrokenChain { page: 0, offset: 19, flaw: :target_outside_image }
+  expect image.verify() fails BrokenChain(e) and e == broken
+  expect image.load(0) fails BrokenChain(e) and e == broken
 }

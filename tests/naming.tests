@@ -1,10 +1,15 @@
 // Exports and imports in an image's bytes.
 
-import fixups { BuildError, Export, Image, OpenError }
+import fixups { BuildError, Export, Image, Import, OpenError, Pointer }
 
 fn exporting(exports: [(Str, Int)]) -> Image {
   listed = exports.map(((name, offset)) => Export { name, offset })
   Image.build(List.filled(8192, u8(0)), [], exports: listed)
+}
+
+fn importing(offsets: [Int], pointers: [Pointer] = []) -> Image {
+  imports = offsets.map(offset => Import { offset, name: "alloc" })
+  Image.build(List.filled(8192, u8(0)), pointers, imports: imports)
 }
 
 // A file with one plain page of 16 bytes, and these imports and exports.
@@ -65,4 +70,57 @@ test "the last four bytes have to say whether there are names" {
   var bytes = each(file_with([0, 1, 1, 'a', 0]), copy exporting([]).bytes)
   bytes[bytes.size - 1] ^= '1' ^ '2'
   expect Image.open(bytes) fails :wrong_size
+}
+
+test "the format, worked by hand" {
+  imports = [(24, "f"), (0, "gh"), (16, "f")].map(((offset, name)) => Import { offset, name })
+  exports = [Export { name: "e", offset: 7 }]
+  image = Image.build(
+    List.filled(32, u8(0xaa)),
+    [Pointer { offset: 8, target: 32 }],
+    32,
+    exports,
+    imports,
+  )
+  expect image.bytes == concat([
+    [8, 0, 34, 0, 0, 0, 0, 0],
+    [8, 0, 32, 0, 0, 0, 0, 0],
+    [8, 0, 33, 0, 0, 0, 0, 0],
+    [0, 0, 33, 0, 0, 0, 0, 0],
+    [0, 0],
+    [2, 1, 'f', 2, 'g', 'h'],
+    [1, 1, 'e', 7],
+    [10, 0, 0, 0, 0, 0, 0, 0],
+    [1, 0, 0, 0, 0, 0, 0, 0],
+    [5],
+    "FIX2",
+  ])
+
+  expect Image.open(image.bytes) == image
+}
+
+test "an import's slot follows the rules for a pointer's" {
+  expect importing([4092]) fails BuildError(e)
+    and "{e}" == "the import at 4092 is split between two pages"
+  expect importing([8185]) fails BuildError(e)
+    and "{e}" == "the import at 8185 isn't inside the image"
+  expect importing([each(-1, Int.min_value(), Int.max_value())]) fails :import_outside_image(_)
+  expect importing([4], [Pointer { offset: 0, target: 0 }]) fails :overlaps(Pointer {
+    offset: 0,
+    target: 0,
+  })
+
+  expect importing([0], [Pointer { offset: 4, target: 0 }]) fails :import_overlaps(_)
+  expect importing([0, 0]) fails BuildError(e)
+    and "{e}" == "the import at 0 overlaps a pointer or another import"
+  expect importing([8184, 3, 4088]) succeeds
+}
+
+test "a pointer that leads outside the image isn't taken for an import" {
+  expect importing([0], [Pointer { offset: 8, target: 8193 }]) fails :target_outside_image(_)
+}
+
+test "an imported name is stored once, however many slots use it" {
+  many = importing(List.filled_by(1000, i => 8 * i))
+  expect many.bytes.size == importing([0]).bytes.size and many.index_size() == 4
 }

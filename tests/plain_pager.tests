@@ -99,7 +99,12 @@ fn PlainPager.page_in(edit self, process: Int, at: Location) fails Fault {
   if @mapping(process, at).written.has(at.page) or @fixed.has(at.key) { return }
   (name, image) = @libraries[at.key.0]
   if image.has_pointers(at.page) {
-    @fixed[at.key] = image.fixed_page(at.page, at.key.1) catch e { fail :broken_chain(name, e) }
+    @fixed[at.key] = image.fixed_page(at.page, at.key.1) catch e {
+      match e {
+        fixups.BrokenChain(broken) => fail :broken_chain(name, broken)
+        fixups.MissingName(_) => panic("these libraries have no imports")
+      }
+    }
   }
 }
 
