@@ -33,6 +33,7 @@ pub type Process = process.Process
 pub type ProcessId = process.ProcessId
 pub type MapError = pager.MapError
 pub type Fault = pager.Fault
+pub type MissingImport = pager.MissingImport
 pub type Usage = pager.Usage
 
 pub type Report = report.Report

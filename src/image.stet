@@ -38,6 +38,7 @@ pub type Image {
   internal readonly symbols: Symbols,
 } where bytes.size >= (page_count << page_bits) + 2 * page_count + trailer_size
   claim has_trailer(@bytes, @page_bits, @page_count)
+  claim @symbols.is_good(@page_count << @page_bits)
   claim symbols.decode(names_in_file(@bytes, @page_bits, @page_count), @page_count << @page_bits)
     == @symbols
 
@@ -493,6 +494,32 @@ pub spec fn Image.holds_page(self, memory: [u8], base: Int, known: Addresses, pa
   start = page << @page_bits
   end = start + (1 << @page_bits)
   0 <= start and end <= memory.size and @is_loaded_page(page, base, known, memory[start..end])
+}
+
+pub spec fn Image.export_offset(self, name: Text) -> Int? {
+  opaque
+
+  claim every one in @symbols.exports {
+    if one.name == name { result == one.offset }
+  }
+
+  claim if result is some(offset) {
+    0 <= offset <= @page_count << @page_bits and any one in @symbols.exports { one.name == name }
+  }
+
+  @symbols.exports.first_where(one => one.name == name)?.offset
+}
+
+// The address of each name that the image exports, when it's at `base`.
+pub spec fn Image.exported_at(self, base: u64) -> Addresses {
+  opaque
+
+  claim every name: Text {
+    result.get(name)
+      == if @export_offset(name) is some(offset) { u64.of(base + offset) } else { none }
+  }
+
+  symbols.addresses_at(@symbols.exports, base)
 }
 
 spec fn Image.targets_in_file(self) -> Targets {

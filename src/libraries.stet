@@ -67,12 +67,12 @@ pub fn Libraries.new() -> Libraries {
   Libraries {}
 }
 
-pub fn Libraries.add(edit self, name: Str, take image: Image) -> LibraryId {
+pub fn Libraries.add(edit self, name: Str, take image: Frozen<Image>) -> LibraryId {
   claim identical(@seats, old @seats) and identical(@frames, old @frames)
   claim @keeps_libraries(old self)
-  claim @all.get(result) is some(library) and identical(library.image.value, image)
+  claim @all.get(result) is some(library) and identical(library.image, image)
 
-  @all.add(Library { name, image: Frozen.of(image) })
+  @all.add(Library { name, image })
 }
 
 pub inline fn Libraries.at(self, library: Size) -> read Library {

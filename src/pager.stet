@@ -6,12 +6,13 @@ part reporting, proofs/pager
 
 import ./cache
 import ./frames { Frame, Frames }
-import ./image { BrokenChain, Image }
+import ./image { Addresses, BrokenChain, Image }
 import ./libraries { Libraries, LibraryId }
 import ./memory
 import ./names { printable }
 import ./process { Mapping, MappingId, ProcessId, Seat }
 import ./processes { PageId, Processes, frame_of, seat_of }
+import ./suppliers { Suppliers }
 import ./report { LibraryReport, Report, Run, User, Writes }
 
 // A caller that reads this many pointers from one page will probably do so from the next, and then
@@ -22,6 +23,7 @@ const prefetch_size = 4096
 pub type Pager {
   libraries: Libraries = Libraries.new(),
   processes: Processes = Processes.new(),
+  suppliers: Suppliers = Suppliers.new(),
 
   // Like a processor's TLB, this saves most reads from looking up their page. Whatever frees a
   // frame, or hides one with a private copy, has to clear it.
@@ -79,6 +81,9 @@ Fault is Shown {
 // however many processes share it.
 pub data Usage { fixed_pages: Int, private_pages: Int }
 
+// A name that a library imports, and that has no supplier.
+pub data MissingImport { library: Text, name: Text }
+
 pub fn Pager.new() -> Pager {
   claim every process: ProcessId { not result.is_running(process) }
 
@@ -91,7 +96,9 @@ pub fn Pager.add_library(edit self, name: Str, take image: Image) -> LibraryId {
   claim every process: ProcessId { @is_unchanged_for(process, old self) }
   claim @usage() == (old self).usage()
 
-  library = @libraries.add(name, image)
+  frozen = Frozen.of(image)
+  @suppliers.add_library(frozen)
+  library = @libraries.add(name, frozen)
   prove every process: ProcessId { @is_unchanged_for(process, old self) } by {
     sees_same(self, old self, process)
   }
@@ -135,6 +142,7 @@ pub fn Pager.exit(edit self, process: ProcessId) -> Bool {
     @libraries.leave(mapping.library, mapping.base, proof_only(MappingId { process, position }))
   }
 
+  @suppliers.remove_process(process)
   prove every other: ProcessId { other == process or @is_unchanged_for(other, old self) } by {
     sees_same(self, old self, other)
   }
@@ -181,10 +189,30 @@ pub fn Pager.map(edit self, process: ProcessId, library: LibraryId, base: u64) f
 
   user: ProofOnly<MappingId> = proof_only(MappingId { process, position: owner.mappings.size })
   placement = @libraries.join(position, base, user)
+  @suppliers.add_mapping(process, position, base)
   @processes.add_mapping(process, Mapping { base, end, library: position, placement, page_bits })
 }
 
 fn from_another_pager() -> never { panic("the library is from another pager") }
+
+// Lists each library and name once, in the order of the libraries' first mappings, and then of the
+// names' bytes. It touches no page.
+pub fn Pager.missing_imports(self, process: ProcessId) -> List<MissingImport> fails Fault {
+  claim never panics
+  claim succeeds == @is_running(process)
+
+  owner = @processes.all.get(process) else fail :no_such_process
+  var missing = List<MissingImport>(), seen = Set<Size>()
+  for position, mapping in owner.mappings {
+    prove @libraries.seats.get(MappingId { process, position }) == mapping.seat()
+    if not seen.add(mapping.library) { continue }
+    library = @libraries.at(mapping.library)
+    lacking = library.image.symbols.imports.filter(name => @suppliers.find(process, name) is none)
+    missing.append(lacking.sorted().map(name => MissingImport { library: library.name, name }))
+  }
+
+  missing
+}
 
 // Reads a process's memory, and fixes whichever of those pages aren't in memory yet.
 pub fn Pager.read(edit self, process: ProcessId, address: u64, size: Size) -> List<u8> fails Fault {
@@ -447,6 +475,9 @@ fn page_of(mapping: Mapping, number: Size, store: Store, start: Size) -> Page {
 pub spec fn Pager.byte_at(self, process: ProcessId, address: Int) -> Int? {
   memory.byte_at(@libraries.all.values, @processes, process, address)
 }
+
+// The address that each name has in a process, if it has a supplier there.
+pub spec fn Pager.known_to(self, process: ProcessId) -> Addresses { @suppliers.known_to(process) }
 
 pub spec fn Pager.is_running(self, process: ProcessId) -> Bool { @processes.all.has(process) }
 

@@ -195,6 +195,22 @@ pub spec fn are_good_exports(exports: [Export], size: Int) -> Bool {
   }
 }
 
+pub spec fn addresses_at(exports: [Export], base: u64) -> SpecMap<Text, u64> {
+  claim every name: Text {
+    result.get(name)
+      == if exports.first_where(one => one.name == name) is some(one) {
+        u64.of(base + one.offset)
+      } else {
+        none
+      }
+  }
+
+  first = exports.first() else return SpecMap<Text, u64>()
+  later = addresses_at(exports[1..], base)
+  address = u64.of(base + first.offset) else return later.without(first.name)
+  later.with_entry(first.name, address)
+}
+
 pub spec fn are_distinct(names: [Text]) -> Bool {
   every j, later in names {
     every i in 0..j { names[i] != later }
