@@ -1,4 +1,5 @@
-// A pager's libraries, and the fixed pages that its processes share.
+// A pager's libraries, and the fixed pages that its processes share. Those with imports are in
+// linker.stet.
 
 must only panic explicitly
 
@@ -138,6 +139,7 @@ pub inline fn Libraries.page_in(
   spec seat = (old @seats)[user]
   spec image = (old @all).values[seat.library].image.value
   proved require @seats.has(user) and seat.placement == placement and page < image.page_count
+  proved require image.page_imports(page).is_empty()
   claim identical(@seats, old @seats) and identical(@all, old @all)
   claim keeps_all(old @frames, @frames, placement)
   claim succeeds == image.is_sound_page(page)
@@ -147,6 +149,12 @@ pub inline fn Libraries.page_in(
   }
 
   @placements.at(placement).page_in(page, edit @frames)
+}
+
+pub fn Libraries.is_fixed(self, placement: PlacementId, page: Size) -> Bool {
+  claim result == @has_page(placement, page)
+
+  @placements.get(placement) is some(found) and found.find_frame(page) is not none
 }
 
 pub fn Libraries.drop_page(

@@ -5,14 +5,15 @@ must only panic explicitly
 part reporting, proofs/pager
 
 import ./cache
+import ./copies { Site }
 import ./frames { Frame, Frames }
-import ./image { Addresses, BrokenChain, Image }
+import ./image { Addresses, BrokenChain, Image, MissingName }
 import ./libraries { Libraries, LibraryId }
+import ./linker { Linker }
 import ./memory
 import ./names { printable }
 import ./process { Mapping, MappingId, ProcessId, Seat }
 import ./processes { PageId, Processes, frame_of, seat_of }
-import ./suppliers { Suppliers }
 import ./report { LibraryReport, Report, Run, User, Writes }
 
 // A caller that reads this many pointers from one page will probably do so from the next, and then
@@ -23,7 +24,7 @@ const prefetch_size = 4096
 pub type Pager {
   libraries: Libraries = Libraries.new(),
   processes: Processes = Processes.new(),
-  suppliers: Suppliers = Suppliers.new(),
+  linker: Linker = Linker.new(),
 
   // Like a processor's TLB, this saves most reads from looking up their page. Whatever frees a
   // frame, or hides one with a private copy, has to clear it.
@@ -34,8 +35,21 @@ pub type Pager {
 }
   // Each mapping is a user of the placement for its library and base, and there are no other users.
   claim every user: MappingId { @libraries.seats.get(user) == seat_of(@processes.all, user) }
+  // The linker has the same libraries and mappings, and no names for a process that has ended.
+  claim @linker.suppliers.images.size == @libraries.all.values.size
+  claim every position, library in @libraries.all.values {
+    identical(@linker.suppliers.images[position], library.image)
+  }
+  claim every user: MappingId {
+    @linker.sites.get(user) == site_at(@libraries.seats.get(user))
+  }
+  claim every process: ProcessId {
+    @processes.all.has(process) or @linker.suppliers.known_to(process).is_empty()
+  }
   // The remembered page is never stale.
-  claim if @last_touch is some(last) { is_current(@libraries, @processes, last.process, last.page) }
+  claim if @last_touch is some(last) {
+    is_current(@libraries, @processes, @linker, last.process, last.page)
+  }
 
 // A page of a process that's in memory. It begins at `address`, and its bytes at `start` in its
 // store.
@@ -48,8 +62,8 @@ type Touch { process: ProcessId, page: Page, reads: Int = 0 }
 
 inline fn Touch.count_read(edit self) { @reads += 1 }
 
-// `image` has the library's position.
-type Store = image(Size) | fixed | private
+// `image` has the library's position. A fixed page that has imports is `linked`.
+type Store = image(Size) | fixed | linked | private
 
 // `overlaps` has the name of the library that's in the way.
 pub type MapError = no_such_process | base_too_high | overlaps(Text)
@@ -64,8 +78,12 @@ MapError is Shown {
   }
 }
 
-// `broken_chain` has the library's name.
-pub type Fault = no_such_process | unmapped(u64) | broken_chain(Text, BrokenChain)
+// `broken_chain` and `missing_name` have the library's name.
+pub type Fault =
+  | no_such_process
+  | unmapped(u64)
+  | broken_chain(Text, BrokenChain)
+  | missing_name(Text, MissingName)
 
 Fault is Shown {
   fn text(self) -> Text {
@@ -73,6 +91,7 @@ Fault is Shown {
       :no_such_process => "there's no such process"
       :unmapped(address) => "nothing is mapped at 0x{address.hex(1)}"
       :broken_chain(library, broken) => "in {printable(library)}, {broken}"
+      :missing_name(library, missing) => "in {printable(library)}, {missing}"
     }
   }
 }
@@ -97,7 +116,7 @@ pub fn Pager.add_library(edit self, name: Str, take image: Image) -> LibraryId {
   claim @usage() == (old self).usage()
 
   frozen = Frozen.of(image)
-  @suppliers.add_library(frozen)
+  @linker.add_library(frozen)
   library = @libraries.add(name, frozen)
   prove every process: ProcessId { @is_unchanged_for(process, old self) } by {
     sees_same(self, old self, process)
@@ -110,6 +129,7 @@ pub fn Pager.add_library(edit self, name: Str, take image: Image) -> LibraryId {
 pub fn Pager.spawn(edit self, name: Str) -> ProcessId {
   claim not (old self).is_running(result) and @is_running(result)
   claim every address: u64 { @byte_at(result, address) is none }
+  claim @known_to(result).is_empty()
   claim every base: u64 {
     every size: Size { @has_room(result, base, size) }
   }
@@ -119,8 +139,8 @@ pub fn Pager.spawn(edit self, name: Str) -> ProcessId {
   @processes.add(name)
 }
 
-// Ends a process, and frees its private pages, and the fixed pages of each library that nobody else
-// has at the same base. Its id is never used again. Returns false if it had already ended.
+// Ends a process, and frees its private pages, and each fixed page whose base and import addresses
+// nobody else has. Its id is never used again. Returns false if it had already ended.
 pub fn Pager.exit(edit self, process: ProcessId) -> Bool {
   claim never panics
   claim result == (old self).is_running(process) and not @is_running(process)
@@ -130,6 +150,12 @@ pub fn Pager.exit(edit self, process: ProcessId) -> Bool {
   @last_touch = none
   for position, mapping in ended.mappings {
     invariant @libraries.keeps_libraries(old @libraries)
+    invariant @libraries.all.values.size == old @libraries.all.values.size
+    invariant identical(@linker.suppliers, old @linker.suppliers)
+    invariant every user: MappingId {
+      @linker.sites.get(user) == site_at(@libraries.seats.get(user))
+    }
+
     invariant every user: MappingId {
       @libraries.seats.get(user)
         == if user.process == process and user.position < position {
@@ -139,10 +165,12 @@ pub fn Pager.exit(edit self, process: ProcessId) -> Bool {
         }
     }
 
-    @libraries.leave(mapping.library, mapping.base, proof_only(MappingId { process, position }))
+    leaving = MappingId { process, position }
+    @libraries.leave(mapping.library, mapping.base, proof_only(leaving))
+    @linker.leave(leaving, site_of(mapping))
   }
 
-  @suppliers.remove_process(process)
+  @linker.remove_process(process)
   prove every other: ProcessId { other == process or @is_unchanged_for(other, old self) } by {
     sees_same(self, old self, other)
   }
@@ -150,7 +178,8 @@ pub fn Pager.exit(edit self, process: ProcessId) -> Bool {
   true
 }
 
-// Puts a library in a process at any address, without touching any of its pages.
+// Puts a library in a process at any address, without touching any of its pages. It supplies each
+// name that it exports and that had no supplier in the process.
 pub fn Pager.map(edit self, process: ProcessId, library: LibraryId, base: u64) fails MapError {
   spec listed = (old @libraries).all.at(library).image.value
   spec size = listed.page_count << listed.page_bits
@@ -165,11 +194,23 @@ pub fn Pager.map(edit self, process: ProcessId, library: LibraryId, base: u64) f
     every address: u64 {
       @byte_at(process, address)
         == if base <= address < base + size {
-          listed.loaded_byte(base, SpecMap<Text, u64>(), address - base)
+          listed.loaded_byte(base, @known_to(process), address - base)
         } else {
-          (old self).byte_at(process, address)
+          (old self).byte_given(process, @known_to(process), address)
         }
     }
+  }
+
+  claim if succeeds {
+    every name: Text {
+      @known_to(process).get(name)
+        == ((old self).known_to(process).get(name) else listed.exported_at(base).get(name))
+    }
+  }
+
+  // A later mapping never changes a byte that could be read, even an import's.
+  claim every address: u64 {
+    if (old self).byte_at(process, address) is some(byte) { @byte_at(process, address) == byte }
   }
 
   claim @changes_only(process, old self) and @usage() == (old self).usage()
@@ -187,9 +228,9 @@ pub fn Pager.map(edit self, process: ProcessId, library: LibraryId, base: u64) f
     fail :overlaps(@libraries.at(owner.mappings[other].library).name)
   }
 
-  user: ProofOnly<MappingId> = proof_only(MappingId { process, position: owner.mappings.size })
-  placement = @libraries.join(position, base, user)
-  @suppliers.add_mapping(process, position, base)
+  user = MappingId { process, position: owner.mappings.size }
+  placement = @libraries.join(position, base, proof_only(user))
+  @linker.join(user, Site { library: position, base })
   @processes.add_mapping(process, Mapping { base, end, library: position, placement, page_bits })
 }
 
@@ -207,7 +248,8 @@ pub fn Pager.missing_imports(self, process: ProcessId) -> List<MissingImport> fa
     prove @libraries.seats.get(MappingId { process, position }) == mapping.seat()
     if not seen.add(mapping.library) { continue }
     library = @libraries.at(mapping.library)
-    lacking = library.image.symbols.imports.filter(name => @suppliers.find(process, name) is none)
+    lacking =
+      library.image.symbols.imports.filter(name => @linker.suppliers.find(process, name) is none)
     missing.append(lacking.sorted().map(name => MissingImport { library: library.name, name }))
   }
 
@@ -260,6 +302,7 @@ pub inline fn Pager.read_pointer(edit self, process: ProcessId, address: u64) ->
       return match last.page.store {
         :image(library) => @libraries.at(library).image.bytes.load_le64(at)
         :fixed => @libraries.frames.load_le64(at)
+        :linked => @linker.copies.frames.load_le64(at)
         :private => @processes.frames.load_le64(at)
       }
     }
@@ -274,12 +317,12 @@ fn Pager.look_up_pointer(edit self, process: ProcessId, address: u64) -> u64 fai
   claim if succeeds { (old self).shows(process, address, result.le_bytes()) }
 
   expects_many = @last_touch is some(last) and last.reads >= many_reads
-  fixed_before = @libraries.frames.used_count
+  fixed_before = @usage().fixed_pages
   page = @touch(process, address)
   proof shows_page(self, process, page)
 
   // A page that has just been fixed is in the cache already.
-  if expects_many and @libraries.frames.used_count == fixed_before {
+  if expects_many and @usage().fixed_pages == fixed_before {
     part = (address - page.address) / prefetch_size * prefetch_size
     cache.prefetch(@bytes_from(page, page.address + part).first_items(prefetch_size))
   }
@@ -317,7 +360,8 @@ pub fn Pager.write(edit self, process: ProcessId, address: u64, bytes: [u8]) fai
 }
 
 // Drops the fixed page at an address from every process that shares it, and returns whether there
-// was one. It's fixed again when it's next touched. A page that was written to is never dropped.
+// was one. It's fixed again when it's next touched. A page that was written to is never dropped,
+// and nor is a copy whose imports have other addresses.
 pub fn Pager.drop_page(edit self, process: ProcessId, address: u64) -> Bool fails Fault {
   claim never panics
   claim succeeds == (old self).is_mapped(process, address)
@@ -330,9 +374,12 @@ pub fn Pager.drop_page(edit self, process: ProcessId, address: u64) -> Bool fail
   owner = @processes.all.get(process) else fail :no_such_process
   position = owner.find_mapping(address) else fail :unmapped(address)
   mapping = owner.mappings[position]
-  user: ProofOnly<MappingId> = proof_only(MappingId { process, position })
+  user = MappingId { process, position }
   number = mapping.page_number(address)
-  not mapping.written.has(number) and @libraries.drop_page(mapping.placement, number, user)
+  proof page_is_mapped(self, user, address)
+  if mapping.written.has(number) { return false }
+  @libraries.drop_page(mapping.placement, number, proof_only(user))
+    or @linker.drop_page(user, site_of(mapping), number)
 }
 
 // Drops every page that can be fixed again, as a system does when it's short of memory.
@@ -342,10 +389,14 @@ pub fn Pager.drop_fixed_pages(edit self) {
 
   @last_touch = none
   @libraries.drop_all()
+  @linker.drop_all()
 }
 
 pub fn Pager.usage(self) -> Usage {
-  Usage { fixed_pages: @libraries.frames.used_count, private_pages: @processes.frames.used_count }
+  Usage {
+    fixed_pages: @libraries.frames.used_count + @linker.copies.frames.used_count,
+    private_pages: @processes.frames.used_count,
+  }
 }
 
 // Finds the page at an address, and fixes it if it isn't in memory.
@@ -353,7 +404,7 @@ inline fn Pager.touch(edit self, process: ProcessId, address: u64) -> Page fails
   claim @has_same_tables(old self)
   claim succeeds == ((old self).byte_at(process, address) is not none)
   claim if succeeds {
-    result.has(address) and is_current(@libraries, @processes, process, result)
+    result.has(address) and is_current(@libraries, @processes, @linker, process, result)
   }
 
   claim if succeeds {
@@ -369,7 +420,7 @@ inline fn Pager.look_up(edit self, process: ProcessId, address: u64) -> Page fai
   claim @has_same_tables(old self)
   claim succeeds == ((old self).byte_at(process, address) is not none)
   claim if succeeds {
-    result.has(address) and is_current(@libraries, @processes, process, result)
+    result.has(address) and is_current(@libraries, @processes, @linker, process, result)
   }
 
   owner = @processes.all.get(process) else fail :no_such_process
@@ -379,13 +430,27 @@ inline fn Pager.look_up(edit self, process: ProcessId, address: u64) -> Page fai
 
   mapping = owner.mappings[@last_mapping]
   number = mapping.page_number(address)
-  user: ProofOnly<MappingId> = proof_only(MappingId { process, position: @last_mapping })
+  user = MappingId { process, position: @last_mapping }
   proof page_is_mapped(self, user, address)
   if mapping.written.size > 0 and mapping.written.get(number) is some(frame) {
     return page_of(mapping, number, :private, frame)
   }
 
-  found = @libraries.page_in(mapping.placement, number, user) catch broken {
+  // A placement only has pages without imports, so the chain of one that's there needn't be read.
+  if @libraries.at(mapping.library).image.has_imports()
+      and not @libraries.is_fixed(mapping.placement, number) {
+    linked = @linker.page_in(user, site_of(mapping), number) catch refusal {
+      name = @libraries.at(mapping.library).name
+      match refusal {
+        BrokenChain(broken) => fail :broken_chain(name, broken)
+        MissingName(missing) => fail :missing_name(name, missing)
+      }
+    }
+
+    if linked is some(frame) { return page_of(mapping, number, :linked, frame) }
+  }
+
+  found = @libraries.page_in(mapping.placement, number, proof_only(user)) catch broken {
     fail :broken_chain(@libraries.at(mapping.library).name, broken)
   }
 
@@ -404,6 +469,7 @@ inline fn Pager.bytes_from(self, page: Page, address: u64) -> [u8] {
   match page.store {
     :image(library) => @libraries.at(library).image.bytes[start..start + size]
     :fixed => @libraries.frames.bytes(start, size)
+    :linked => @linker.copies.frames.bytes(start, size)
     :private => @processes.frames.bytes(start, size)
   }
 }
@@ -432,9 +498,14 @@ fn Pager.write_in_page(edit self, process: ProcessId, address: u64, bytes: [u8])
 
 // Gives a process its own copy of a page that it shares.
 fn Pager.make_private(edit self, process: ProcessId, page: Page) -> Frame {
-  proved require is_current(@libraries, @processes, process, page) and page.store is not :private
-  claim @last_touch is none
-    and is_current(@libraries, @processes, process, Page { ..page, store: :private, start: result })
+  proved require is_current(@libraries, @processes, @linker, process, page)
+    and page.store is not :private
+  claim @last_touch is none and is_current(@libraries, @processes, @linker, process, Page {
+    ..page,
+    store: :private,
+    start: result,
+  })
+
   claim identical(@libraries, old @libraries)
   claim every other: ProcessId { @is_unchanged_for(other, old self) }
 
@@ -443,10 +514,10 @@ fn Pager.make_private(edit self, process: ProcessId, page: Page) -> Frame {
   proof page_is_mapped(self, MappingId { process, position }, page.address)
   number = owner.mappings[position].page_number(page.address)
   library = owner.mappings[position].library
-  shared = if page.store is :fixed {
-    @libraries.frames.bytes(page.start, page.size)
-  } else {
-    @libraries.at(library).image.stored_page(number)
+  shared = match page.store {
+    :fixed => @libraries.frames.bytes(page.start, page.size)
+    :linked => @linker.copies.frames.bytes(page.start, page.size)
+    else => @libraries.at(library).image.stored_page(number)
   }
 
   @last_touch = none
@@ -454,11 +525,18 @@ fn Pager.make_private(edit self, process: ProcessId, page: Page) -> Frame {
   frame = @processes.copy_page(id, shared)
   proof shows_page(old self, process, page)
   prove @processes.frames.contents(frame) == (old self).bytes_of(page)
-  prove is_current(@libraries, @processes, process, Page { ..page, store: :private, start: frame })
+  prove is_current(@libraries, @processes, @linker, process, Page {
+    ..page,
+    store: :private,
+    start: frame,
+  })
+
   proof shows_page(self, process, Page { ..page, store: :private, start: frame })
   proof changes_one_page(self, old self, process, page.address, id)
   frame
 }
+
+fn site_of(mapping: Mapping) -> Site { Site { library: mapping.library, base: mapping.base } }
 
 fn page_of(mapping: Mapping, number: Size, store: Store, start: Size) -> Page {
   proved require number << mapping.page_bits <= min(mapping.end - mapping.base, 1 << 56)
@@ -473,11 +551,18 @@ fn page_of(mapping: Mapping, number: Size, store: Store, start: Size) -> Page {
 
 // The byte that a process should see at an address, or none if it should get a fault.
 pub spec fn Pager.byte_at(self, process: ProcessId, address: Int) -> Int? {
-  memory.byte_at(@libraries.all.values, @processes, process, address)
+  @byte_given(process, @known_to(process), address)
+}
+
+// The same, if its names had these addresses.
+pub spec fn Pager.byte_given(self, process: ProcessId, known: Addresses, address: Int) -> Int? {
+  memory.byte_at(@libraries.all.values, @processes, process, known, address)
 }
 
 // The address that each name has in a process, if it has a supplier there.
-pub spec fn Pager.known_to(self, process: ProcessId) -> Addresses { @suppliers.known_to(process) }
+pub spec fn Pager.known_to(self, process: ProcessId) -> Addresses {
+  @linker.suppliers.known_to(process)
+}
 
 pub spec fn Pager.is_running(self, process: ProcessId) -> Bool { @processes.all.has(process) }
 
@@ -493,14 +578,18 @@ pub spec fn Pager.shows(self, process: ProcessId, address: Int, bytes: [u8]) -> 
 // Whether two pagers differ only in which fixed pages are in memory. Every process then sees the
 // same in both.
 pub spec fn Pager.has_same_tables(self, other: Pager) -> Bool {
-  identical(@processes, other.processes) and identical(@libraries.all, other.libraries.all)
+  identical(@processes, other.processes)
+    and identical(@libraries.all, other.libraries.all)
+    and identical(@linker.suppliers, other.linker.suppliers)
 }
 
-// Whether a process sees all that it did before, and is running if it was.
+// Whether a process sees all that it did before, has the same names, and is running if it was.
 pub spec fn Pager.is_unchanged_for(self, process: ProcessId, before: Pager) -> Bool {
-  @is_running(process) == before.is_running(process) and every address: u64 {
-    @byte_at(process, address) == before.byte_at(process, address)
-  }
+  @is_running(process) == before.is_running(process)
+    and identical(@known_to(process), before.known_to(process))
+    and every address: u64 {
+      @byte_at(process, address) == before.byte_at(process, address)
+    }
 }
 
 // Whether no library has changed, and no other process could tell that anything has.
@@ -517,14 +606,17 @@ pub spec fn Pager.has_written(
   bytes: [u8],
   before: Pager,
 ) -> Bool {
-  @changes_only(process, before) and @is_running(process) and every at: u64 {
-    @byte_at(process, at)
-      == if address <= at < address + bytes.size {
-        Int(bytes[at - address])
-      } else {
-        before.byte_at(process, at)
-      }
-  }
+  @changes_only(process, before)
+    and @is_running(process)
+    and identical(@known_to(process), before.known_to(process))
+    and every at: u64 {
+      @byte_at(process, at)
+        == if address <= at < address + bytes.size {
+          Int(bytes[at - address])
+        } else {
+          before.byte_at(process, at)
+        }
+    }
 }
 
 pub spec fn Pager.has_library(self, id: LibraryId, image: Image) -> Bool {
@@ -549,7 +641,13 @@ pub spec fn Pager.is_mapped(self, process: ProcessId, address: Int) -> Bool {
 pub spec fn Pager.uses_fixed_page(self, process: ProcessId, address: u64) -> Bool {
   page = @processes.page_at(process, address) else return false
   seat = seat_of(@processes.all, page.mapping) else return false
-  frame_of(@processes.all, page) is none and @libraries.has_page(seat.placement, page.number)
+  frame_of(@processes.all, page) is none
+    and (@libraries.has_page(seat.placement, page.number)
+      or @linker.has_page(page.mapping, page.number))
+}
+
+spec fn site_at(seat: Seat?) -> Site? {
+  if seat is some(taken) { Site { library: taken.library, base: taken.base } } else { none }
 }
 
 spec fn Page.has(self, address: Int) -> Bool { @address <= address < @address + @size }
@@ -561,6 +659,7 @@ spec fn Pager.bytes_of(self, page: Page) -> [u8] {
       library.image.bytes.slice(page.start, page.start + page.size) else []
     }
     :fixed => @libraries.frames.contents(page.start)
+    :linked => @linker.copies.frames.contents(page.start)
     :private => @processes.frames.contents(page.start)
   }
 }
@@ -569,6 +668,7 @@ spec fn Pager.bytes_of(self, page: Page) -> [u8] {
 spec fn is_current(
   libraries: Libraries,
   processes: Processes,
+  linker: Linker,
   process: ProcessId,
   page: Page,
 ) -> Bool {
@@ -590,6 +690,13 @@ spec fn is_current(
           mapping.base,
           [],
           libraries.frames.contents(page.start),
+        )
+      :linked => linker.copies.frames.owners.has(page.start)
+        and library.image.is_loaded_page(
+          number,
+          mapping.base,
+          linker.suppliers.known_to(process),
+          linker.copies.frames.contents(page.start),
         )
       :private => true
     }

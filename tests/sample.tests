@@ -46,3 +46,21 @@ pub fn System.start(edit self, name: Str, mappings: [(LibraryId, u64)]) -> Proce
 }
 
 pub fn System.fixed_pages(self) -> Int { @pager.usage().fixed_pages }
+
+// All three have libui and libbase at the same addresses, but tester has libdebug before them. Each
+// has read all of libui. Returns editor, viewer and tester.
+pub fn System.start_three(edit self) -> (ProcessId, ProcessId, ProcessId) {
+  usual: List<(LibraryId, u64)> = [(@libui, 0x1_0000), (@libbase, 0x5_0000)]
+  editor = @start("editor", usual)
+  viewer = @start("viewer", usual)
+  tester = @start("tester", [(@libdebug, u64(0x6_0000))] + usual)
+  for process in [editor, viewer, tester] { _ = @pager.read(process, 0x1_0000, 16_384) }
+  (editor, viewer, tester)
+}
+
+// Different libraries give alloc the same address, and tester lacks free. Returns editor and
+// tester.
+pub fn System.start_two(edit self) -> (ProcessId, ProcessId) {
+  editor = @start("editor", [(@libui, 0x1_0000), (@libbase, 0x5_0000)])
+  (editor, @start("tester", [(@libui, 0x1_0000), (@libdebug, 0x4_ffd0)]))
+}
