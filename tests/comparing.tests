@@ -1,11 +1,11 @@
 // Makes the same calls on the real pager and on the plain one, with pages of several sizes, a
-// damaged library, an empty one, and processes that have ended.
+// damaged library, an empty one, imports, and processes that have ended.
 
 import codec
 import fixups { Image, LibraryId, Pager, ProcessId }
 import random { Rng }
 import ./plain
-import ./plain_pager { PlainPager }
+import ./plain_pager { Library, PlainPager }
 
 type Step = map | read | read_pointer | write | drop_page | drop_all | exit | switch | jump
 
@@ -33,15 +33,41 @@ data Pair {
   near: u64 = 0,
 }
 
-fn new_pair(page_sizes: [Int], edit rng: Rng) -> Pair {
+fn without_names(page_sizes: [Int], edit rng: Rng) -> List<Library> {
   var images = page_sizes.map(size => plain.random_source(rng.below(1000), size, 4).image())
   var damaged = copy images[0].bytes
   for _ in 0..4 { damaged[rng.below(damaged.size - 13)] = u8(rng.below(256)) }
   images.append([Image.open(damaged), Image.build([], [])])
 
-  named = List.filled_by(images.size, i => ("lib{i}", images[i]))
-  var real = Pager.new(), model = PlainPager.new(named)
-  libraries = named.map(((name, image)) => real.add_library(name, image))
+  List.filled_by(images.size, i => Library {
+    name: "lib{i}",
+    image: images[i],
+    exports: [],
+    imports: [],
+  })
+}
+
+// The first library's first import has a bad chain, and the last library is empty. Two have one
+// name.
+fn with_names(page_sizes: [Int], edit rng: Rng) -> List<Library> {
+  List.filled_by(page_sizes.size + 1, i => {
+    page_count = if i < page_sizes.size { 4 } else { 0 }
+    var source = plain.random_source(rng.below(1000), page_sizes.get(i) else 8, page_count)
+    source.add_names(edit rng)
+    var file = copy source.image().bytes
+    if i == 0 and source.imports.first() is some(one) { file[one.offset + 7] = 1 }
+    Library {
+      name: "lib{i % 3}",
+      image: Image.open(file),
+      exports: source.exports,
+      imports: source.imports,
+    }
+  })
+}
+
+fn new_pair(named: [Library]) -> Pair {
+  var real = Pager.new(), model = PlainPager.new(copy named)
+  libraries = named.map(library => real.add_library(library.name, library.image))
   processes = List.filled_by(3, _ => (real.spawn("app"), model.spawn()))
   Pair { real, plain: model, libraries, processes }
 }
@@ -86,7 +112,7 @@ fn Pair.take_step(edit self, step: Step, edit rng: Rng) {
       @plain.drop_fixed_pages()
     }
     :exit => {
-      expect @real.exit(id) == @plain.exit(number)
+      @end_current()
       expect @real.read_pointer(id, address) fails :no_such_process
       if rng.chance(0.8) { @processes[@current] = (@real.spawn("app"), @plain.spawn()) }
     }
@@ -98,7 +124,51 @@ fn Pair.take_step(edit self, step: Step, edit rng: Rng) {
 
 fn compare(seed: Int, page_sizes: [Int], step_count: Int) {
   var rng = random.new(seed)
-  var pair = new_pair(page_sizes, edit rng)
+  var pair = new_pair(without_names(page_sizes, edit rng))
+  take_steps(edit pair, step_count, edit rng)
+}
+
+// There are more processes here, which start with some libraries, so that they often meet.
+fn compare_with_names(seed: Int, page_sizes: [Int], round_count: Int) {
+  var rng = random.new(seed)
+  var pair = new_pair(with_names(page_sizes, edit rng))
+  for _ in 0..round_count {
+    pair.current = rng.below(pair.processes.size)
+    if pair.processes.size < 8 {
+      pair.processes.push(pair.processes[pair.current])
+    } else {
+      pair.end_current()
+    }
+
+    pair.processes[pair.current] = (pair.real.spawn("app"), pair.plain.spawn())
+    pair.map_and_touch(edit rng)
+    take_steps(edit pair, 10, edit rng)
+    for (id, number) in pair.processes {
+      expect outcome(() => "{pair.real.missing_imports(id)}")
+        == outcome(() => "{pair.plain.missing_imports(number)}")
+    }
+  }
+}
+
+fn Pair.end_current(edit self) {
+  (id, number) = @processes[@current]
+  expect @real.exit(id) == @plain.exit(number)
+}
+
+// Maps a library at 0, and others anywhere. Then it uses some of the first one's pages.
+fn Pair.map_and_touch(edit self, edit rng: Rng) {
+  (id, number) = @processes[@current]
+  library = rng.below(@libraries.size - 1)
+  @real.map(id, @libraries[library], 0)
+  @plain.map(number, library, 0)
+  for _ in 0..rng.below(4) { @take_step(:map, edit rng) }
+  for _ in 0..rng.below(8) {
+    @near = u64(rng.below(256 >> rng.below(4)))
+    @take_step(if rng.chance(0.1) { :write } else { :read_pointer }, edit rng)
+  }
+}
+
+fn take_steps(edit pair: Pair, step_count: Int, edit rng: Rng) {
   for _ in 0..step_count {
     step = if rng.chance(0.3) {
       Step.all[rng.below(Step.all.size)]
@@ -116,3 +186,7 @@ test "the pager answers as a plain one does" (seed: Int) { compare(seed, [16, 8,
 test "and it does with real page sizes, over a long run" {
   compare(each(0..4), [64, 4096, 65_536], 10_000)
 }
+
+test "it does with imports" (seed: Int) { compare_with_names(seed, [16, 8, 64], 20) }
+
+test "and with imports, over a long run" { compare_with_names(each(0..4), [64, 16, 128], 200) }

@@ -108,3 +108,14 @@ test "a slot that stands for no name makes a bad chain, which is preferred to a 
   expect image.verify() fails BrokenChain(e) and e == broken
   expect image.load(0) fails BrokenChain(e) and e == broken
 }
+
+test "loading with imports agrees with a classic loader" (seed: Int, base: u32, size: u8) {
+  page_size = each(8, 64, 512)
+  var source = plain.random_source(seed, page_size, size % 8), rng = random.new(seed)
+  source.contents.extend(rng.bytes(size % 5))
+  source.add_names(edit rng)
+  addresses = Map.of(plain.names, name => (copy name, rng.next()))
+  var expected = source.loaded(base, addresses)
+  expected.grow_to(expected.size.round_up(page_size), 0)
+  expect Image.open(source.image().bytes).load(base, addresses) == expected
+}

@@ -1,11 +1,17 @@
 // Slow and obvious versions of building and loading, for the tests to compare with. They share no
 // code with the package.
 
-import fixups { BuildError, Image, Pointer }
+import fixups { BuildError, Export, Image, Import, Pointer }
 import random
 
 // A library as its author sees it, before there are any chains.
-pub data Source { contents: List<u8>, pointers: List<Pointer>, page_size: Int }
+pub data Source {
+  contents: List<u8>,
+  pointers: List<Pointer>,
+  page_size: Int,
+  exports: List<Export> = [],
+  imports: List<Import> = [],
+}
 
 // Makes up a library whose pages have no pointers, a few, or as many as fit.
 pub fn random_source(seed: Int, page_size: Int, page_count: Int) -> Source {
@@ -24,20 +30,46 @@ pub fn random_source(seed: Int, page_size: Int, page_count: Int) -> Source {
   Source { contents: rng.bytes(size), pointers, page_size }
 }
 
-pub fn Source.image(self) -> Image { Image.build(@contents, @pointers, @page_size) }
+pub const names: List<Text> = ["b", "a", ""]
+
+// Exports some of the names, and turns some pointers into imports. There are few offsets, so that
+// different libraries often give a name the same address.
+pub fn Source.add_names(edit self, edit rng: random.Rng) {
+  for name in names {
+    if rng.chance(0.6) {
+      @exports.push(Export { name, offset: min(32 * rng.below(2), @contents.size) })
+    }
+  }
+
+  for pointer in @pointers.take() {
+    // The second page keeps its pointers, and the third only imports one name.
+    page = pointer.offset / @page_size
+    if page != 1 and rng.chance(0.5) {
+      name = names[if page == 2 { 0 } else { rng.below(names.size) }]
+      @imports.push(Import { offset: pointer.offset, name })
+    } else {
+      @pointers.push(pointer)
+    }
+  }
+}
+
+pub fn Source.image(self) -> Image {
+  Image.build(@contents, @pointers, @page_size, @exports, @imports)
+}
 
 // Returns what a process should see. This is a classic loader, with a list of every pointer.
-pub fn Source.loaded(self, base: u64) -> List<u8> {
+pub fn Source.loaded(self, base: u64, addresses: Map<Text, u64> = Map()) -> List<u8> {
   var memory = copy @contents
   for pointer in @pointers {
     put_address(edit memory, pointer.offset, base + u64(pointer.target))
   }
 
+  for one in @imports { put_address(edit memory, one.offset, addresses[one.name]) }
   memory
 }
 
-// Returns the bytes of the library's image. This sorts the pointers, and threads them from the
-// last.
+// Returns the bytes of the image of a library without names. This sorts the pointers, and threads
+// them from the last.
 pub fn Source.file(self) -> List<u8> fails BuildError {
   page_count = @contents.size.ceil_div(@page_size)
   var file = copy @contents, index = List.filled(page_count, 0xffff)

@@ -1,20 +1,28 @@
 // A slow and obvious pager, which looks up every byte afresh and keeps each page in a list of its
 // own. The real one has to give the same answers, failures and counts of pages.
 
-import fixups { Fault, Image, MapError, Usage }
-
-// Libraries and processes go by their positions in these lists. The key of a fixed page is its
-// library, its base and its number.
-pub type PlainPager {
-  libraries: List<(Text, Image)>,
-  processes: List<List<Mapping>?> = [],
-  fixed: Map<(Int, u64, Size), List<u8>> = Map(),
+import fixups {
+  BrokenChain, Export, Fault, Image, Import, MapError, MissingImport, MissingName, Usage,
 }
 
-data Mapping { library: Int, base: u64, end: u64, written: Map<Size, List<u8>> }
-data Location { mapping: Size, key: (Int, u64, Size), page: Size, offset: Size }
+// Libraries and processes go by their positions in these lists. The key of a fixed page is its
+// library, its base, its number and the address of each of its imports.
+pub type PlainPager {
+  libraries: List<Library>,
+  processes: List<List<Mapping>?> = [],
+  fixed: Map<PageKey, List<u8>> = Map(),
+}
 
-pub fn PlainPager.new(take libraries: List<(Text, Image)>) -> PlainPager {
+// The lists are those that the image was built from.
+pub data Library { name: Text, image: Image, exports: List<Export>, imports: List<Import> }
+
+type PageKey = (Int, u64, Size, List<u64?>)
+
+data Mapping { library: Int, base: u64, end: u64, written: Map<Size, List<u8>> }
+data Location { mapping: Size, library: Int, page: Size, offset: Size }
+
+pub fn PlainPager.new(take libraries: List<Library>) -> PlainPager {
+  for edit library in libraries { library.imports.sort_by(one => one.offset) }
   PlainPager { libraries }
 }
 
@@ -25,23 +33,27 @@ pub fn PlainPager.spawn(edit self) -> Int {
 
 pub fn PlainPager.exit(edit self, process: Int) -> Bool {
   if @processes[process].take() is none { return false }
-  in_use = @processes.flat_map(mappings => (mappings else []).map(one => (one.library, one.base)))
-  @fixed.retain((key, _) => in_use.has((key.0, key.1)))
+  @fixed = @fixed.filter((key, _) => {
+    @processes.any(
+      running => running is some(mappings)
+        and mappings.any(one => @key(mappings, one, key.2) == key)
+    )
+  })
+
   true
 }
 
 pub fn PlainPager.map(edit self, process: Int, library: Int, base: u64) fails MapError {
   edit mappings = @processes[process] else fail :no_such_process
-  end = base.checked_add(u64(@libraries[library].1.size())) else fail :base_too_high
+  end = base.checked_add(u64(@libraries[library].image.size())) else fail :base_too_high
 
   // If any address is taken, the lowest is where the new library or another one begins.
-  for address in [base] + mappings.map(other => other.base) {
+  for address in [base] + mappings.map(other => other.base).sorted() {
     other = mappings.first_where(one => one.base <= address < one.end) else continue
-    if base <= address < end { fail :overlaps(@libraries[other.library].0) }
+    if base <= address < end { fail :overlaps(@libraries[other.library].name) }
   }
 
   mappings.push(Mapping { library, base, end, written: Map() })
-  mappings.sort_by(mapping => (mapping.base, mapping.end))
 }
 
 pub fn PlainPager.read(edit self, process: Int, address: u64, size: Size) -> List<u8> fails Fault {
@@ -65,7 +77,8 @@ pub fn PlainPager.write(edit self, process: Int, address: u64, bytes: [u8]) fail
 
 pub fn PlainPager.drop_page(edit self, process: Int, address: u64) -> Bool fails Fault {
   at = @locate(process, address)
-  not @mapping(process, at).written.has(at.page) and @fixed.swap_remove(at.key) is not none
+  not @mapping(process, at).written.has(at.page)
+    and @fixed.swap_remove(@key_at(process, at)) is not none
 }
 
 pub fn PlainPager.drop_fixed_pages(edit self) { @fixed = Map() }
@@ -81,14 +94,66 @@ pub fn PlainPager.usage(self) -> Usage {
   Usage { fixed_pages: @fixed.size, private_pages }
 }
 
+pub fn PlainPager.missing_imports(self, process: Int) -> List<MissingImport> fails Fault {
+  mappings = @processes[process] else fail :no_such_process
+  var missing = List<(Int, Text)>()
+  for mapping in mappings {
+    for one in @libraries[mapping.library].imports.sorted_by(one => copy one.name.bytes) {
+      if @supplier(mappings, one.name) is none { missing.push_unique((mapping.library, one.name)) }
+    }
+  }
+
+  missing.map(((library, name)) => MissingImport { library: @libraries[library].name, name })
+}
+
+// Returns the library that supplies a name, and the address that it gives.
+fn PlainPager.supplier(self, mappings: [Mapping], name: Str) -> (Int, u64)? {
+  for mapping in mappings {
+    for one in @libraries[mapping.library].exports {
+      if one.name == name { return (mapping.library, mapping.base + u64(one.offset)) }
+    }
+  }
+
+  none
+}
+
+fn Library.names_in(self, page: Size) -> List<Text> {
+  @imports.filter(one => one.offset / @image.page_size() == page).map(one => one.name)
+}
+
+fn Library.broken_chain(self, page: Size) -> BrokenChain? {
+  addresses = Map.of(@imports, one => (copy one.name, u64(0)))
+  _ = @image.fixed_page(page, 0, addresses) catch e {
+    BrokenChain(broken) = e else panic("every name has an address")
+    return broken
+  }
+
+  none
+}
+
+fn PlainPager.key(self, mappings: [Mapping], mapping: Mapping, page: Size) -> PageKey {
+  names = @libraries[mapping.library].names_in(page)
+  (
+    mapping.library,
+    mapping.base,
+    page,
+    names.map(name => @supplier(mappings, name).map(found => found.1)),
+  )
+}
+
+fn PlainPager.key_at(self, process: Int, at: Location) -> PageKey {
+  mappings = @processes[process] else panic("the process is running")
+  @key(mappings, mappings[at.mapping], at.page)
+}
+
 fn PlainPager.locate(self, process: Int, address: u64) -> Location fails Fault {
   mappings = @processes[process] else fail :no_such_process
   position = mappings.find_where(one => one.base <= address < one.end) else fail :unmapped(address)
   mapping = mappings[position]
-  page_size = @libraries[mapping.library].1.page_size()
+  page_size = @libraries[mapping.library].image.page_size()
   page = Int(address - mapping.base) / page_size
   offset = Int(address - mapping.base) % page_size
-  Location { mapping: position, key: (mapping.library, mapping.base, page), page, offset }
+  Location { mapping: position, library: mapping.library, page, offset }
 }
 
 fn PlainPager.mapping(self, process: Int, at: Location) -> edit Mapping {
@@ -96,20 +161,25 @@ fn PlainPager.mapping(self, process: Int, at: Location) -> edit Mapping {
 }
 
 fn PlainPager.page_in(edit self, process: Int, at: Location) fails Fault {
-  if @mapping(process, at).written.has(at.page) or @fixed.has(at.key) { return }
-  (name, image) = @libraries[at.key.0]
-  if image.has_pointers(at.page) {
-    @fixed[at.key] = image.fixed_page(at.page, at.key.1) catch e {
-      match e {
-        fixups.BrokenChain(broken) => fail :broken_chain(name, broken)
-        fixups.MissingName(_) => panic("these libraries have no imports")
-      }
+  key = @key_at(process, at)
+  if @mapping(process, at).written.has(at.page) or @fixed.has(key) { return }
+  library = @libraries[at.library]
+  if library.broken_chain(at.page) is some(broken) { fail :broken_chain(library.name, broken) }
+  var addresses = Map<Text, u64>()
+  for i, name in library.names_in(at.page) {
+    addresses[name] =
+      key.3[i] else fail :missing_name(library.name, MissingName { page: at.page, name })
+  }
+
+  if library.image.has_pointers(at.page) {
+    @fixed[key] = library.image.fixed_page(at.page, key.1, addresses) catch _ {
+      panic("the page was checked")
     }
   }
 }
 
 fn PlainPager.page(self, process: Int, at: Location) -> [u8] {
   if @mapping(process, at).written.get(at.page) is some(bytes) { return bytes }
-  if @fixed.get(at.key) is some(bytes) { return bytes }
-  @libraries[at.key.0].1.stored_page(at.page)
+  if @fixed.get(@key_at(process, at)) is some(bytes) { return bytes }
+  @libraries[at.library].image.stored_page(at.page)
 }
