@@ -1,10 +1,13 @@
 // Which pages stayed shareable between processes. It doesn't depend on which are in memory now, so
-// making a report touches no page.
+// making a report fixes no page. It only reads the chains of images that have imports.
 
 import unicode
 import ./image { Image }
+import ./libraries { Library }
 import ./names { printable }
 import ./process { ProcessId }
+import ./splitting { Split, are_together }
+import ./suppliers { Suppliers }
 
 // The libraries are in the order in which they were added.
 pub data Report { libraries: List<LibraryReport> }
@@ -18,25 +21,41 @@ pub data User { process: ProcessId, name: Text, base: u64 }
 // Neighboring pages that are shared in the same way. The writers have private copies of them, and
 // are given by their positions in the library's `users`. Between them, all the users need `copies`
 // copies of each page.
+//
+// If other users at one base differ on the pages' imports, `split_by` names the libraries that
+// supply those to them, and `split_groups` has the positions of the users of each shared copy.
+// Otherwise both are empty.
+//
+// In a library with imports, neighboring pages that are private to every user make one run,
+// whatever is in them. It has pointers or imports if any of them does.
 pub data Run {
   first_page: Size,
   page_count: Size,
   has_pointers: Bool,
   writers: List<Size>,
   copies: Int,
+  has_imports: Bool = false,
+  split_by: List<Text> = [],
+  split_groups: List<List<Size>> = [],
 }
 
 // A user, with the numbers of the pages that it has written to.
 pub data Writes { user: User, pages: List<Size> }
 
-pub fn describe(name: Str, image: Image, take writes: List<Writes>) -> LibraryReport {
+pub fn describe(
+  name: Str,
+  image: Image,
+  take writes: List<Writes>,
+  suppliers: Suppliers,
+  libraries: [Library],
+) -> LibraryReport {
   claim result.name == name and result.covers(image) and result.users.size == writes.size
   claim every position, user in result.users {
     any one in writes { one.user == user and result.has_writer(position, one.pages) }
   }
 
   claim every one in writes { result.users.has(one.user) }
-  claim result.is_in_order()
+  claim result.is_in_order() and result.follows_addresses(image, suppliers)
 
   writes.sort_by(one => one.user.base)
   users = writes.map(one => one.user)
@@ -44,23 +63,34 @@ pub fn describe(name: Str, image: Image, take writes: List<Writes>) -> LibraryRe
     name,
     page_count: image.page_count,
     users,
-    runs: find_runs(image, writes),
+    runs: find_runs(image, writes, users, suppliers, libraries),
   }
 
   described
 }
 
-fn find_runs(image: Image, writes: [Writes]) -> List<Run> {
+fn find_runs(
+  image: Image,
+  writes: [Writes],
+  users: [User],
+  suppliers: Suppliers,
+  libraries: [Library],
+) -> List<Run> {
+  require users.size == writes.size
   claim are_consecutive(result, image.page_count)
   claim every run in result { run.is_true(image, writes) }
+  claim every run in result { run.follows_addresses(image, users, suppliers) }
 
   var writers_of = find_writers(writes), users_at = Map<u64, Int>()
   spec all_writers = writers_of
   for one in writes { users_at.increment(one.user.base) }
 
+  contested = splitting.find_contested(suppliers, users, image.symbols.imports)
+  everyone = List.filled_by(users.size, i => Size(i))
   var runs = List<Run>()
   for page in 0..image.page_count {
     invariant are_consecutive(runs, page) and every run in runs { run.is_true(image, writes) }
+    invariant every run in runs { run.follows_addresses(image, users, suppliers) }
     invariant every later: Size {
       later < page or writers_of.get(later) == all_writers.get(later)
     }
@@ -68,23 +98,57 @@ fn find_runs(image: Image, writes: [Writes]) -> List<Run> {
     has_pointers = image.has_pointers(page)
     writers = writers_of.swap_remove(page) else []
     prove lists_writers(writers, writes, page)
-    if edit runs.last() is some(run)
-        and run.has_pointers == has_pointers
-        and run.writers == writers {
-      run.page_count += 1
+    imports = image.imports_in(page) catch _ { [] }
+    has_imports = not imports.is_empty()
+    split = if has_imports {
+      splitting.split(suppliers, users, writers, contested_names(image, imports, contested))
     } else {
-      shared_copies = if has_pointers {
+      Split {}
+    }
+
+    split_by = split.libraries.map(library => libraries[library].name)
+
+    // If everyone is a writer, the row doesn't say what's in the page.
+    ignores_contents = image.has_imports() and not users.is_empty() and writers == everyone
+    if edit runs.last() is some(run)
+        and run.writers == writers
+        and (ignores_contents
+          or (run.has_pointers == has_pointers
+            and run.has_imports == has_imports
+            and run.split_by == split_by
+            and run.split_groups == split.groups)) {
+      run.page_count += 1
+      run.has_pointers = run.has_pointers or has_pointers
+      run.has_imports = run.has_imports or has_imports
+    } else {
+      shared_copies = if not split.groups.is_empty() {
+        split.groups.size
+      } else if has_pointers {
         bases_still_shared(users_at, writers.map(position => writes[position].user.base))
       } else {
         Int(writers.size < writes.size)
       }
 
       copies = shared_copies + writers.size
-      runs.push(Run { first_page: page, page_count: 1, has_pointers, writers, copies })
+      runs.push(Run {
+        first_page: page,
+        page_count: 1,
+        has_pointers,
+        writers,
+        copies,
+        has_imports,
+        split_by,
+        split_groups: split.groups,
+      })
     }
   }
 
   runs
+}
+
+// Returns each of a page's names that's contested, once.
+fn contested_names(image: Image, imports: [Size], contested: [Bool]) -> List<Text> {
+  Set.of(imports.filter(number => contested[number])).map(number => image.symbols.imports[number])
 }
 
 // Returns the positions of each page's writers.
@@ -123,8 +187,22 @@ fn bases_still_shared(users_at: Map<u64, Int>, writer_bases: [u64]) -> Int {
 pub fn LibraryReport.groups(self, run: Run) -> List<List<User>> {
   require every position in run.writers { position < @users.size }
   spec shared_count = result.size - run.writers.size
-  claim shared_count >= 0 and @groups_sharers(run, result[..shared_count], @users.size)
+  claim shared_count >= 0
+  claim if run.split_groups.is_empty() {
+    @groups_sharers(run, result[..shared_count], @users.size)
+  } else {
+    shared_count == run.split_groups.size and every i, group in run.split_groups {
+      result[i].size == group.size
+        and every k, position in group { @users.get(position) == result[i][k] }
+    }
+  }
+
   claim every i, position in run.writers { result[shared_count + i] == [@users[position]] }
+
+  private: List<List<User>> = run.writers.map(position => [@users[position]])
+  if not run.split_groups.is_empty() {
+    return run.split_groups.map(group => group.map(position => @users[position])) + private
+  }
 
   writers = Set.of(run.writers)
   var groups = List<List<User>>()
@@ -139,7 +217,7 @@ pub fn LibraryReport.groups(self, run: Run) -> List<List<User>> {
     }
   }
 
-  groups + run.writers.map(position => [@users[position]])
+  groups + private
 }
 
 // Returns how many pages of memory the library needs if every user touches all of it. The pager may
@@ -175,9 +253,16 @@ fn LibraryReport.row(self, run: Run) -> List<Text> {
     "pages {run.first_page}-{last_page}"
   }
 
-  where_shared = if run.has_pointers { "at the same address" } else { "at any address" }
+  where_shared = if run.has_imports {
+    "at the same address with the same imports"
+  } else if run.has_pointers {
+    "at the same address"
+  } else {
+    "at any address"
+  }
+
   writers = run.writers.map(position => printable(@users[position].name)).join(", ")
-  sharing = if run.writers.is_empty() {
+  var sharing = if run.writers.is_empty() {
     "shareable {where_shared}"
   } else if run.writers.size < @users.size {
     "private to {writers}, and otherwise shareable {where_shared}"
@@ -185,15 +270,19 @@ fn LibraryReport.row(self, run: Run) -> List<Text> {
     "private to {writers}"
   }
 
+  if not run.split_by.is_empty() {
+    sharing.add(", split by {run.split_by.map(name => printable(name)).join(", ")}")
+  }
+
   [pages, run.copies.with_noun("copy", "copies"), sharing]
 }
 
-// Whether the runs have each of an image's pages once, in order, and say which have pointers.
+// Whether the runs have each of an image's pages once, in order, and say what they hold.
 internal spec fn LibraryReport.covers(self, image: Image) -> Bool {
   @page_count == image.page_count and are_consecutive(@runs, @page_count) and every run in @runs {
     (every writer in run.writers { writer < @users.size })
       and every page in run.first_page..run.first_page + run.page_count {
-        run.has_pointers == image.has_chain(page)
+        run.describes_page(image, page, @users.size)
       }
   }
 }
@@ -217,7 +306,32 @@ internal spec fn LibraryReport.has_writer(self, position: Size, pages: [Size]) -
 
 spec fn Run.is_true(self, image: Image, writes: [Writes]) -> Bool {
   @page_count > 0 and every page in @first_page..@first_page + @page_count {
-    @has_pointers == image.has_chain(page) and lists_writers(@writers, writes, page)
+    @describes_page(image, page, writes.size) and lists_writers(@writers, writes, page)
+  }
+}
+
+// Whether a run says rightly that a page has pointers, and imports in a sound chain.
+spec fn Run.describes_page(self, image: Image, page: Int, user_count: Int) -> Bool {
+  has_imports = image.is_sound_page(page) and image.page_imports(page).size > 0
+  if image.symbols.imports.size > 0
+      and user_count > 0
+      and (every position in 0..user_count { @writers.has(position) }) {
+    return (@has_pointers or not image.has_chain(page)) and (@has_imports or not has_imports)
+  }
+
+  @has_pointers == image.has_chain(page) and @has_imports == has_imports
+}
+
+internal spec fn LibraryReport.follows_addresses(self, image: Image, suppliers: Suppliers) -> Bool {
+  every run in @runs { run.follows_addresses(image, @users, suppliers) }
+}
+
+// Whether two users at one base, who aren't writers, are put together exactly when they agree on
+// each of a sound page's names.
+spec fn Run.follows_addresses(self, image: Image, users: [User], suppliers: Suppliers) -> Bool {
+  every page in @first_page..@first_page + @page_count {
+    not image.is_sound_page(page)
+      or splitting.divides(@split_groups, suppliers, users, @writers, image.page_names(page))
   }
 }
 
@@ -247,6 +361,7 @@ internal spec fn LibraryReport.can_share(self, run: Run, a: Int, b: Int) -> Bool
     and not run.writers.has(a)
     and not run.writers.has(b)
     and (not run.has_pointers or @users[a].base == @users[b].base)
+    and are_together(run.split_groups, a, b)
 }
 
 // Whether some groups have each of the first few users who isn't a writer, in order, and a new

@@ -19,7 +19,13 @@ pub fn Pager.report(self) -> Report {
     invariant users.size == found.size
       and every later in i..users.size { users[later] == found[later] }
 
-    described = report.describe(library.name, library.image.value, users[i].take())
+    described = report.describe(
+      library.name,
+      library.image.value,
+      users[i].take(),
+      @linker.suppliers,
+      @libraries.all.values,
+    )
     prove @is_described(i, described)
     libraries.push(described)
   }
@@ -91,6 +97,7 @@ spec fn Pager.is_described(self, library: Int, described: LibraryReport) -> Bool
   described.name == listed.name
     and described.covers(listed.image.value)
     and described.is_in_order()
+    and described.follows_addresses(listed.image.value, @linker.suppliers)
     and described.users.size == @mapping_count(library, @processes.all.values.size)
     and (every position, user in described.users {
       @processes.all.get(user.process) is some(owner)
