@@ -5,7 +5,7 @@ import codec
 import fixups { Image, LibraryId, Pager, ProcessId }
 import random { Rng }
 import ./plain
-import ./plain_pager { Library, PlainPager }
+import ./plain_pager { Library, PlainPager, Sharing }
 
 type Step = map | read | read_pointer | write | drop_page | drop_all | exit | switch | jump
 
@@ -143,9 +143,31 @@ fn compare_with_names(seed: Int, page_sizes: [Int], round_count: Int) {
     pair.processes[pair.current] = (pair.real.spawn("app"), pair.plain.spawn())
     pair.map_and_touch(edit rng)
     take_steps(edit pair, 10, edit rng)
+    pair.expect_same_report()
     for (id, number) in pair.processes {
       expect outcome(() => "{pair.real.missing_imports(id)}")
         == outcome(() => "{pair.plain.missing_imports(number)}")
+    }
+  }
+}
+
+fn Pair.expect_same_report(self) {
+  numbers = Map.of_pairs(@processes)
+  for library, described in @real.report().libraries {
+    users = described.users.map(user => (numbers[user.process], user.base))
+    pages: List<Sharing> =
+      List.filled_by(described.page_count, page => @plain.sharing(library, page, users))
+    runs = pages.chunks_by(page => copy page).list()
+    expect described.runs.map(run => run.page_count) == runs.map(run => run.size)
+
+    text = "{described}"
+    rows = text.lines().filter(line => line.starts_with("  page"))
+    for i, run in described.runs {
+      expected = runs[i][0]
+      expect described.groups(run)
+        == expected.groups.map(group => group.map(k => described.users[k]))
+      expect run.copies == expected.groups.size
+      expect users.is_empty() or rows[i].ends_with("  {expected.wording}")
     }
   }
 }

@@ -106,6 +106,61 @@ pub fn PlainPager.missing_imports(self, process: Int) -> List<MissingImport> fai
   missing.map(((library, name)) => MissingImport { library: @libraries[library].name, name })
 }
 
+// How one page is shared: the users of each copy, and the end of its row in the report.
+pub data Sharing { groups: List<List<Size>>, wording: Text }
+
+// Each user is a process and its base, and the groups have their positions in that list.
+pub fn PlainPager.sharing(self, library: Int, page: Size, users: [(Int, u64)]) -> Sharing {
+  listed = @libraries[library]
+  has_pointers = listed.image.has_pointers(page)
+  names = if listed.broken_chain(page) is none { listed.names_in(page) } else { [] }
+  spaces = users.map(((process, _)) => @processes[process] else panic("the process is running"))
+  positions = List.filled_by(users.size, i => Size(i))
+  writers = positions.filter(i => {
+    spaces[i].any(
+      one => one.library == library and one.base == users[i].1 and one.written.has(page)
+    )
+  })
+
+  sharers = positions.filter(i => not writers.has(i))
+  var groups = List<List<Size>>(), at_odds = List<Int>()
+  for i in sharers {
+    var group = List<Size>()
+    for j in sharers {
+      if has_pointers and users[i].1 != users[j].1 { continue }
+      differing = names.filter(name => @address(spaces[i], name) != @address(spaces[j], name))
+      if differing.is_empty() { group.push(j) }
+      for name in differing {
+        if @supplier(spaces[i], name) is some((supplier, _)) { at_odds.push_unique(supplier) }
+      }
+    }
+
+    groups.push_unique(group)
+  }
+
+  var wording = if has_pointers {
+    "shareable at the same address"
+  } else {
+    "shareable at any address"
+  }
+
+  if names.size > 0 { wording.add(" with the same imports") }
+  if at_odds.size > 0 {
+    wording.add(", split by {at_odds.sorted().map(i => @libraries[i].name).join(", ")}")
+  }
+
+  if writers.size > 0 {
+    private = "private to {writers.map(_ => "app").join(", ")}"
+    wording = if sharers.is_empty() { private } else { "{private}, and otherwise {wording}" }
+  }
+
+  Sharing { groups: groups + writers.map(i => [i]), wording }
+}
+
+fn PlainPager.address(self, mappings: [Mapping], name: Str) -> u64? {
+  @supplier(mappings, name).map(found => found.1)
+}
+
 // Returns the library that supplies a name, and the address that it gives.
 fn PlainPager.supplier(self, mappings: [Mapping], name: Str) -> (Int, u64)? {
   for mapping in mappings {
@@ -133,12 +188,7 @@ fn Library.broken_chain(self, page: Size) -> BrokenChain? {
 
 fn PlainPager.key(self, mappings: [Mapping], mapping: Mapping, page: Size) -> PageKey {
   names = @libraries[mapping.library].names_in(page)
-  (
-    mapping.library,
-    mapping.base,
-    page,
-    names.map(name => @supplier(mappings, name).map(found => found.1)),
-  )
+  (mapping.library, mapping.base, page, names.map(name => @address(mappings, name)))
 }
 
 fn PlainPager.key_at(self, process: Int, at: Location) -> PageKey {
