@@ -277,8 +277,10 @@ pub fn Image.verify(self) fails BrokenChain {
 
   var scratch = List.filled(@page_size(), u8(0))
   for page in 0..@page_count {
-    if @has_pointers(page) {
-      @fix_page(page, 0, List.filled(@imports_in(page).size, u64(0)), edit scratch)
+    if @has_imports() {
+      _ = @imports_in(page)
+    } else if @has_pointers(page) {
+      @fix_page(page, 0, [], edit scratch)
     }
   }
 }

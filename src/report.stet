@@ -98,52 +98,64 @@ fn find_runs(
     has_pointers = image.has_pointers(page)
     writers = writers_of.swap_remove(page) else []
     prove lists_writers(writers, writes, page)
-    imports = image.imports_in(page) catch _ { [] }
-    has_imports = not imports.is_empty()
-    split = if has_imports {
-      splitting.split(suppliers, users, writers, contested_names(image, imports, contested))
-    } else {
-      Split {}
+
+    // Without imports, only these two can start a new run.
+    if not image.has_imports()
+        and edit runs.last() is some(last)
+        and last.has_pointers == has_pointers
+        and last.writers == writers {
+      last.page_count += 1
+      continue
     }
 
-    split_by = split.libraries.map(library => libraries[library].name)
-
-    // If everyone is a writer, the row doesn't say what's in the page.
-    ignores_contents = image.has_imports() and not users.is_empty() and writers == everyone
-    if edit runs.last() is some(run)
-        and run.writers == writers
-        and (ignores_contents
-          or (run.has_pointers == has_pointers
-            and run.has_imports == has_imports
-            and run.split_by == split_by
-            and run.split_groups == split.groups)) {
-      run.page_count += 1
-      run.has_pointers = run.has_pointers or has_pointers
-      run.has_imports = run.has_imports or has_imports
+    imports = image.imports_in(page) catch _ { [] }
+    split = splitting.split(suppliers, users, writers, contested_names(image, imports, contested))
+    shared_copies = if not split.groups.is_empty() {
+      split.groups.size
+    } else if has_pointers {
+      bases_still_shared(users_at, writers.map(position => writes[position].user.base))
     } else {
-      shared_copies = if not split.groups.is_empty() {
-        split.groups.size
-      } else if has_pointers {
-        bases_still_shared(users_at, writers.map(position => writes[position].user.base))
-      } else {
-        Int(writers.size < writes.size)
-      }
+      Int(writers.size < writes.size)
+    }
 
-      copies = shared_copies + writers.size
-      runs.push(Run {
-        first_page: page,
-        page_count: 1,
-        has_pointers,
-        writers,
-        copies,
-        has_imports,
-        split_by,
-        split_groups: split.groups,
-      })
+    run = Run {
+      first_page: page,
+      page_count: 1,
+      has_pointers,
+      copies: shared_copies + writers.size,
+      writers,
+      has_imports: not imports.is_empty(),
+      split_by: split.libraries.map(library => libraries[library].name),
+      split_groups: split.groups,
+    }
+
+    if image.has_imports() and edit runs.last() is some(last) and last.looks_like(run, users.size) {
+      last.page_count += 1
+      last.has_pointers = last.has_pointers or run.has_pointers
+      last.has_imports = last.has_imports or run.has_imports
+    } else {
+      runs.push(run)
     }
   }
 
   runs
+}
+
+// Whether two runs have the same groups, and rows with the same wording.
+fn Run.looks_like(self, other: Run, user_count: Size) -> Bool {
+  if @writers != other.writers { return false }
+
+  // If everyone is a writer, the row doesn't say what's in the pages.
+  if 0 < user_count
+      and user_count == @writers.size
+      and @writers == List.filled_by(user_count, i => Size(i)) {
+    return true
+  }
+
+  @has_pointers == other.has_pointers
+    and @has_imports == other.has_imports
+    and @split_by == other.split_by
+    and @split_groups == other.split_groups
 }
 
 // Returns each of a page's names that's contested, once.
