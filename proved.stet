@@ -2,39 +2,69 @@
 
 import idmap { Id }
 import ./src/frames { Frames }
-import ./src/image { Image, Pointer }
+import ./src/image { Image, Pointer, same_with_more_names }
+import ./src/importing { Import, linked_byte, slots_are_apart }
 import ./src/libraries { LibraryId }
 import ./src/pager { Pager }
 import ./src/placement { FixedPage, Placement }
 import ./src/process { ProcessId }
+import ./src/symbols { Export }
 
 // An image that's built, saved, opened and loaded has the base plus the target at each pointer that
-// was listed, and the contents everywhere else. It loads at any base where it fits.
+// was listed, its name's address at each import, and the contents everywhere else. It loads exactly
+// when it fits at the base and each import has an address.
 pub fn load_undoes_build(
   contents: [u8],
   pointers: [Pointer],
   page_size: Int,
+  exports: [Export],
+  imports: [Import],
   base: u64,
+  addresses: Map<Text, u64>,
 ) -> ProofOnly<Bool> {
   claim result
 
-  built = Image.build(contents, pointers, page_size) catch _ { return proof_only(true) }
+  built = Image.build(contents, pointers, page_size, exports, imports) catch _ {
+    return proof_only(true)
+  }
+
   opened = Image.open(built.bytes) catch _ { return proof_only(false) }
-  memory = opened.load(base) catch _ { return proof_only(base + opened.size() >= 1 << 64) }
+  spec is_supplied = every one in imports { addresses.has(one.name) }
+  prove opened.relocates_with(contents, pointers, imports, SpecMap.of(addresses))
+  memory = opened.load(base, addresses) catch _ {
+    return proof_only(base + opened.size() >= 1 << 64 or not is_supplied)
+  }
+
+  prove is_supplied and every at, byte in memory {
+    byte == linked_byte(contents, pointers, imports, base, SpecMap.of(addresses), at)
+  }
+
+  proof slots_are_apart(pointers, imports, contents.size)
   prove every pointer in pointers { memory.le64(pointer.offset) == base + pointer.target } by {
     prove every k in 0..8 {
       memory[pointer.offset + k] == ((base + pointer.target) >> (8 * k)) % 256
     }
   }
 
+  prove every one in imports { memory.le64(one.offset) == addresses.get(one.name) } by {
+    prove every k in 0..8 {
+      memory[one.offset + k] == (Int(addresses[one.name]) >> (8 * k)) % 256
+    }
+  }
+
+  spec keeps_the_rest = every at, byte in memory {
+    byte == (contents.get(at) else 0)
+      or (any pointer in pointers { pointer.offset <= at < pointer.offset + 8 })
+      or any one in imports { one.offset <= at < one.offset + 8 }
+  }
+
   proof_only(
-    memory.size == contents.size.round_up(page_size)
+    is_supplied
+      and opened.has_exports(exports)
+      and memory.size == contents.size.round_up(page_size)
       and (every pointer in pointers { memory.le64(pointer.offset) == base + pointer.target })
-      and every at,
-    byte in memory {
-      byte == (contents.get(at) else 0)
-        or any pointer in pointers { pointer.offset <= at < pointer.offset + 8 }
-    },
+      and (every one in imports { memory.le64(one.offset) == addresses.get(one.name) })
+      and keeps_the_rest
   )
 }
 
@@ -114,8 +144,55 @@ pub fn pager_matches_load(
   library = pager.add_library("library", image)
   process = pager.spawn("app")
   pager.map(process, library, base) catch _ { return false }
-  watched = base + u64(offset)
-  var expected = loaded[offset]
+  proof same_with_more_names(
+    image,
+    base,
+    offset,
+    SpecMap.of(Map<Text, u64>()),
+    pager.known_to(process),
+  )
+  keeps_reading(pager, process, base + u64(offset), loaded[offset], history)
+}
+
+// The same with imports, in a process that may have mapped anything before. The image is loaded
+// with the addresses of the earlier mappings' exports, and of its own for any other name.
+pub fn imports_match_load(
+  take pager: Pager,
+  process: ProcessId,
+  image: Image,
+  base: u64,
+  addresses: Map<Text, u64>,
+  history: [Call],
+  offset: Size,
+) -> Bool {
+  require offset < image.size()
+  proved require every name: Text {
+    addresses.get(name)
+      == (pager.known_to(process).get(name) else image.exported_at(base).get(name))
+  }
+
+  claim result
+
+  loaded = image.load(base, addresses) catch _ { return true }
+  library = pager.add_library("library", image)
+  pager.map(process, library, base) catch _ { return true }
+  proof same_with_more_names(image, base, offset, SpecMap.of(addresses), pager.known_to(process))
+  keeps_reading(pager, process, base + u64(offset), loaded[offset], history)
+}
+
+// Once a process can read a byte, only its own writes change it. Later mappings don't, and nor do
+// drops or other processes.
+fn keeps_reading(
+  take pager: Pager,
+  process: ProcessId,
+  watched: u64,
+  first: u8,
+  history: [Call],
+) -> Bool {
+  proved require pager.is_running(process) and pager.byte_at(process, watched) == Int(first)
+  claim result
+
+  var expected = first
   for call in history {
     invariant pager.is_running(process) and pager.byte_at(process, watched) == Int(expected)
 

@@ -39,8 +39,7 @@ pub type Image {
 } where bytes.size >= (page_count << page_bits) + 2 * page_count + trailer_size
   claim has_trailer(@bytes, @page_bits, @page_count)
   claim @symbols.is_good(@page_count << @page_bits)
-  claim symbols.decode(names_in_file(@bytes, @page_bits, @page_count), @page_count << @page_bits)
-    == @symbols
+  claim has_symbols(@bytes, @page_bits, @page_count, @symbols)
 
 // The eight bytes at `offset` point to `target`. Both count from the start of the image.
 pub data Pointer { offset: Int, target: Int }
@@ -128,12 +127,17 @@ pub fn Image.build(
   exports: [Export] = [],
   imports: [Import] = [],
 ) -> Image fails BuildError {
-  claim terminates
-  claim succeeds == any bits in 3..=16 {
+  spec is_good = any bits in 3..=16 {
     page_size == 1 << bits
-      and importing.are_good_slots(pointers, imports, PageBits(bits), contents.size)
-      and are_good_exports(exports, contents.size)
+      and importing.are_good_slots(pointers, imports, PageBits(bits), old contents.size)
+      and are_good_exports(exports, old contents.size)
   }
+
+  // The names' numbers come after the image's end, and have to fit in a slot too.
+  spec has_room = imports.is_empty() or old contents.size + page_size + imports.size < 1 << 48
+  claim terminates
+  claim if succeeds { is_good }
+  claim if is_good and has_room { succeeds }
 
   claim if succeeds {
     page_size == 1 << result.page_bits and result.page_count == contents.size.ceil_div(page_size)
@@ -143,11 +147,12 @@ pub fn Image.build(
     result.is_sound() and result.relocates(contents, pointers, imports)
   }
 
-  claim if succeeds { result.symbols.exports == exports }
+  claim if succeeds { result.has_exports(exports) }
 
   spec original = contents
   page_bits = bits_of_page_size(page_size) else fail :bad_page_size(page_size)
   page_count = contents.size.ceil_div(page_size)
+  prove contents.size <= page_count << page_bits < contents.size + page_size
   symbols.check_exports(exports, contents.size) catch bad {
     match bad {
       :outside_image(one) => fail :export_outside_image(one)
@@ -159,17 +164,48 @@ pub fn Image.build(
   named = Symbols { imports: names, exports }
   table = named.encode()
   make_room(edit contents, (page_count << page_bits) + 2 * page_count + table.size + trailer_size)
+  proof importing.good_slots_thread(
+    pointers,
+    imports,
+    stand_ins,
+    named.imports,
+    page_bits,
+    contents.size,
+    page_count << page_bits,
+  )
   index = importing.thread(pointers, imports, stand_ins, page_bits, page_count, edit contents)
   spec chained = contents
-  contents.grow_to(page_count << page_bits, 0)
-  contents.put_le16s(index, first => first)
-  contents.extend(table)
-  contents.put_le64(u64(page_count))
-  contents.push(u8(page_bits))
-  contents.extend(if table.is_empty() { magic } else { magic_with_names })
-  image = Image { bytes: contents, page_bits, page_count, symbols: named }
+  image = assemble(contents, index, page_bits, named, table)
   proof loads_as_listed(image, original, pointers, imports, stand_ins, chained, index)
   image
+}
+
+// Pads the pages, and adds all that follows them.
+fn assemble(
+  take bytes: List<u8>,
+  index: [u16],
+  page_bits: PageBits,
+  take named: Symbols,
+  table: [u8],
+) -> Image {
+  spec size = index.size << page_bits
+  proved require bytes.size <= size and size < 1 << 50
+  proved require named.is_good(size) and named.is_stored_as(table)
+  claim result.page_bits == page_bits
+    and result.page_count == index.size
+    and result.symbols == named
+  claim every at in 0..size { result.bytes[at] == (bytes.get(at) else 0) }
+  claim every page, first in index { result.index_entry(page) == first }
+
+  page_count = index.size
+  bytes.grow_to(page_count << page_bits, 0)
+  bytes.put_le16s(index, first => first)
+  bytes.extend(table)
+  bytes.put_le64(u64(page_count))
+  bytes.push(u8(page_bits))
+  bytes.extend(if table.is_empty() { magic } else { magic_with_names })
+  prove names_in_file(bytes, page_bits, page_count) == table
+  Image { bytes, page_bits, page_count, symbols: named }
 }
 
 // Lets a list grow to exactly `size` bytes, where by itself it would double its memory. A large one
@@ -488,6 +524,8 @@ pub spec fn Image.is_loaded_page(
   known: Addresses,
   bytes: [u8],
 ) -> Bool {
+  opaque
+
   @is_supplied_page(page, known) and @is_fixed_page(page, base, @page_addresses(page, known), bytes)
 }
 
@@ -497,6 +535,8 @@ pub spec fn Image.holds_page(self, memory: [u8], base: Int, known: Addresses, pa
   end = start + (1 << @page_bits)
   0 <= start and end <= memory.size and @is_loaded_page(page, base, known, memory[start..end])
 }
+
+pub spec fn Image.has_exports(self, exports: [Export]) -> Bool { @symbols.exports == exports }
 
 pub spec fn Image.export_offset(self, name: Text) -> Int? {
   opaque
@@ -549,6 +589,15 @@ spec fn has_trailer(bytes: [u8], page_bits: PageBits, page_count: Int) -> Bool {
     and bytes[at + 8] == page_bits
     and bytes[at + 9..]
       == if names_in_file(bytes, page_bits, page_count).is_empty() { "FIX1" } else { "FIX2" }
+}
+
+// Whether these are the names that a file was written with, or that were read from it.
+spec fn has_symbols(bytes: [u8], page_bits: PageBits, page_count: Int, named: Symbols) -> Bool {
+  opaque
+
+  size = Size.of(page_count << page_bits) else return false
+  table = names_in_file(bytes, page_bits, page_count)
+  named.is_stored_as(table) or symbols.decode(table, size) == named
 }
 
 spec fn names_in_file(bytes: [u8], page_bits: PageBits, page_count: Int) -> [u8] {

@@ -164,3 +164,48 @@ pub proof fn links_as_relocated(
     at,
   )
 }
+
+// The stand-ins can be threaded just when their imports' slots are good, if their targets fit.
+pub proof fn good_slots_thread(
+  pointers: [Pointer],
+  imports: [Import],
+  stand_ins: [Pointer],
+  names: [Text],
+  page_bits: PageBits,
+  size: Int,
+  image_size: Int,
+) {
+  spec is_good = are_good_slots(pointers, imports, page_bits, size)
+  spec threads =
+    can_thread(pointers + stand_ins, page_bits, size) and targets_at_most(pointers, size)
+
+  require stand_for(stand_ins, imports, names, image_size), 0 <= size <= image_size
+
+  claim if threads {
+    is_good and targets_at_most(pointers + stand_ins, image_size + names.size)
+  }
+
+  claim if is_good and (imports.is_empty() or image_size + imports.size < 1 << 48) { threads }
+}
+
+// Good slots are inside the contents, and no two share a byte.
+pub proof fn slots_are_apart(pointers: [Pointer], imports: [Import], size: Int) {
+  require any bits in 3..=16 { are_good_slots(pointers, imports, PageBits(bits), size) }
+  claim every j, one in pointers {
+    0 <= one.offset <= size - 8
+      and 0 <= one.target <= size
+      and every i in 0..j { are_apart(pointers[i].offset, one.offset) }
+  }
+
+  claim every j, one in imports {
+    0 <= one.offset <= size - 8
+      and (every pointer in pointers { are_apart(pointer.offset, one.offset) })
+      and every i in 0..j { are_apart(imports[i].offset, one.offset) }
+  }
+
+  slots = pointers + imports.map(one => Pointer { offset: one.offset, target: 0 })
+  prove every i, one in pointers { slots[i] == one }
+  prove every i, one in imports { slots[pointers.size + i].offset == one.offset }
+}
+
+spec fn are_apart(one: Int, other: Int) -> Bool { one + 8 <= other or other + 8 <= one }

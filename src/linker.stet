@@ -153,6 +153,9 @@ fn Linker.find_heir(self, recipe: Recipe, leaving: MappingId) -> MappingId? {
   var telling: Size = 0
   for user in users {
     invariant telling < numbers.size
+    invariant every other: MappingId {
+      if other != leaving and @matches(other, recipe) { _rest.has(other) }
+    }
 
     if user == leaving
         or not @gives(user, image.symbols.imports[numbers[telling]], recipe.addresses[telling]) {

@@ -7,7 +7,7 @@ part reporting, proofs/pager
 import ./cache
 import ./copies { Site }
 import ./frames { Frame, Frames }
-import ./image { Addresses, BrokenChain, Image, MissingName }
+import ./image { Addresses, BrokenChain, Image, MissingName, more_names, only_own_names }
 import ./libraries { Libraries, LibraryId }
 import ./linker { Linker }
 import ./memory
@@ -15,6 +15,7 @@ import ./names { printable }
 import ./process { Mapping, MappingId, ProcessId, Seat }
 import ./processes { PageId, Processes, frame_of, seat_of }
 import ./report { LibraryReport, Report, Run, User, Writes }
+import ./splitting
 
 // A caller that reads this many pointers from one page will probably do so from the next, and then
 // it's quicker to fetch that page all at once. Of a larger page, only this many bytes are fetched.
@@ -232,6 +233,12 @@ pub fn Pager.map(edit self, process: ProcessId, library: LibraryId, base: u64) f
   placement = @libraries.join(position, base, proof_only(user))
   @linker.join(user, Site { library: position, base })
   @processes.add_mapping(process, Mapping { base, end, library: position, placement, page_bits })
+  prove every id: MappingId { @libraries.seats.get(id) == seat_of(@processes.all, id) }
+  proof names_only_add(old self, process, @linker.suppliers.known_to(process))
+  proof if @last_touch is some(last) { stays_current(old self, @linker, last.process, last.page) }
+  prove every other: ProcessId { other == process or @is_unchanged_for(other, old self) } by {
+    sees_same(self, old self, other)
+  }
 }
 
 fn from_another_pager() -> never { panic("the library is from another pager") }
@@ -344,6 +351,7 @@ pub fn Pager.write(edit self, process: ProcessId, address: u64, bytes: [u8]) fai
   var checked = 0
   while checked < bytes.size {
     invariant @has_same_tables(old self) and (old self).can_read(process, address, checked)
+    invariant 0 <= checked and address + checked <= u64.max_value()
 
     next = address + u64(checked)
     page = @touch(process, next)
@@ -461,6 +469,7 @@ inline fn Pager.look_up(edit self, process: ProcessId, address: u64) -> Page fai
 // Returns the bytes from an address to the end of its page.
 inline fn Pager.bytes_from(self, page: Page, address: u64) -> [u8] {
   proved require page.has(address) and @bytes_of(page).size == page.size
+  claim never panics
   claim result == @bytes_of(page)[address - page.address..]
 
   offset = Int(address - page.address)

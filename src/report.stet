@@ -86,11 +86,11 @@ fn find_runs(
   for one in writes { users_at.increment(one.user.base) }
 
   contested = splitting.find_contested(suppliers, users, image.symbols.imports)
-  everyone = List.filled_by(users.size, i => Size(i))
   var runs = List<Run>()
   for page in 0..image.page_count {
     invariant are_consecutive(runs, page) and every run in runs { run.is_true(image, writes) }
     invariant every run in runs { run.follows_addresses(image, users, suppliers) }
+    invariant image.has_imports() or every run in runs { run.split_groups.is_empty() }
     invariant every later: Size {
       later < page or writers_of.get(later) == all_writers.get(later)
     }
@@ -109,7 +109,16 @@ fn find_runs(
     }
 
     imports = image.imports_in(page) catch _ { [] }
-    split = splitting.split(suppliers, users, writers, contested_names(image, imports, contested))
+    split =
+      splitting.split_page(suppliers, users, writers, image.symbols.imports, imports, contested)
+    prove if image.is_sound_page(page) {
+      image.page_names(page) == imports.map(number => image.symbols.imports[number])
+    }
+
+    prove if image.is_sound_page(page) {
+      splitting.divides(split.groups, suppliers, users, writers, image.page_names(page))
+    }
+
     shared_copies = if not split.groups.is_empty() {
       split.groups.size
     } else if has_pointers {
@@ -156,11 +165,6 @@ fn Run.looks_like(self, other: Run, user_count: Size) -> Bool {
     and @has_imports == other.has_imports
     and @split_by == other.split_by
     and @split_groups == other.split_groups
-}
-
-// Returns each of a page's names that's contested, once.
-fn contested_names(image: Image, imports: [Size], contested: [Bool]) -> List<Text> {
-  Set.of(imports.filter(number => contested[number])).map(number => image.symbols.imports[number])
 }
 
 // Returns the positions of each page's writers.
@@ -340,7 +344,12 @@ internal spec fn LibraryReport.follows_addresses(self, image: Image, suppliers: 
 
 // Whether two users at one base, who aren't writers, are put together exactly when they agree on
 // each of a sound page's names.
-spec fn Run.follows_addresses(self, image: Image, users: [User], suppliers: Suppliers) -> Bool {
+internal spec fn Run.follows_addresses(
+  self,
+  image: Image,
+  users: [User],
+  suppliers: Suppliers,
+) -> Bool {
   every page in @first_page..@first_page + @page_count {
     not image.is_sound_page(page)
       or splitting.divides(@split_groups, suppliers, users, @writers, image.page_names(page))

@@ -115,6 +115,7 @@ pub fn Suppliers.find(self, process: ProcessId, name: Text) -> Supplier? {
   claim result?.address == @known_to(process).get(name)
 
   scope = try @scopes.get(process)
+  proof supplier_is_listed(self, scope, process, name)
   exporters = try @exporters.get(name)
   earliest = try exporters.min_by(one => scope.mapped.position(one.library) else scope.mapped.size)
   first = try scope.mapped.get(earliest.library)
@@ -125,6 +126,36 @@ pub fn Suppliers.address_of(self, process: ProcessId, name: Text) -> u64? {
   claim result == @known_to(process).get(name)
 
   @find(process, name)?.address
+}
+
+// A name has the address that its exporter with the earliest mapping gives it.
+proof fn supplier_is_listed(suppliers: Suppliers, scope: Scope, process: ProcessId, name: Text) {
+  spec exporters = suppliers.exporters.get(name) else []
+
+  require suppliers.scopes.get(process) is some(found) and identical(found, scope)
+
+  claim every one in exporters {
+    if scope.mapped.get(one.library) is some(first) {
+      first.exported.get(name) is some(address) and address == first.base + one.offset
+    }
+  }
+
+  claim every entry in scope.mapped.entry_list() {
+    if entry.value.exported.has(name) {
+      any one in exporters { one.library == entry.key }
+    }
+  } by {
+    prove scope.mapped.has(entry.key)
+    if suppliers.images[entry.key].export_offset(name) is some(offset) {
+      prove exporters.has(Exporter { library: entry.key, offset: Size(offset) })
+    }
+  }
+
+  prove every one in exporters {
+    exporters.has(one)
+      and one.library < suppliers.images.size
+      and suppliers.images[one.library].export_offset(name) == one.offset
+  }
 }
 
 pub spec fn Suppliers.known_to(self, process: ProcessId) -> Addresses {

@@ -58,7 +58,7 @@ pub fn decode(table: [u8], image_size: Size) -> Symbols? {
   claim terminates
   claim if result is some(symbols) { symbols.is_good(image_size) }
   claim every symbols: Symbols {
-    if symbols.is_stored_as(table) and symbols.is_good(image_size) { result == symbols }
+    if symbols.is_good(image_size) and symbols.is_stored_as(table) { result == symbols }
   }
 
   if table.is_empty() { return Symbols {} }
@@ -185,6 +185,8 @@ fn read_name(edit input: Cursor) -> Text {
 }
 
 pub spec fn Symbols.is_good(self, image_size: Int) -> Bool {
+  opaque
+
   are_distinct(@imports) and are_good_exports(@exports, image_size)
 }
 
@@ -237,5 +239,8 @@ spec fn exports_bytes(exports: [Export]) -> List<u8> {
   leb128.encoding(exports.size) + exports.flat_map(export_bytes)
 }
 
-spec fn export_bytes(one: Export) -> List<u8> { name_bytes(one.name) + leb128.encoding(one.offset) }
+spec fn export_bytes(one: Export) -> List<u8> {
+  name_bytes(one.name) + leb128.encoding(max(one.offset, 0))
+}
+
 spec fn name_bytes(name: Text) -> List<u8> { leb128.encoding(name.size) + name.bytes }

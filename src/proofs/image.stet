@@ -128,3 +128,35 @@ proof fn page_loads_as_listed(
     )
   }
 }
+
+// A page only depends on the addresses of its own names.
+internal proof fn only_own_names(image: Image, page: Int, one: Addresses, other: Addresses) {
+  claim if every name in image.page_names(page) { one.get(name) == other.get(name) } {
+    image.is_supplied_page(page, one) == image.is_supplied_page(page, other)
+      and image.page_addresses(page, one) == image.page_addresses(page, other)
+  }
+}
+
+// A page that has all of its names isn't changed by more.
+internal proof fn more_names(image: Image, page: Int, before: Addresses, after: Addresses) {
+  require every name: Text { not before.has(name) or after.get(name) == before.get(name) }
+  claim if image.is_supplied_page(page, before) {
+    image.is_supplied_page(page, after)
+      and image.page_addresses(page, after) == image.page_addresses(page, before)
+  }
+}
+
+pub proof fn same_with_more_names(
+  image: Image,
+  base: Int,
+  offset: Int,
+  before: Addresses,
+  after: Addresses,
+) {
+  require every name: Text { not before.has(name) or after.get(name) == before.get(name) }
+  claim if image.loaded_byte(base, before, offset) is some(byte) {
+    image.loaded_byte(base, after, offset) == byte
+  }
+
+  more_names(image, offset >> image.page_bits, before, after)
+}
