@@ -240,6 +240,7 @@ pub fn Linker.drop_page(edit self, user: MappingId, site: Site, page: Size) -> B
   claim result == (old self).has_page(user, page) and not @has_page(user, page)
   claim if result { @suppliers.images[site.library].page_imports(page).size > 0 }
 
+  if not @suppliers.images[site.library].has_imports() { return false }
   recipe = @recipe_for(user, site, page) catch _ { return false }
   frame = @copies.find(recipe else return false) else return false
   @copies.remove(frame, @suppliers.images[site.library].page_bits)

@@ -12,6 +12,7 @@ pub fn find_contested(suppliers: Suppliers, users: [User], names: [Text]) -> Lis
   claim result.size == names.size
   claim every number, name in names { result[number] or neighbors_agree(suppliers, users, name) }
 
+  if names.is_empty() { return [] }
   by_base = neighbors(users)
   names.map(name => by_base.any(same => differ_on(suppliers, same, name)))
 }
