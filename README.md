@@ -1,7 +1,7 @@
 # fixups
 A pager that adjusts a program's stored pointers only when their page is first touched.
 
-A library can land at any address, so its pointers need adjusting, and doing them all at load time makes a large application slow to start. In this package's simulated images, each pointer's slot holds its target and the distance to the next slot in its page. So the index only needs two bytes a page, and any page can be fixed by itself, dropped, and fixed again.
+A library can land at any address, so its pointers need adjusting, and doing them all at load time makes a large application slow to start. In this package's simulated images, each pointer's slot holds its target and the distance to the next slot in its page. So the index only needs two bytes a page, and any page can be fixed by itself, dropped, and fixed again. A slot can also import a name that another library exports.
 
 ## Using it
 Add the package with `stet add PATH_TO_THIS_FOLDER local/fixups`.
@@ -40,25 +40,60 @@ libui: 3 pages, taking 4 in all (9 without sharing)
 
 demo/main.stet goes on to writes, dropped pages and a damaged image. To run it, use `stet build demo/main.stet -o tmp/demo && tmp/demo`.
 
+### Imports
+A library exports names, and an import is a slot that points to one. Its supplier is the earliest mapping in the process that exports the name. Until there is one, the page is refused.
+
+```stet
+import local/fixups { Export, Image, Import, Pager }
+
+fn main() {
+  page = List.filled(4096, u8(0))
+  exporter = Image.build(page, [], exports: [Export { name: "alloc", offset: 16 }])
+  importer = Image.build(page, [], imports: [Import { offset: 0, name: "alloc" }])
+
+  var pager = Pager.new()
+  libbase = pager.add_library("libbase", exporter)
+  libui = pager.add_library("libui", importer)
+  for (name, base) in [("editor", u64(0x50000)), ("viewer", 0x50000), ("tester", 0x60000)] {
+    process = pager.spawn(name)
+    pager.map(process, libui, 0x10000)
+    pager.map(process, libbase, base)
+    Console.print("{name} sees 0x{pager.read_pointer(process, 0x10000).hex(1)}")
+  }
+
+  Console.print("{pager.report().libraries[1]}")
+}
+```
+```text
+editor sees 0x50010
+viewer sees 0x50010
+tester sees 0x60010
+libui: 1 page, taking 2 in all (3 without sharing)
+  at 0x10000: editor, viewer, tester
+  page 0  2 copies  shareable at the same address with the same imports, split by libbase
+```
+
+### Calls
 | Call | What it does |
 |-|-|
-| `Image.build(contents, pointers, page_size)` | Threads the chains. The page size is a power of two from 8 to 65,536, or 4,096 if it's left out. |
+| `Image.build(contents, pointers, page_size, exports, imports)` | Threads the chains. The last two may be left out. The page size is a power of two from 8 to 65,536, or 4,096 if it's left out. |
 | `image.bytes`, `Image.open(bytes)` | Give an image as a file's bytes, and read it back without touching a page. |
 | `image.verify()` | Checks every chain. Without it, a bad chain is only rejected when its page is touched. |
-| `image.load(base)`, `image.fixed_page(page, base)` | Fix the whole image, or one page, with no pager. |
+| `image.load(base, addresses)`, `image.fixed_page(page, base, addresses)` | Fix the whole image, or one page, with no pager. `addresses` is a Map from names, and may be left out. They fail with `MissingName` if it lacks one that they need. |
 | `pager.add_library(name, image)` | Makes an image available to processes. |
 | `pager.spawn(name)`, `pager.exit(process)` | Start and end a process. |
 | `pager.map(process, library, base)` | Puts a library at any free address. |
+| `pager.missing_imports(process)` | Lists each library and name that has no supplier, without touching a page. |
 | `pager.read(process, address, size)`, `pager.read_pointer(process, address)` | Read memory, and fix pages as they're needed. |
 | `pager.write(process, address, bytes)` | Writes all of the bytes or none, to private copies of their pages. |
 | `pager.drop_page(process, address)`, `pager.drop_fixed_pages()` | Free pages that can be fixed again. Private pages stay. |
 | `pager.usage()` | Counts the fixed and private pages in memory. A page without pointers is read straight from its image. |
 | `pager.report()` | Says which pages stayed shareable. Print it, or ask one of its `libraries` for the `groups(run)` that share each of its `runs`. |
 
-The format is described at the top of src/image.stet and src/chain.stet. It has no checksum, so damage that leaves a valid chain isn't noticed, even by `verify`. One flipped bit can cut a chain short, and the pointers that it lost are then never fixed.
+The format is described at the top of src/image.stet, src/chain.stet and src/symbols.stet. It has no checksum, so damage that leaves a valid chain isn't noticed, even by `verify`. One flipped bit can cut a chain short, and the pointers that it lost are then never fixed.
 
 ## Speed
-These times are from one core of a noisy virtual machine. Both benchmarks are built like the demo.
+These times are from one core of a noisy virtual machine. The benchmarks are built like the demo.
 
 bench/day/main.stet runs a day of 40 launches of an application with 600 libraries, 500 MiB of pages and 10 million pointers. It takes 2.2 s, and peaks at 890 MB, nearly all of which is the images and the pages in use.
 
@@ -81,41 +116,61 @@ bench/main.stet compares two ways to start such an application once. It needs ab
 | Fixing one 4 KiB page, with 320 pointers on average | about 1 µs |
 | Reading another pointer from the page that was last touched | 2 to 6 ns |
 
-Building an image of 2 MiB or more copies it, so that briefly takes twice its size. The pager keeps a freed page's memory for another of the same size. It gives back that of fixed pages once none is left, as after `drop_fixed_pages`, and likewise that of private pages.
+bench/imports/main.stet has 600 libraries that export 1.2 million names and import as many, 512 to a page, in 12 processes. It peaks at 490 MB.
 
-Two costs only show at extreme sizes:
+| | Time |
+|-|-|
+| Building, opening and adding the libraries | 1 s |
+| Mapping them in every process | 1 ms |
+| A process's first touch of a page, which looks up its 512 names | 130 µs |
+| Each later touch | 60 ns |
+| Listing one process's missing imports | 0.3 s |
+| A report | 0.6 s |
+| All the exits | 0.2 s |
+
+A copy of a page with imports also takes 16 bytes for each of them.
+
+Building an image of 2 MiB or more copies it, so that briefly takes twice its size. The pager keeps a freed page's memory for another of the same size. It gives back that of fixed pages once none is left, as after `drop_fixed_pages`, and likewise that of private pages. Fixed pages with imports are a third kind.
+
+These costs only show at extreme sizes:
 - At each base, a library has a table of 8 bytes a page, from its lowest fixed page to its end, which `usage()` doesn't count. Fixing the first page of a 256 MiB library at 2,000 bases takes 1 s and 1 GB. Its last page takes 3 ms.
 - `map` moves 16 bytes for each of the process's mappings at a higher address. Making 50,000 from the top down takes 0.3 s, and 200,000 take 8 s.
+- Before `exit` frees a copy with imports, it tries each other user at that base. If 10,000 processes have four such pages at one base, all with different addresses, ending them all takes 6 s.
+- Looking up a name takes a step for each library that exports it. With 2,000 of those, the first touch of a page that imports it 512 times takes 4 ms.
 
 ## What's proved
 These hold for every input. The laws about several calls are in proved.stet, and src/memory.stet says what a process should see.
 
 **Images**
-- Building an image, opening its bytes and loading it gives the base plus the target at each listed pointer, the contents everywhere else, and zeros as padding. The pointers may be in any order. `build` fails exactly when the page size is bad, or a pointer is out of range, split between pages or overlaps another.
-- Fixing a page turns each slot of its chain into the base plus its target, and changes no other byte. `fixed_page` and `load` give the same bytes. These claims read the page and its two-byte index entry from the file's bytes, and not through the code's helpers.
-- A page is refused exactly when its chain leaves the page, overlaps itself or points outside the image. `verify` fails exactly when some page would be refused.
+- Building an image, opening its bytes and loading it gives the base plus the target at each listed pointer, its name's address at each import, the contents everywhere else, and zeros as padding. It loads exactly when it fits and each import has an address, and it keeps its exports. The lists may be in any order.
+- `build` fails exactly when the page size is bad, a pointer or an import is out of range, split between pages or overlaps another, or an export is out of range or repeated. That leaves out an image of nearly 256 TiB with imports, which may be refused too.
+- Fixing a page turns each slot of its chain into the base plus its target, or its name's address, and changes no other byte. `fixed_page` and `load` give the same bytes. These claims read the page and its two-byte index entry from the file's bytes, and not through the code's helpers.
+- A page is refused exactly when its chain leaves the page, overlaps itself or has a slot that stands for neither a place in the image nor a name, or when one of its own imports has no address. `verify` fails exactly when some page's chain is bad.
 - No input makes building, opening, verifying or loading an image panic, short of running out of memory, and following a chain always ends.
 
 **The pager**
-- Each byte that a process reads is the one that it last wrote there, or else the one that loading its library at its base gives. That holds whatever it and other processes have mapped, touched, written or dropped, and with any mix of page sizes. So nobody sees another's addresses or writes, and no drop loses a write.
+- Each byte that a process reads is the one that it last wrote there, or else the one that loading its library at its base gives, with that process's addresses for the names. That holds whatever it and other processes have mapped, touched, written or dropped, and with any mix of page sizes. So nobody sees another's addresses or writes, and no drop loses a write.
+- A process starts with no names. `map` gives each of the library's exports that the process lacked the base plus its offset, and nothing else changes a running process's names. So the earliest mapping supplies each, and once a process can read a byte, only its own writes change it.
 - A read or a write fails exactly when its process has ended, or one of its bytes is unmapped or in a refused page. A write that fails changes nothing that anyone can see, and one that succeeds changes just its own bytes.
 - `map` fails exactly when the process has ended, the library doesn't fit, or one of its addresses is already mapped. `spawn` and `map` bring no page into memory.
-- Every fixed page in memory has the right bytes for its library and base, and all the processes that have that library there use the one copy. No part of a refused page is kept.
-- No memory for pages leaks. Two pages never have the same memory, a page is only kept while a running process has it mapped, and a freed page's memory is used for the next of its size and kind. `drop_page` fails exactly when its process has ended or its address is unmapped, and otherwise frees the shared page there if that's in memory. `drop_fixed_pages` frees them all.
-- No image or address makes a read, a write, a drop, `map` or `exit` panic, short of running out of memory or overflowing a count, and reads and writes always end.
+- Every fixed page in memory has the right bytes for its library, its base and its imports' addresses, and there's only one copy for those. No part of a refused page is kept.
+- No memory for pages leaks. Two pages never have the same memory, a page is only kept while a running process has it mapped with the same addresses for its imports, and a freed page's memory is used for the next of its size and kind. `drop_page` fails exactly when its process has ended or its address is unmapped, and otherwise frees the one shared copy that the process would use there, if that's in memory. `drop_fixed_pages` frees them all.
+- No image or address makes a read, a write, a drop, `map`, `missing_imports` or `exit` panic, short of running out of memory or overflowing a count, and reads and writes always end.
 
 **The report**
-- A library's users are just the processes that have it mapped, in order of base. Its runs cover each page once, and say rightly whether it has pointers and who has a private copy of it.
-- Users that the report lets share a page see the same bytes in it. `groups` puts each writer alone, and divides the others by base only if the run has pointers.
+- A library's users are just the processes that have it mapped, in order of base. Its runs cover each page once, and say rightly whether it has pointers, whether it has imports in a good chain, and who has a private copy of it. In a library with imports, a run that's private to everyone may also have pages without those.
+- Users that the report lets share a page see the same bytes in it. Two at one base who haven't written to a page with a good chain are let share it exactly when each of its names has the same address for both, or is missing for both.
+- `groups` puts each writer alone. It divides the others as a split run says, and otherwise by base only if the run has pointers.
 
 The proofs stop at Stet's compiler and standard library, whose claims they assume. They say nothing about time, or about when freed memory goes back to the system.
 
 ## What's only tested
-- The report's `copies` and `pages_needed`, its text, that its runs are as long as they can be and list no writer twice, and that making it doesn't panic. Interleaved processes are compared with a model in which each has all of its memory to itself. That has mixed page sizes and library sizes, addresses up to the top of memory, and a broken chain.
-- Which failure a call gives, and what it holds, such as the pointer at fault. Images are compared with those of a plain builder, and the pager with a plain one that looks up every byte afresh.
-- That a read or a write fixes only the pages that it touches, and that a write makes just those private, even if no byte changes. The plain pager has to have the same `usage()` after each call.
-- That `open` refuses a file that isn't an image, and why. It's proved to give back any image from its bytes.
-- That the optimized build, with its vector code, gives the same answers. test/day.sh runs a full day of launches.
+- The report's `copies`, `pages_needed` and `split_by`, its text, that its runs are as long as they can be and list no writer twice, that a split run's groups have no writer and nobody twice, and that making it doesn't panic. Interleaved processes are compared with a model in which each has all of its memory to itself. That has mixed page sizes and library sizes, addresses up to the top of memory, and a broken chain. With imports, the report is compared with a plain one that's worked out a page at a time.
+- What `missing_imports` lists, and in what order.
+- Which failure a call gives, and what it holds, such as the pointer at fault or the missing name. Images are compared with those of a plain builder, and the pager with a plain one that looks up every byte afresh.
+- That a read or a write fixes only the pages that it touches, and that a write makes just those private, even if no byte changes. That an exit keeps every copy that another process matches. The plain pager has to have the same `usage()` after each call.
+- That `open` refuses a file that isn't an image or has malformed names, and why. It's proved to give back any image from its bytes.
+- That the optimized build, with its vector code, gives the same answers. test/day.sh runs a full day of launches, and test/imports.sh checks 1.2 million imports in each of 12 processes.
 
 ## What's checked at run time
-These are a caller's mistakes, and panic: a page number that an Image doesn't have, a base that doesn't fit in `fixed_page`, a library id that the pager doesn't have, and a run whose writers aren't among the users, in `groups` or when a report is printed. An id from another pager isn't always noticed (NOTES.md).
+These are a caller's mistakes, and panic: a page number that an Image doesn't have, a base that doesn't fit in `fixed_page`, a library id that the pager doesn't have, and a run whose writers or groups aren't among the users, in `groups` or when a report is printed. An id from another pager isn't always noticed (NOTES.md).
