@@ -41,15 +41,21 @@
   name are both listed, among missing imports or after "split by".
 - Pages are only dropped when the caller asks, or when an exit leaves no process that has their
   library at that base with the same addresses for their imports. A process counts even if it has
-  never touched the page, or has a private copy of it, so `usage()` can exceed `pages_needed`.
+  never touched the page, or has a private copy of it.
 - Dropping a page that has a missing import drops nothing, and doesn't fail.
-- A bad chain is rejected each time its page is touched, and not when its image is opened. The other
-  pages still work. The report lists that page as one with pointers and no imports.
 - A slot that stands for no name has the flaw `target_outside_image`.
-- There's no checksum, so damage that leaves a valid chain or a valid name isn't noticed.
 - Missing imports are listed from an image's names, so they include one that only a page with a bad
   chain uses.
-- A program with several pagers has to keep their ids apart. Given another's id, a pager may fail,
-  panic, or take it for one of its own.
 - Any name is accepted. In a report's text or a message, its control characters are escaped, as in
   `\u{a}`. The names in a Report or a failure itself are as they were given.
+
+These were open questions, which the owner has settled:
+- A bad chain is rejected each time its page is touched, and not when its image is opened. The other
+  pages still work. The report lists that page as one with pointers and no imports.
+- There's no checksum, so damage that leaves a valid chain or a valid name isn't noticed.
+- Apart from its imports, what stops a page from being shared is a write, or a different base if the
+  page has pointers.
+- A fixed page is kept even once all its users have private copies, so `usage()` can exceed the
+  report's `pages_needed`.
+- A program with several pagers has to keep their ids apart. Given another's id, a pager may fail,
+  panic, or take it for one of its own.
