@@ -30,7 +30,6 @@ pub fn load_undoes_build(
 
   opened = Image.open(built.bytes) catch _ { return proof_only(false) }
   spec is_supplied = every one in imports { addresses.has(one.name) }
-  prove opened.relocates_with(contents, pointers, imports, SpecMap.of(addresses))
   memory = opened.load(base, addresses) catch _ {
     return proof_only(base + opened.size() >= 1 << 64 or not is_supplied)
   }
@@ -81,7 +80,7 @@ pub fn on_demand_matches_load(image: Image, base: u64, history: [Event], page: S
   var frames = Frames<FixedPage>.new()
   for event in history {
     invariant identical(placement.image.value, image) and placement.base == base
-    invariant placement.is_valid(frames)
+    invariant placement.is_valid(frames)  // Every page in memory has the right bytes.
 
     match event {
       :touch(other) => if other < image.page_count {

@@ -71,7 +71,6 @@ pub simd fn fix(
   if offset > 0 { fixed[..offset].copy_from(stored[..offset]) }
   while offset + row_size <= stored.size
       and fix_row(stored, offset, base, targets, addresses, edit fixed) {
-    invariant imports_of(stored, offset, targets) == imports_of(stored, first, targets)
     invariant every i in 0..offset {
       fixed[i] == fixed_byte(stored, first, base, targets, addresses, i)
     }

@@ -152,7 +152,6 @@ pub fn Image.build(
   spec original = contents
   page_bits = bits_of_page_size(page_size) else fail :bad_page_size(page_size)
   page_count = contents.size.ceil_div(page_size)
-  prove contents.size <= page_count << page_bits < contents.size + page_size
   symbols.check_exports(exports, contents.size) catch bad {
     match bad {
       :outside_image(one) => fail :export_outside_image(one)
@@ -204,7 +203,6 @@ fn assemble(
   bytes.put_le64(u64(page_count))
   bytes.push(u8(page_bits))
   bytes.extend(if table.is_empty() { magic } else { magic_with_names })
-  prove names_in_file(bytes, page_bits, page_count) == table
   Image { bytes, page_bits, page_count, symbols: named }
 }
 

@@ -17,8 +17,7 @@ pub fn number_names(imports: [Import], image_size: Size) -> (List<Text>, List<Po
   claim are_distinct(result.0) and stand_for(result.1, imports, result.0, image_size)
 
   var names = List<Text>(), numbers = Map<Text, Size>(), stand_ins = List<Pointer>()
-  for done, one in imports {
-    invariant stand_for(stand_ins, imports[..done], names, image_size)
+  for one in imports {
     invariant every number, name in names { numbers.get(name) == number }
     invariant every name: Text {
       if numbers.get(name) is some(number) { names.get(number) == name }
@@ -202,10 +201,6 @@ pub proof fn slots_are_apart(pointers: [Pointer], imports: [Import], size: Int) 
       and (every pointer in pointers { are_apart(pointer.offset, one.offset) })
       and every i in 0..j { are_apart(imports[i].offset, one.offset) }
   }
-
-  slots = pointers + imports.map(one => Pointer { offset: one.offset, target: 0 })
-  prove every i, one in pointers { slots[i] == one }
-  prove every i, one in imports { slots[pointers.size + i].offset == one.offset }
 }
 
 spec fn are_apart(one: Int, other: Int) -> Bool { one + 8 <= other or other + 8 <= one }

@@ -151,8 +151,6 @@ pub fn Pager.exit(edit self, process: ProcessId) -> Bool {
   @last_touch = none
   for position, mapping in ended.mappings {
     invariant @libraries.keeps_libraries(old @libraries)
-    invariant @libraries.all.values.size == old @libraries.all.values.size
-    invariant identical(@linker.suppliers, old @linker.suppliers)
     invariant every user: MappingId {
       @linker.sites.get(user) == site_at(@libraries.seats.get(user))
     }
@@ -276,7 +274,6 @@ pub fn Pager.read(edit self, process: ProcessId, address: u64, size: Size) -> Li
   if not @processes.all.has(process) { fail :no_such_process }
   var bytes = List<u8>()
   while bytes.size < size {
-    invariant @has_same_tables(old self)
     invariant bytes.size <= size and (old self).shows(process, address, bytes)
 
     // No page has the very last byte, so the next address can't overflow.
@@ -351,7 +348,6 @@ pub fn Pager.write(edit self, process: ProcessId, address: u64, bytes: [u8]) fai
   var checked = 0
   while checked < bytes.size {
     invariant @has_same_tables(old self) and (old self).can_read(process, address, checked)
-    invariant 0 <= checked and address + checked <= u64.max_value()
 
     next = address + u64(checked)
     page = @touch(process, next)

@@ -28,7 +28,6 @@ fn neighbors(users: [User]) -> List<List<User>> {
   }
 
   by_base = users.group_by(user => user.base)
-  prove every one in users { by_base.get(one.base) is some(same) and same.has(one) }
   by_base.values().filter(same => same.size > 1)
 }
 
@@ -55,7 +54,6 @@ pub fn split_page(
   prove every number in numbers { imports.has(number) }
   chosen = numbers.map(number => names[number])
   spec all = imports.map(number => names[number])
-  prove every name in chosen { all.has(name) }
   prove every name in all { chosen.has(name) or neighbors_agree(suppliers, users, name) }
   prove every one in users {
     every other in users {
@@ -94,11 +92,6 @@ fn group_by_view(
   }
 
   views = users.map(user => view_of(suppliers, user, names))
-  prove every a in sharers {
-    every b in sharers {
-      (views[a] == views[b]) == are_alike(suppliers, users[a], users[b], names)
-    }
-  }
 
   groups = sharers.group_by(position => views[position])
   prove every a in sharers { groups.get(views[a]) is some(group) and group.has(a) }

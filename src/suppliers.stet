@@ -145,16 +145,9 @@ proof fn supplier_is_listed(suppliers: Suppliers, scope: Scope, process: Process
       any one in exporters { one.library == entry.key }
     }
   } by {
-    prove scope.mapped.has(entry.key)
     if suppliers.images[entry.key].export_offset(name) is some(offset) {
       prove exporters.has(Exporter { library: entry.key, offset: Size(offset) })
     }
-  }
-
-  prove every one in exporters {
-    exporters.has(one)
-      and one.library < suppliers.images.size
-      and suppliers.images[one.library].export_offset(name) == one.offset
   }
 }
 

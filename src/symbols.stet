@@ -29,7 +29,6 @@ pub fn check_exports(exports: [Export], size: Size) fails BadExport {
 
   var seen = Set<Text>()
   for i, one in exports {
-    invariant are_good_exports(exports[..i], size)
     invariant every name: Text {
       seen.has(name) == any done in 0..i { exports[done].name == name }
     }
@@ -77,7 +76,6 @@ fn has_repeats(names: [Text]) -> Bool {
 
   var seen = Set<Text>()
   for i, name in names {
-    invariant are_distinct(names[..i])
     invariant every other: Text {
       seen.has(other) == any done in 0..i { names[done] == other }
     }

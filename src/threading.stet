@@ -79,7 +79,6 @@ fn thread_sorted(
 
   var index = List.filled(page_count, no_pointers)
   for at, pointer in reverse sorted {
-    invariant changes_only_slots(sorted, old contents, contents)
     invariant can_thread(sorted[at..], page_bits, contents.size)
     invariant is_threaded(sorted[at..], page_bits, contents, index, contents.size)
 

@@ -157,6 +157,4 @@ pub proof fn same_with_more_names(
   claim if image.loaded_byte(base, before, offset) is some(byte) {
     image.loaded_byte(base, after, offset) == byte
   }
-
-  more_names(image, offset >> image.page_bits, before, after)
 }
