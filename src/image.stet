@@ -398,18 +398,15 @@ fn Image.append_fixed(self, page: Size, base: u64, given: Map<Text, u64>, edit m
     fails BrokenChain | MissingName {
   require page < @page_count, @fits_at(base)
   claim succeeds == @can_load_page(page, SpecMap.of(given))
-  claim if succeeds {
-    memory.size == old memory.size + @page_size() and memory[..old memory.size] == old memory
-  }
-
+  claim memory.size == old memory.size + @page_size() and memory[..old memory.size] == old memory
   claim if succeeds {
     @is_loaded_page(page, base, SpecMap.of(given), memory[old memory.size..])
   }
 
   if not @has_pointers(page) { return memory.extend(@stored_page(page)) }
-  addresses = @resolve(page, proof_only(SpecMap.of(given)), name => given.get(name))
   start = memory.size
   memory.grow_by(@page_size(), 0)
+  addresses = @resolve(page, proof_only(SpecMap.of(given)), name => given.get(name))
   @fix_page(page, base, addresses, edit memory[start..])
 }
 
