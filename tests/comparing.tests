@@ -212,3 +212,7 @@ test "and it does with real page sizes, over a long run" {
 test "it does with imports" (seed: Int) { compare_with_names(seed, [16, 8, 64], 20) }
 
 test "and with imports, over a long run" { compare_with_names(each(0..4), [64, 16, 128], 200) }
+
+test "and where a library without imports has pages that are private to everyone" {
+  compare_with_names(-11_997_005_929_460, [16, 8, 64], 20)
+}

@@ -106,8 +106,10 @@ pub fn PlainPager.missing_imports(self, process: Int) -> List<MissingImport> fai
   missing.map(((library, name)) => MissingImport { library: @libraries[library].name, name })
 }
 
-// How one page is shared: the users of each copy, and the end of its row in the report.
-pub data Sharing { groups: List<List<Size>>, wording: Text }
+// How one page is shared: the users of each copy, and the end of its row in the report. In a
+// library without imports, a page with pointers is kept apart from one without, even if those
+// agree.
+pub data Sharing { groups: List<List<Size>>, wording: Text, is_kept_apart: Bool }
 
 // Each user is a process and its base, and the groups have their positions in that list.
 pub fn PlainPager.sharing(self, library: Int, page: Size, users: [(Int, u64)]) -> Sharing {
@@ -154,7 +156,11 @@ pub fn PlainPager.sharing(self, library: Int, page: Size, users: [(Int, u64)]) -
     wording = if sharers.is_empty() { private } else { "{private}, and otherwise {wording}" }
   }
 
-  Sharing { groups: groups + writers.map(i => [i]), wording }
+  Sharing {
+    groups: groups + writers.map(i => [i]),
+    wording,
+    is_kept_apart: listed.imports.is_empty() and has_pointers,
+  }
 }
 
 fn PlainPager.address(self, mappings: [Mapping], name: Str) -> u64? {
