@@ -1,12 +1,15 @@
 # Notes
 
 ## Open questions about the spec
-- **Do neighboring pages that every user has written to make one run, if only one has pointers?**
-  Their groups and rows agree, so by the rule for runs they do, but programs without imports keep
-  their answers, in which they don't. So they're joined only in a library that has imports. Such a
-  run's `has_pointers` and `has_imports` say whether any of its pages does.
-- **Is a bad chain preferred to a missing name in an earlier page?** We take the preference to be
-  within one page. `load`, like a read, fails for the first page that's refused.
+- **What should happen when a library is unmapped while others in its process import from it?** The
+  ticket doesn't say. By rules 8 and 9, each of its names passes to the earliest remaining mapping
+  that exports it, or else is missing, and pages are fixed afresh or refused to match.
+- **May such an unmap be refused?** It is in one case, which the ticket doesn't list: another of the
+  process's mappings has a private copy of a page with an import whose address would change or go
+  missing. Keeping that copy would break rule 8 or 9, and dropping it would lose a write. The failure
+  is `still_imported`, and unmapping the importer first clears it. It's refused even if that import
+  was overwritten, since the pager doesn't record which bytes were. Recording that would let it mend
+  the copy instead, but would slow writes in programs that never unmap.
 
 ## Rules that must always hold
 1. A page that's fixed on demand has the same bytes as one fixed at load time with the same addresses,
@@ -24,6 +27,8 @@
    earliest mapping there that exports the name. Later mappings, drops and other processes never
    change it.
 9. Nobody sees any of a page while one of its imports is missing for them.
+10. Unmapping never changes what another process sees.
+11. No page stays in memory for a mapping that's gone.
 
 ## Other rules
 - A base needn't be aligned. Pages are counted from it, and each image has its own page size.
@@ -32,16 +37,18 @@
   where its padding starts, so loading accepts a target up to the end of the last page.
 - A null pointer is plain data, so leave it out of the list of pointers.
 - A slot may have any alignment, but can't overlap another or be split between two pages.
-- A write makes a page private for the rest of its process's life, even if no byte changes.
+- A write makes a page private for as long as its mapping lasts, even if no byte changes.
 - A read or write of no bytes succeeds at any address of a running process.
 - An empty library has no addresses, so it overlaps nothing. It can still supply names, and the
   report lists its users.
 - A process may map one library at several addresses, and then appears once for each in the report.
 - Libraries that were added separately share nothing, even if their bytes are the same. Two with one
   name are both listed, among missing imports or after "split by".
-- Pages are only dropped when the caller asks, or when an exit leaves no process that has their
-  library at that base with the same addresses for their imports. A process counts even if it has
-  never touched the page, or has a private copy of it.
+- Pages are only dropped when the caller asks, or when an exit or an unmap leaves no process that has
+  their library at that base with the same addresses for their imports. A process counts even if it
+  has never touched the page, or has a private copy of it.
+- Mapping a library again starts afresh, without the old writes, and as the process's latest mapping.
+- If an empty library was mapped more than once at a base, `unmap` takes the latest.
 - Dropping a page that has a missing import drops nothing, and doesn't fail.
 - A slot that stands for no name has the flaw `target_outside_image`.
 - Missing imports are listed from an image's names, so they include one that only a page with a bad
@@ -52,6 +59,10 @@
 These were open questions, which the owner has settled:
 - A bad chain is rejected each time its page is touched, and not when its image is opened. The other
   pages still work. The report lists that page as one with pointers and no imports.
+- A bad chain is preferred to a missing name only within one page. `load`, like a read, fails for the
+  first page that's refused.
+- Neighboring pages make one run only if they also agree on having pointers and on having imports,
+  even when all the library's users have written to them.
 - There's no checksum, so damage that leaves a valid chain or a valid name isn't noticed.
 - Apart from its imports, what stops a page from being shared is a write, or a different base if the
   page has pointers.
