@@ -158,7 +158,7 @@ These hold for every input. The laws about several calls are in proved.stet, and
 - No image or address makes a read, a write, a drop, `map`, `missing_imports` or `exit` panic, short of running out of memory or overflowing a count, and reads and writes always end.
 
 **The report**
-- A library's users are just the processes that have it mapped, in order of base. Its runs cover each page once, and say rightly whether it has pointers, whether it has imports in a good chain, and who has a private copy of it. In a library with imports, a run that's private to everyone may also have pages without those.
+- A library's users are just the processes that have it mapped, in order of base. Its runs cover each page once, and say rightly whether it has pointers, whether it has imports in a good chain, and who has a private copy of it.
 - Users that the report lets share a page see the same bytes in it. Two at one base who haven't written to a page with a good chain are let share it exactly when each of its names has the same address for both, or is missing for both.
 - `groups` puts each writer alone. It divides the others as a split run says, and otherwise by base only if the run has pointers.
 

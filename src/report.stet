@@ -18,16 +18,13 @@ pub data LibraryReport { name: Text, page_count: Size, users: List<User>, runs: 
 // A process that has the library. If it has it at two addresses, it's two users.
 pub data User { process: ProcessId, name: Text, base: u64 }
 
-// Neighboring pages that are shared in the same way. The writers have private copies of them, and
-// are given by their positions in the library's `users`. Between them, all the users need `copies`
-// copies of each page.
+// Neighboring pages that are shared in the same way, and agree on having pointers and imports. The
+// writers have private copies of them, and are given by their positions in the library's `users`.
+// Between them, all the users need `copies` copies of each page.
 //
 // If other users at one base differ on the pages' imports, `split_by` names the libraries that
 // supply those to them, and `split_groups` has the positions of the users of each shared copy.
 // Otherwise both are empty.
-//
-// In a library with imports, neighboring pages that are private to every user make one run,
-// whatever is in them. It has pointers or imports if any of them does.
 pub data Run {
   first_page: Size,
   page_count: Size,
@@ -138,10 +135,8 @@ fn find_runs(
       split_groups: split.groups,
     }
 
-    if image.has_imports() and edit runs.last() is some(last) and last.looks_like(run, users.size) {
+    if image.has_imports() and edit runs.last() is some(last) and last.looks_like(run) {
       last.page_count += 1
-      last.has_pointers = last.has_pointers or run.has_pointers
-      last.has_imports = last.has_imports or run.has_imports
     } else {
       runs.push(run)
     }
@@ -150,18 +145,10 @@ fn find_runs(
   runs
 }
 
-// Whether two runs have the same groups, and rows with the same wording.
-fn Run.looks_like(self, other: Run, user_count: Size) -> Bool {
-  if @writers != other.writers { return false }
-
-  // If everyone is a writer, the row doesn't say what's in the pages.
-  if 0 < user_count
-      and user_count == @writers.size
-      and @writers == List.filled_by(user_count, i => Size(i)) {
-    return true
-  }
-
-  @has_pointers == other.has_pointers
+// Whether two runs differ only in which pages they cover.
+fn Run.looks_like(self, other: Run) -> Bool {
+  @writers == other.writers
+    and @has_pointers == other.has_pointers
     and @has_imports == other.has_imports
     and @split_by == other.split_by
     and @split_groups == other.split_groups
@@ -298,7 +285,7 @@ internal spec fn LibraryReport.covers(self, image: Image) -> Bool {
   @page_count == image.page_count and are_consecutive(@runs, @page_count) and every run in @runs {
     (every writer in run.writers { writer < @users.size })
       and every page in run.first_page..run.first_page + run.page_count {
-        run.describes_page(image, page, @users.size)
+        run.describes_page(image, page)
       }
   }
 }
@@ -322,20 +309,14 @@ internal spec fn LibraryReport.has_writer(self, position: Size, pages: [Size]) -
 
 spec fn Run.is_true(self, image: Image, writes: [Writes]) -> Bool {
   @page_count > 0 and every page in @first_page..@first_page + @page_count {
-    @describes_page(image, page, writes.size) and lists_writers(@writers, writes, page)
+    @describes_page(image, page) and lists_writers(@writers, writes, page)
   }
 }
 
 // Whether a run says rightly that a page has pointers, and imports in a sound chain.
-spec fn Run.describes_page(self, image: Image, page: Int, user_count: Int) -> Bool {
-  has_imports = image.is_sound_page(page) and image.page_imports(page).size > 0
-  if image.symbols.imports.size > 0
-      and user_count > 0
-      and (every position in 0..user_count { @writers.has(position) }) {
-    return (@has_pointers or not image.has_chain(page)) and (@has_imports or not has_imports)
-  }
-
-  @has_pointers == image.has_chain(page) and @has_imports == has_imports
+spec fn Run.describes_page(self, image: Image, page: Int) -> Bool {
+  @has_pointers == image.has_chain(page)
+    and @has_imports == (image.is_sound_page(page) and image.page_imports(page).size > 0)
 }
 
 internal spec fn LibraryReport.follows_addresses(self, image: Image, suppliers: Suppliers) -> Bool {

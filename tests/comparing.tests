@@ -167,6 +167,7 @@ fn Pair.expect_same_report(self) {
       expect described.groups(run)
         == expected.groups.map(group => group.map(k => described.users[k]))
       expect run.copies == expected.groups.size
+      expect (run.has_pointers, run.has_imports) == (expected.has_pointers, expected.has_imports)
       expect users.is_empty() or rows[i].ends_with("  {expected.wording}")
     }
   }

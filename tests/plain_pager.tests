@@ -106,10 +106,9 @@ pub fn PlainPager.missing_imports(self, process: Int) -> List<MissingImport> fai
   missing.map(((library, name)) => MissingImport { library: @libraries[library].name, name })
 }
 
-// How one page is shared: the users of each copy, and the end of its row in the report. In a
-// library without imports, a page with pointers is kept apart from one without, even if those
-// agree.
-pub data Sharing { groups: List<List<Size>>, wording: Text, is_kept_apart: Bool }
+// How one page is shared: the users of each copy, the end of its row in the report, and what's in
+// it.
+pub data Sharing { groups: List<List<Size>>, wording: Text, has_pointers: Bool, has_imports: Bool }
 
 // Each user is a process and its base, and the groups have their positions in that list.
 pub fn PlainPager.sharing(self, library: Int, page: Size, users: [(Int, u64)]) -> Sharing {
@@ -159,7 +158,8 @@ pub fn PlainPager.sharing(self, library: Int, page: Size, users: [(Int, u64)]) -
   Sharing {
     groups: groups + writers.map(i => [i]),
     wording,
-    is_kept_apart: listed.imports.is_empty() and has_pointers,
+    has_pointers,
+    has_imports: names.size > 0,
   }
 }
 

@@ -78,12 +78,14 @@ test "pages whose rows agree are separate runs if their groups don't" {
   expect groups(system, 0) == "x+z y" and groups(system, 1) == "x y+z"
 }
 
-test "pages that are private to everyone make one run, in a library with imports" {
+test "pages that are private to everyone make one run only if they agree on pointers and imports" {
   var system = System.new()
   app = system.start("app", [(system.libui, 0), (system.libbase, 0x5_0000)])
   system.pager.write(app, 0, List.filled(16_384, u8(1)))
-  expect rows(system) == ["pages 0-3 1 copy private to app"]
-  expect last_library(system).runs.all(run => run.has_pointers and run.has_imports)
+  expect rows(system)
+    == ["page 0", "page 1", "pages 2-3"].map(pages => "{pages} 1 copy private to app")
+  expect last_library(system).runs.map(run => (run.has_pointers, run.has_imports))
+    == [(false, false), (true, false), (true, true)]
 
   without = system.pager.add_library("libold", image_of(2, [(0, 0)]))
   system.pager.map(app, without, 0x1_0000)
