@@ -3,7 +3,7 @@ import ./importing { Import }
 import ./process { Process }
 
 fn user(number: u64) -> MappingId {
-  MappingId { process: Id.from_number<Process>(number), position: 0 }
+  MappingId { process: Id.from_number<Process>(number), serial: 0 }
 }
 
 // Fixes a page of an image whose two pages are each one import.

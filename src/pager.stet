@@ -12,7 +12,7 @@ import ./libraries { Libraries, LibraryId }
 import ./linker { Linker }
 import ./memory
 import ./names { printable }
-import ./process { Mapping, MappingId, ProcessId, Seat }
+import ./process { Mapping, MappingId, Process, ProcessId, Seat }
 import ./processes { PageId, Processes, frame_of, seat_of }
 import ./report { LibraryReport, Report, Run, User, Writes }
 import ./splitting
@@ -157,14 +157,16 @@ pub fn Pager.exit(edit self, process: ProcessId) -> Bool {
 
     invariant every user: MappingId {
       @libraries.seats.get(user)
-        == if user.process == process and user.position < position {
-          none
-        } else {
-          (old @libraries).seats.get(user)
-        }
+        == if user.process == process
+            and ended.position_of(user.serial) is some(done)
+            and done < position {
+              none
+            } else {
+              (old @libraries).seats.get(user)
+            }
     }
 
-    leaving = MappingId { process, position }
+    leaving = mapping.id(process)
     @libraries.leave(mapping.library, mapping.base, proof_only(leaving))
     @linker.leave(leaving, site_of(mapping))
   }
@@ -182,7 +184,7 @@ pub fn Pager.exit(edit self, process: ProcessId) -> Bool {
 pub fn Pager.map(edit self, process: ProcessId, library: LibraryId, base: u64) fails MapError {
   spec listed = (old @libraries).all.at(library).image.value
   spec size = listed.page_count << listed.page_bits
-  claim never panics except [from_another_pager, Libraries.join]
+  claim never panics except [from_another_pager, Libraries.join, Process.add_mapping]
   claim if (old @libraries).all.has(library) {
     succeeds == (base + size < 1 << 64 and (old self).has_room(process, base, size))
   }
@@ -221,16 +223,24 @@ pub fn Pager.map(edit self, process: ProcessId, library: LibraryId, base: u64) f
   if not image.fits_at(base) { fail :base_too_high }
   (end, page_bits) = (base + u64(image.size()), image.page_bits)
   if owner.find_overlap(base, end) is some(other) {
-    prove @libraries.seats.get(MappingId { process, position: other })
-      == owner.mappings[other].seat()
+    prove @libraries.seats.get(owner.mappings[other].id(process)) == owner.mappings[other].seat()
     prove @is_mapped(process, max(base, owner.mappings[other].base))
     fail :overlaps(@libraries.at(owner.mappings[other].library).name)
   }
 
-  user = MappingId { process, position: owner.mappings.size }
+  serial = owner.next_serial
+  user = MappingId { process, serial }
   placement = @libraries.join(position, base, proof_only(user))
   @linker.join(user, Site { library: position, base })
-  @processes.add_mapping(process, Mapping { base, end, library: position, placement, page_bits })
+  @processes.add_mapping(process, Mapping {
+    serial,
+    base,
+    end,
+    library: position,
+    placement,
+    page_bits,
+  })
+
   prove every id: MappingId { @libraries.seats.get(id) == seat_of(@processes.all, id) }
   proof names_only_add(old self, process, @linker.suppliers.known_to(process))
   proof if @last_touch is some(last) { stays_current(old self, @linker, last.process, last.page) }
@@ -249,8 +259,8 @@ pub fn Pager.missing_imports(self, process: ProcessId) -> List<MissingImport> fa
 
   owner = @processes.all.get(process) else fail :no_such_process
   var missing = List<MissingImport>(), seen = Set<Size>()
-  for position, mapping in owner.mappings {
-    prove @libraries.seats.get(MappingId { process, position }) == mapping.seat()
+  for mapping in owner.mappings {
+    prove @libraries.seats.get(mapping.id(process)) == mapping.seat()
     if not seen.add(mapping.library) { continue }
     library = @libraries.at(mapping.library)
     lacking =
@@ -378,9 +388,9 @@ pub fn Pager.drop_page(edit self, process: ProcessId, address: u64) -> Bool fail
   owner = @processes.all.get(process) else fail :no_such_process
   position = owner.find_mapping(address) else fail :unmapped(address)
   mapping = owner.mappings[position]
-  user = MappingId { process, position }
+  user = mapping.id(process)
   number = mapping.page_number(address)
-  proof page_is_mapped(self, user, address)
+  proof page_is_mapped(self, process, position, address)
   if mapping.written.has(number) { return false }
   @libraries.drop_page(mapping.placement, number, proof_only(user))
     or @linker.drop_page(user, site_of(mapping), number)
@@ -434,8 +444,8 @@ inline fn Pager.look_up(edit self, process: ProcessId, address: u64) -> Page fai
 
   mapping = owner.mappings[@last_mapping]
   number = mapping.page_number(address)
-  user = MappingId { process, position: @last_mapping }
-  proof page_is_mapped(self, user, address)
+  user = mapping.id(process)
+  proof page_is_mapped(self, process, @last_mapping, address)
   if mapping.written.size > 0 and mapping.written.get(number) is some(frame) {
     return page_of(mapping, number, :private, frame)
   }
@@ -516,7 +526,7 @@ fn Pager.make_private(edit self, process: ProcessId, page: Page) -> Frame {
 
   owner = @processes.all.at(process)
   position = owner.find_mapping(page.address) else never
-  proof page_is_mapped(self, MappingId { process, position }, page.address)
+  proof page_is_mapped(self, process, position, page.address)
   number = owner.mappings[position].page_number(page.address)
   library = owner.mappings[position].library
   shared = match page.store {
@@ -526,8 +536,8 @@ fn Pager.make_private(edit self, process: ProcessId, page: Page) -> Frame {
   }
 
   @last_touch = none
-  id = PageId { mapping: MappingId { process, position }, number }
-  frame = @processes.copy_page(id, shared)
+  spec id = PageId { mapping: owner.mappings[position].id(process), number }
+  frame = @processes.copy_page(process, position, number, shared)
   proof shows_page(old self, process, page)
   prove @processes.frames.contents(frame) == (old self).bytes_of(page)
   prove is_current(@libraries, @processes, @linker, process, Page {

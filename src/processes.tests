@@ -5,9 +5,16 @@ import ./placement { Placement }
 fn Processes.add_writer(edit self, page_bits: Int) -> (ProcessId, Frame) {
   process = @add("app")
   placement = Id.from_number<Placement>(0)
-  @add_mapping(process, Mapping { base: 0, end: 1 << 16, library: 0, placement, page_bits })
-  page = PageId { mapping: MappingId { process, position: 0 }, number: 0 }
-  (process, @copy_page(page, List.filled(1 << page_bits, u8(7))))
+  @add_mapping(process, Mapping {
+    serial: 0,
+    base: 0,
+    end: 1 << 16,
+    library: 0,
+    placement,
+    page_bits,
+  })
+
+  (process, @copy_page(process, 0, 0, List.filled(1 << page_bits, u8(7))))
 }
 
 test "the memory of an ended process's private page is used again" {

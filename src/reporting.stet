@@ -75,12 +75,14 @@ fn Pager.find_users(self) -> List<List<Writes>> {
       invariant every id: MappingId {
         if seat_of(@processes.all, id) is some(seat)
             and (@processes.all.position_of(id.process) < position
-              or (id.process == owner and id.position < k)) {
+              or (id.process == owner
+                and process.position_of(id.serial) is some(done)
+                and done < k)) {
           is_listed(users, id.process, seat)
         }
       }
 
-      prove @libraries.seats.get(MappingId { process: owner, position: k }) == mapping.seat()
+      prove @libraries.seats.get(mapping.id(owner)) == mapping.seat()
       user = User { process: owner, name: process.name, base: mapping.base }
       writes = Writes { user, pages: mapping.written.keys() }
       prove @is_user(mapping.library, writes)
