@@ -4,7 +4,7 @@
 must only panic explicitly
 
 import ./image { Addresses, Image }
-import ./process { ProcessId }
+import ./process { Mapping, ProcessId }
 
 // Libraries go by their positions in the pager.
 pub type Suppliers {
@@ -19,13 +19,7 @@ pub type Suppliers {
     }
   }
   claim every process: ProcessId {
-    every library: Size {
-      if @scopes.get(process) is some(scope) and scope.mapped.get(library) is some(first) {
-        library < @images.size
-          and @images[library].fits_at(first.base)
-          and identical(first.exported, @images[library].exported_at(first.base))
-      }
-    }
+    if @scopes.get(process) is some(scope) { scope.is_valid(@images) }
   }
 
 data Exporter { library: Size, offset: Size }
@@ -49,6 +43,24 @@ type Scope {
   }
 
 type FirstMapping { base: u64, exported: ProofOnly<Addresses> }
+
+// The names that a process would have without one of its mappings. `changed` has those that would
+// move or go missing. They all point into that mapping now, so from `base` to `end` inclusive.
+pub type Rebinding {
+  scope: Scope,
+  changed: Set<Text>,
+  base: u64,
+  end: u64,
+  pub readonly before: ProofOnly<Addresses>,
+}
+  claim every name: Text {
+    @changed.has(name) == (@before.get(name) != @scope.known.get(name))
+  }
+  claim every name: Text {
+    if @changed.has(name) {
+      @before.get(name) is some(address) and @base <= address <= @end
+    }
+  }
 
 pub fn Suppliers.new() -> Suppliers {
   claim result.images.is_empty()
@@ -90,17 +102,74 @@ pub fn Suppliers.add_mapping(edit self, process: ProcessId, library: Size, base:
   }
 
   if @images[library].symbols.exports.is_empty() { return }
-  exported: ProofOnly<Addresses> = proof_only(@images[library].exported_at(base))
-  edit scope = @scopes.get_or_insert(process, Scope {})
-  if not scope.mapped.has(library) { scope.add(library, FirstMapping { base, exported }) }
+  @scopes.get_or_insert(process, Scope {}).add(@images, library, base)
 }
 
-fn Scope.add(edit self, library: Size, take first: FirstMapping) {
-  proved require not @mapped.has(library)
-  claim identical(@known, first.exported.union(old @known))
+fn Scope.add(edit self, images: [Frozen<Image>], library: Size, base: u64) {
+  proved require @is_valid(images) and library < images.size and images[library].fits_at(base)
+  claim @is_valid(images)
+  claim every name: Text {
+    @known.get(name) == ((old @known).get(name) else images[library].exported_at(base).get(name))
+  }
 
-  @known = proof_only(first.exported.union(@known))
-  @mapped[library] = first
+  if @mapped.has(library) { return }
+  exported: ProofOnly<Addresses> = proof_only(images[library].exported_at(base))
+  @known = proof_only(exported.union(@known))
+  @mapped[library] = FirstMapping { base, exported }
+}
+
+// Works out a process's names without one of its mappings, and changes nothing yet.
+pub fn Suppliers.plan_removal(
+  self,
+  process: ProcessId,
+  mappings: [Mapping],
+  leaving: Size,
+) -> Rebinding {
+  require leaving < mappings.size
+
+  var scope = Scope {}
+  for position, mapping in mappings {
+    if position != leaving and not @images[mapping.library].symbols.exports.is_empty() {
+      scope.add(@images, mapping.library, mapping.base)
+    }
+  }
+
+  gone = mappings[leaving]
+  var changed = Set<Text>()
+  for one in @images[gone.library].symbols.exports {
+    if @address_of(process, one.name) != @find_in(scope, one.name)?.address {
+      changed.add(one.name)
+    }
+  }
+
+  Rebinding {
+    scope,
+    changed,
+    base: gone.base,
+    end: gone.end,
+    before: proof_only(@known_to(process)),
+  }
+}
+
+pub fn Suppliers.rebind(edit self, process: ProcessId, take rebinding: Rebinding) {
+  @scopes[process] = take rebinding.scope
+}
+
+pub fn Rebinding.changes_nothing(self) -> Bool { @changed.is_empty() }
+
+// A quick test, which rules out most pages without reading their chains.
+pub fn Rebinding.may_change(self, addresses: [u64]) -> Bool {
+  addresses.any(address => @base <= address <= @end)
+}
+
+// Returns the first of a sound page's imports that would move or go missing.
+pub fn Rebinding.changed_import(self, image: Image, page: Size) -> Text? {
+  require page < image.page_count
+
+  numbers = image.imports_in(page) catch _ { return none }
+  image.symbols.imports[
+    try numbers.first_where(number => @changed.has(image.symbols.imports[number]))
+  ]
 }
 
 pub fn Suppliers.remove_process(edit self, process: ProcessId) {
@@ -114,8 +183,14 @@ pub fn Suppliers.find(self, process: ProcessId, name: Text) -> Supplier? {
   claim terminates
   claim result?.address == @known_to(process).get(name)
 
-  scope = try @scopes.get(process)
-  proof supplier_is_listed(self, scope, process, name)
+  @find_in(try @scopes.get(process), name)
+}
+
+inline fn Suppliers.find_in(self, scope: Scope, name: Text) -> Supplier? {
+  proved require scope.is_valid(@images)
+  claim result?.address == scope.known.get(name)
+
+  proof supplier_is_listed(self, scope, name)
   exporters = try @exporters.get(name)
   earliest = try exporters.min_by(one => scope.mapped.position(one.library) else scope.mapped.size)
   first = try scope.mapped.get(earliest.library)
@@ -129,10 +204,10 @@ pub fn Suppliers.address_of(self, process: ProcessId, name: Text) -> u64? {
 }
 
 // A name has the address that its exporter with the earliest mapping gives it.
-proof fn supplier_is_listed(suppliers: Suppliers, scope: Scope, process: ProcessId, name: Text) {
+proof fn supplier_is_listed(suppliers: Suppliers, scope: Scope, name: Text) {
   spec exporters = suppliers.exporters.get(name) else []
 
-  require suppliers.scopes.get(process) is some(found) and identical(found, scope)
+  require scope.is_valid(suppliers.images)
 
   claim every one in exporters {
     if scope.mapped.get(one.library) is some(first) {
@@ -147,6 +222,16 @@ proof fn supplier_is_listed(suppliers: Suppliers, scope: Scope, process: Process
   } by {
     if suppliers.images[entry.key].export_offset(name) is some(offset) {
       prove exporters.has(Exporter { library: entry.key, offset: Size(offset) })
+    }
+  }
+}
+
+spec fn Scope.is_valid(self, images: [Frozen<Image>]) -> Bool {
+  every library: Size {
+    if @mapped.get(library) is some(first) {
+      library < images.size
+        and images[library].fits_at(first.base)
+        and identical(first.exported, images[library].exported_at(first.base))
     }
   }
 }

@@ -1,0 +1,48 @@
+import idmap { Id }
+import ./importing { Import }
+import ./placement { Placement }
+import ./process { Process }
+import ./symbols { Export }
+
+fn app() -> ProcessId { Id.from_number<Process>(0) }
+
+// Libraries 0 and 1 have eight bytes. The first exports alloc and free, and the second just alloc.
+fn two_libraries() -> Suppliers {
+  var suppliers = Suppliers.new()
+  exports: List<Export> = [Export { name: "alloc", offset: 0 }, Export { name: "free", offset: 8 }]
+  for count in [2, 1] {
+    suppliers.add_library(Frozen.of(Image.build([0; 8], [], 8, exports[..count])))
+  }
+
+  suppliers
+}
+
+fn Suppliers.map_all(edit self, sites: [(Size, u64)]) -> List<Mapping> {
+  for (library, base) in sites { @add_mapping(app(), library, base) }
+  List.filled_by(sites.size, serial => {
+    (library, base) = sites[serial]
+    placement = Id.from_number<Placement>(0)
+    Mapping { serial, base, end: base + 8, library, placement, page_bits: 3 }
+  })
+}
+
+test "without a mapping, its names pass to the earliest that's left" {
+  var suppliers = two_libraries()
+  mappings = suppliers.map_all([(0, 0x100), (1, 0x200), (0, 0x300)])
+  expect suppliers.plan_removal(app(), mappings, each(1, 2)).changes_nothing()
+
+  rebinding = suppliers.plan_removal(app(), mappings, 0)
+  expect suppliers.address_of(app(), "alloc") == 0x100
+  suppliers.rebind(app(), rebinding)
+  expect ["alloc", "free"].map(name => suppliers.address_of(app(), name)) == [0x200, 0x308]
+}
+
+test "a rebinding says which pages' imports it changes" {
+  var suppliers = two_libraries()
+  mappings = suppliers.map_all([(1, 0x200), (0, 0x100)])
+  rebinding = suppliers.plan_removal(app(), mappings, 1)
+  imports = [Import { offset: 0, name: "alloc" }, Import { offset: 8, name: "free" }]
+  image = Image.build([0; 16], [], 8, imports: imports)
+  expect rebinding.changed_import(image, 0) is none and rebinding.changed_import(image, 1) == "free"
+  expect rebinding.may_change([0x200, 0x108]) and not rebinding.may_change([0x200])
+}
