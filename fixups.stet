@@ -32,6 +32,7 @@ pub type LibraryId = libraries.LibraryId
 pub type Process = process.Process
 pub type ProcessId = process.ProcessId
 pub type MapError = pager.MapError
+pub type UnmapError = pager.UnmapError
 pub type Fault = pager.Fault
 pub type MissingImport = pager.MissingImport
 pub type Usage = pager.Usage

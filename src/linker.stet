@@ -5,8 +5,8 @@ must only panic explicitly
 import ./copies { Copies, Recipe, Site }
 import ./frames { Frame }
 import ./image { BrokenChain, Image, MissingName }
-import ./process { MappingId, ProcessId }
-import ./suppliers { Suppliers }
+import ./process { Mapping, MappingId, ProcessId }
+import ./suppliers { Rebinding, Suppliers }
 
 // `users_at` has the mappings of each library that has imports. For proofs, `sites` has them all.
 pub type Linker {
@@ -111,6 +111,35 @@ pub fn Linker.leave(edit self, user: MappingId, site: Site) {
   }
 
   @sites = proof_only(@sites.without(user))
+}
+
+// Gives a process its new names once a mapping has left. Its other mappings let go of each copy
+// that has an old address, and keep the rest.
+pub fn Linker.rebind(
+  edit self,
+  process: ProcessId,
+  mappings: [Mapping],
+  take rebinding: Rebinding,
+) {
+  if not rebinding.changes_nothing() {
+    for mapping in mappings {
+      image = @suppliers.images[mapping.library]
+      if image.has_imports() { @let_go_of_changed(mapping.id(process), rebinding) }
+    }
+  }
+
+  @suppliers.rebind(process, rebinding)
+}
+
+fn Linker.let_go_of_changed(edit self, user: MappingId, rebinding: Rebinding) {
+  for page in @copies.pages_of(user) {
+    recipe = @copies.recipe(@copies.find_held(user, page) else continue)
+    if rebinding.may_change(recipe.addresses)
+        and rebinding.changed_import(@suppliers.images[recipe.site.library].value, page)
+          is not none {
+      @let_go(user, page)
+    }
+  }
 }
 
 // If nobody else holds the copy, it passes to a mapping that matches it but hasn't touched it yet.

@@ -2,7 +2,7 @@
 
 must only panic explicitly
 
-part reporting, proofs/pager
+part reporting, unmapping, proofs/pager
 
 import ./cache
 import ./copies { Site }
@@ -16,6 +16,7 @@ import ./process { Mapping, MappingId, Process, ProcessId, Seat }
 import ./processes { PageId, Processes, frame_of, seat_of }
 import ./report { LibraryReport, Report, Run, User, Writes }
 import ./splitting
+import ./suppliers { Rebinding }
 
 // A caller that reads this many pointers from one page will probably do so from the next, and then
 // it's quicker to fetch that page all at once. Of a larger page, only this many bytes are fetched.
