@@ -31,6 +31,7 @@ data Pair {
   processes: List<(ProcessId, Int)>,
   current: Int = 0,
   near: u64 = 0,
+  unmaps: Bool,
 }
 
 fn without_names(page_sizes: [Int], edit rng: Rng) -> List<Library> {
@@ -65,11 +66,11 @@ fn with_names(page_sizes: [Int], edit rng: Rng) -> List<Library> {
   })
 }
 
-fn new_pair(named: [Library]) -> Pair {
+fn new_pair(named: [Library], unmaps: Bool) -> Pair {
   var real = Pager.new(), model = PlainPager.new(copy named)
   libraries = named.map(library => real.add_library(library.name, library.image))
   processes = List.filled_by(3, _ => (real.spawn("app"), model.spawn()))
-  Pair { real, plain: model, libraries, processes }
+  Pair { real, plain: model, libraries, processes, unmaps }
 }
 
 fn outcome<T: Owned + Shown, E: Shown>(call: fn() -> T fails E) -> Text {
@@ -122,16 +123,16 @@ fn Pair.take_step(edit self, step: Step, edit rng: Rng) {
   }
 }
 
-fn compare(seed: Int, page_sizes: [Int], step_count: Int) {
+fn compare(seed: Int, page_sizes: [Int], step_count: Int, unmaps: Bool = false) {
   var rng = random.new(seed)
-  var pair = new_pair(without_names(page_sizes, edit rng))
+  var pair = new_pair(without_names(page_sizes, edit rng), unmaps)
   take_steps(edit pair, step_count, edit rng)
 }
 
 // There are more processes here, which start with some libraries, so that they often meet.
-fn compare_with_names(seed: Int, page_sizes: [Int], round_count: Int) {
+fn compare_with_names(seed: Int, page_sizes: [Int], round_count: Int, unmaps: Bool = false) {
   var rng = random.new(seed)
-  var pair = new_pair(with_names(page_sizes, edit rng))
+  var pair = new_pair(with_names(page_sizes, edit rng), unmaps)
   for _ in 0..round_count {
     pair.current = rng.below(pair.processes.size)
     if pair.processes.size < 8 {
@@ -173,6 +174,25 @@ fn Pair.expect_same_report(self) {
   }
 }
 
+// This usually picks one of the process's mappings, and often maps that library again.
+fn Pair.unmap(edit self, edit rng: Rng) {
+  (id, number) = @processes[@current]
+  guess = (rng.below(@libraries.size), bases[rng.below(bases.size)])
+  choices = @plain.mapped(number) + [guess]
+  (library, base) = choices[rng.below(choices.size)]
+  @plain.unmap(number, library, base) catch expected {
+    expect @real.unmap(id, @libraries[library], base) fails fixups.UnmapError(e) and e == expected
+    return
+  }
+
+  @real.unmap(id, @libraries[library], base)
+  expect @real.usage() == @plain.usage()
+  if rng.chance(0.5) {
+    @real.map(id, @libraries[library], base)
+    @plain.map(number, library, base)
+  }
+}
+
 fn Pair.end_current(edit self) {
   (id, number) = @processes[@current]
   expect @real.exit(id) == @plain.exit(number)
@@ -199,6 +219,7 @@ fn take_steps(edit pair: Pair, step_count: Int, edit rng: Rng) {
       mix[rng.below(mix.size)]
     }
 
+    if pair.unmaps and rng.chance(0.15) { pair.unmap(edit rng) }
     pair.take_step(step, edit rng)
     expect pair.real.usage() == pair.plain.usage()
   }
@@ -216,4 +237,13 @@ test "and with imports, over a long run" { compare_with_names(each(0..4), [64, 1
 
 test "and where a library without imports has pages that are private to everyone" {
   compare_with_names(-11_997_005_929_460, [16, 8, 64], 20)
+}
+
+test "it does when libraries are unmapped" (seed: Int) {
+  compare(seed, [16, 8, 64], 400, unmaps: true)
+  compare_with_names(seed, [16, 8, 64], 20, unmaps: true)
+}
+
+test "and with unmapping, over a long run" {
+  compare_with_names(each(0..4), [64, 16, 128], 200, unmaps: true)
 }

@@ -47,7 +47,7 @@ const large = Layout {
   reach: 80_000,
 }
 
-type Step = map | read | write | drop_page | drop_all | restart
+type Step = map | unmap | read | write | drop_page | drop_all | restart
 
 const mix: List<Step> = [:map, :map, :read, :read, :read, :write, :drop_page, :drop_page]
 
@@ -137,6 +137,14 @@ fn World.take_step(edit self, step: Step, edit rng: random.Rng) {
         memory = library.source.loaded(origin + u64(base))
         app.loaded.push(Loaded { library: number, base, memory, written: Set() })
       }
+    }
+    :unmap => if not app.loaded.is_empty() {
+      chosen = app.loaded[rng.below(app.loaded.size)]
+      (number, base) = (chosen.library, chosen.base)
+      @pager.unmap(app.id, @libraries[number].id, origin + u64(base))
+      app.loaded.remove(
+        app.loaded.find_last_where(one => one.library == number and one.base == base) else never
+      )
     }
     :read => if fault is some(expected) {
       expect @pager.read(app.id, real_address, size) fails Fault(e) and e == expected

@@ -2,7 +2,8 @@
 // own. The real one has to give the same answers, failures and counts of pages.
 
 import fixups {
-  BrokenChain, Export, Fault, Image, Import, MapError, MissingImport, MissingName, Usage,
+  BrokenChain, Export, Fault, Image, Import, MapError, MissingImport, MissingName, UnmapError,
+  Usage,
 }
 
 // Libraries and processes go by their positions in these lists. The key of a fixed page is its
@@ -33,14 +34,17 @@ pub fn PlainPager.spawn(edit self) -> Int {
 
 pub fn PlainPager.exit(edit self, process: Int) -> Bool {
   if @processes[process].take() is none { return false }
+  @free_unmatched()
+  true
+}
+
+fn PlainPager.free_unmatched(edit self) {
   @fixed = @fixed.filter((key, _) => {
     @processes.any(
       running => running is some(mappings)
         and mappings.any(one => @key(mappings, one, key.2) == key)
     )
   })
-
-  true
 }
 
 pub fn PlainPager.map(edit self, process: Int, library: Int, base: u64) fails MapError {
@@ -54,6 +58,32 @@ pub fn PlainPager.map(edit self, process: Int, library: Int, base: u64) fails Ma
   }
 
   mappings.push(Mapping { library, base, end, written: Map() })
+}
+
+pub fn PlainPager.unmap(edit self, process: Int, library: Int, base: u64) fails UnmapError {
+  mappings = @processes[process] else fail :no_such_process
+  var staying = copy mappings
+  staying.remove(
+    mappings.find_last_where(one => one.library == library and one.base == base)
+      else fail :not_mapped
+  )
+  for mapping in staying {
+    importer = @libraries[mapping.library]
+    for name in mapping.written.keys().flat_map(page => importer.names_in(page)) {
+      if @address(staying, name) != @address(mappings, name) {
+        fail :still_imported(importer.name, name)
+      }
+    }
+  }
+
+  @processes[process] = staying
+  @free_unmatched()
+}
+
+// Returns the library and the base of each of a process's mappings.
+pub fn PlainPager.mapped(self, process: Int) -> List<(Int, u64)> {
+  mappings = @processes[process] else return []
+  mappings.map(one => (one.library, one.base))
 }
 
 pub fn PlainPager.read(edit self, process: Int, address: u64, size: Size) -> List<u8> fails Fault {

@@ -167,3 +167,48 @@ test "a supplier can't be unmapped from under a private page's import" {
   host.pager.unmap(editor, host.libplug, 0x1_0000)
   expect host.pager.unmap(editor, host.libbase, 0x5_0000) succeeds
 }
+
+test "private pages aren't in the way if they go too, or if their imports keep their addresses" {
+  var host = Host.new()
+  editor = host.start("editor")
+  own = host.pager.add_library("own", image_of(1, [], [("alloc", 8), ("f", 8)], [(0, "f")]))
+  host.pager.map(editor, own, 0x6_0000)
+  alias = host.pager.add_library("alias", image_of(0, exports: [("alloc", 0)]))
+  host.pager.map(editor, alias, 0x5_0010)
+  for address in [u64(0x1_1010), 0x6_0010] { host.pager.write(editor, address, [7]) }
+  host.pager.unmap(editor, own, 0x6_0000)
+  host.pager.unmap(editor, host.libbase, 0x5_0000)
+  expect host.fixed_pages() == 1 and host.pointers(editor, [0x1_1000, 0x1_1010]) == [0x5_0010, 7]
+}
+
+test "unmapping a supplier leaves other processes their copy" {
+  var host = Host.new()
+  editor = host.start("editor")
+  viewer = host.start("viewer")
+  _ = host.pointers(editor, [0x1_1000])
+  host.pager.unmap(editor, host.libbase, 0x5_0000)
+  expect host.fixed_pages() == 1 and host.plug_report().ends_with(", split by libbase")
+  expect host.pager.read_pointer(editor, 0x1_1000) fails :missing_name("libplug", _)
+  expect host.pointers(viewer, [0x1_1000]) == [0x5_0010] and host.fixed_pages() == 1
+  host.pager.unmap(viewer, host.libplug, 0x1_0000)
+  expect host.fixed_pages() == 0
+}
+
+test "of an empty library's mappings at one base, the latest goes" {
+  var host = Host.new()
+  editor = host.pager.spawn("editor")
+  empty = host.pager.add_library("empty", image_of(0, exports: [("alloc", 0)]))
+  for library in [empty, host.libbase, empty] { host.pager.map(editor, library, 0x5_0000) }
+  host.pager.map(editor, host.libplug, 0x1_0000)
+  for expected in [u64(0x5_0000), 0x5_0010] {
+    host.pager.unmap(editor, empty, 0x5_0000)
+    expect host.pointers(editor, [0x1_1000]) == [expected]
+  }
+}
+
+test "a library from another pager isn't mapped" {
+  var host = Host.new(), other = Host.new()
+  editor = host.start("editor")
+  stranger = other.pager.add_library("stranger", image_of(1))
+  expect host.pager.unmap(editor, stranger, 0x1_0000) fails :not_mapped
+}
