@@ -57,6 +57,17 @@ fn read_slots(edit pager: Pager, processes: [ProcessId], per_page: Int) {
   }
 }
 
+// Loads a plug-in, writes to a page whose imports lead into the application, and unloads it again.
+fn cycle_plugin(edit pager: Pager, process: ProcessId, plugin: LibraryId, times: Int) {
+  base = base_of(library_count, 0)
+  for _ in 0..times {
+    pager.map(process, plugin, base)
+    if pager.read_pointer(process, base) != base_of(0, 0) { panic("an old write has survived") }
+    pager.write(process, base, [0xff])
+    pager.unmap(process, plugin, base)
+  }
+}
+
 fn main() {
   var pager = Pager.new()
   images = timed("build and open", () => List.filled_by(library_count, i => build(i)))
@@ -71,6 +82,20 @@ fn main() {
   report = timed("report", () => pager.report())
   needed = report.libraries.sum(library => library.pages_needed())
   Console.print("{missing.size} missing, {pager.usage().fixed_pages} fixed, {needed} needed")
+
+  plugin = pager.add_library("plugin", build(library_count))
+  timed(
+    "load and unload a plug-in 1,000 times",
+    () => cycle_plugin(edit pager, processes[0], plugin, 1000),
+  )
+  Console.print(
+    "{pager.usage().fixed_pages} fixed and {pager.usage().private_pages} private after unloading"
+  )
+
+  // Each of these takes away names that the process's other libraries import.
+  timed("unmap all of one process's libraries", () => {
+    for i, library in libraries { pager.unmap(processes[0], library, base_of(i, 0)) }
+  })
 
   // This one touches nothing, but keeps the copies that it matches.
   _ = start(edit pager, libraries, process_count)
