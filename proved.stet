@@ -120,6 +120,7 @@ pub type Call =
   | spawn
   | exit(ProcessId)
   | map(ProcessId, LibraryId, u64)
+  | unmap(ProcessId, LibraryId, u64)
   | read(ProcessId, u64, Size)
   | read_pointer(ProcessId, u64)
   | write(ProcessId, u64, List<u8>)
@@ -127,8 +128,8 @@ pub type Call =
   | drop_fixed_pages
 
 // The same law for the pager that users call, whatever it held before. A process maps an image that
-// can be loaded, and then anybody makes any calls. As long as it's running, each byte that it reads
-// is the one that it last wrote there, or else the one that loading gives.
+// can be loaded, and then anybody makes any calls. Until it ends or unmaps something, each byte
+// that it reads is the one that it last wrote there, or else the one that loading gives.
 pub fn pager_matches_load(
   take pager: Pager,
   image: Image,
@@ -179,8 +180,8 @@ pub fn imports_match_load(
   keeps_reading(pager, process, base + u64(offset), loaded[offset], history)
 }
 
-// Once a process can read a byte, only its own writes change it. Later mappings don't, and nor do
-// drops or other processes.
+// Once a process can read a byte, only its own writes and unmaps change it. Later mappings don't,
+// and nor do drops or other processes. Pager.unmap's claims say what its own unmaps do.
 fn keeps_reading(
   take pager: Pager,
   process: ProcessId,
@@ -200,6 +201,9 @@ fn keeps_reading(
       :spawn => _ = pager.spawn("other")
       :exit(caller) => if caller != process { _ = pager.exit(caller) }
       :map(caller, other, address) => pager.map(caller, other, address) catch _ {}
+      :unmap(caller, other, base) => if caller != process {
+        pager.unmap(caller, other, base) catch _ {}
+      }
       :read(caller, address, size) => _ = pager.read(caller, address, size) catch _ { continue }
       :read_pointer(caller, address) => _ = pager.read_pointer(caller, address) catch _ { continue }
       :write(caller, address, bytes) => {

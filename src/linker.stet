@@ -121,18 +121,50 @@ pub fn Linker.rebind(
   mappings: [Mapping],
   take rebinding: Rebinding,
 ) {
+  proved require rebinding.is_for(@suppliers, process)
+  proved require every mapping in mappings {
+    @sites.get(mapping.id(process)) == Site { library: mapping.library, base: mapping.base }
+  }
+
+  proved require every user: MappingId {
+    if user.process == process and @sites.has(user) {
+      any mapping in mappings { mapping.serial == user.serial }
+    }
+  }
+
+  proved require @has_no_twins(process)
+  claim identical(@sites, old @sites) and @suppliers.changes_only(process, old @suppliers)
+  claim identical(@suppliers.known_to(process), (old rebinding).after())
+
   if not rebinding.changes_nothing() {
-    for mapping in mappings {
+    for done, mapping in mappings {
+      invariant @has_same_users(old self)
+      invariant every i in 0..done { @is_ready(mappings[i].id(process), rebinding) }
+
       image = @suppliers.images[mapping.library]
       if image.has_imports() { @let_go_of_changed(mapping.id(process), rebinding) }
     }
   }
 
+  prove every user: MappingId { user.process != process or @is_ready(user, rebinding) }
   @suppliers.rebind(process, rebinding)
 }
 
 fn Linker.let_go_of_changed(edit self, user: MappingId, rebinding: Rebinding) {
-  for page in @copies.pages_of(user) {
+  proved require rebinding.is_for(@suppliers, user.process) and @has_no_twins(user.process)
+  claim @has_same_users(old self) and @is_ready(user, rebinding)
+  claim @holds_no_more(user.process, old self)
+
+  pages = @copies.pages_of(user)
+  for done, page in pages {
+    invariant @has_same_users(old self) and @holds_no_more(user.process, old self)
+    invariant every frame: Frame {
+      if @copies.holds(user, frame) and @copies.recipe_of(frame) is some(recipe) {
+        pages[done..].has(recipe.page)
+          or not rebinding.changes_page(@suppliers.images[recipe.site.library].value, recipe.page)
+      }
+    }
+
     recipe = @copies.recipe(@copies.find_held(user, page) else continue)
     if rebinding.may_change(recipe.addresses)
         and rebinding.changed_import(@suppliers.images[recipe.site.library].value, page)
@@ -152,6 +184,8 @@ fn Linker.let_go(edit self, user: MappingId, page: Size) {
         and not @copies.holds_page(user, frame, page)
     }
   }
+
+  claim if (old self).has_no_twins(user.process) { @holds_no_more(user.process, old self) }
 
   frame = @copies.find_held(user, page) else return
   if @copies.remove_holder(frame, user) { return }
@@ -316,6 +350,41 @@ spec fn has_addresses(suppliers: Suppliers, process: ProcessId, recipe: Recipe) 
 pub spec fn Linker.has_page(self, user: MappingId, page: Int) -> Bool {
   any frame: Frame {
     @copies.recipe_of(frame) is some(recipe) and recipe.page == page and @matches(user, recipe)
+  }
+}
+
+// Whether a process has no library with pages twice at one base, where it would overlap itself.
+pub spec fn Linker.has_no_twins(self, process: ProcessId) -> Bool {
+  every one: MappingId {
+    every other: MappingId {
+      if one.process == process
+          and other.process == process
+          and @sites.get(one) is some(site)
+          and @sites.get(other) == site {
+        one == other or @suppliers.images[site.library].page_count == 0
+      }
+    }
+  }
+}
+
+// Whether a process's mappings only hold copies that they held before.
+spec fn Linker.holds_no_more(self, process: ProcessId, before: Linker) -> Bool {
+  every user: MappingId {
+    every frame: Frame {
+      if user.process == process and @copies.holds(user, frame) {
+        before.copies.holds(user, frame)
+          and @copies.recipe_of(frame) == before.copies.recipe_of(frame)
+      }
+    }
+  }
+}
+
+// Whether a mapping holds no copy that a rebinding would make wrong for it.
+spec fn Linker.is_ready(self, user: MappingId, rebinding: Rebinding) -> Bool {
+  every frame: Frame {
+    if @copies.holds(user, frame) and @copies.recipe_of(frame) is some(recipe) {
+      not rebinding.changes_page(@suppliers.images[recipe.site.library].value, recipe.page)
+    }
   }
 }
 

@@ -12,11 +12,11 @@ import ./libraries { Libraries, LibraryId }
 import ./linker { Linker }
 import ./memory
 import ./names { printable }
-import ./process { Mapping, MappingId, Process, ProcessId, Seat }
+import ./process { Mapping, MappingId, Process, ProcessId, Seat, without }
 import ./processes { PageId, Processes, frame_of, seat_of }
 import ./report { LibraryReport, Report, Run, User, Writes }
 import ./splitting
-import ./suppliers { Rebinding }
+import ./suppliers { Rebinding, earliest_export, one_more_mapping, same_exports }
 
 // A caller that reads this many pointers from one page will probably do so from the next, and then
 // it's quicker to fetch that page all at once. Of a larger page, only this many bytes are fetched.
@@ -47,6 +47,13 @@ pub type Pager {
   }
   claim every process: ProcessId {
     @processes.all.has(process) or @linker.suppliers.known_to(process).is_empty()
+  }
+  // Each name's supplier is the earliest mapping that the process still has, of those that export
+  // it.
+  claim every process: ProcessId {
+    if @processes.all.get(process) is some(owner) {
+      @linker.suppliers.follows(process, owner.mappings)
+    }
   }
   // The remembered page is never stale.
   claim if @last_touch is some(last) {
@@ -120,6 +127,7 @@ pub fn Pager.add_library(edit self, name: Str, take image: Image) -> LibraryId {
   frozen = Frozen.of(image)
   @linker.add_library(frozen)
   library = @libraries.add(name, frozen)
+  proof names_still_follow(old self, @linker, @processes)
   prove every process: ProcessId { @is_unchanged_for(process, old self) } by {
     sees_same(self, old self, process)
   }
@@ -243,6 +251,11 @@ pub fn Pager.map(edit self, process: ProcessId, library: LibraryId, base: u64) f
   })
 
   prove every id: MappingId { @libraries.seats.get(id) == seat_of(@processes.all, id) }
+  proof one_more_mapping(
+    @linker.suppliers.images,
+    (old self).mappings_of(process),
+    @processes.all.at(process).mappings.last() else never,
+  )
   proof names_only_add(old self, process, @linker.suppliers.known_to(process))
   proof if @last_touch is some(last) { stays_current(old self, @linker, last.process, last.page) }
   prove every other: ProcessId { other == process or @is_unchanged_for(other, old self) } by {
@@ -539,6 +552,7 @@ fn Pager.make_private(edit self, process: ProcessId, page: Page) -> Frame {
   @last_touch = none
   spec id = PageId { mapping: owner.mappings[position].id(process), number }
   frame = @processes.copy_page(process, position, number, shared)
+  proof names_still_follow(old self, @linker, @processes)
   proof shows_page(old self, process, page)
   prove @processes.frames.contents(frame) == (old self).bytes_of(page)
   prove is_current(@libraries, @processes, @linker, process, Page {
@@ -578,6 +592,11 @@ pub spec fn Pager.byte_given(self, process: ProcessId, known: Addresses, address
 // The address that each name has in a process, if it has a supplier there.
 pub spec fn Pager.known_to(self, process: ProcessId) -> Addresses {
   @linker.suppliers.known_to(process)
+}
+
+// A process's mappings, from the earliest on.
+spec fn Pager.mappings_of(self, process: ProcessId) -> [Mapping] {
+  if @processes.all.get(process) is some(owner) { owner.mappings } else { [] }
 }
 
 pub spec fn Pager.is_running(self, process: ProcessId) -> Bool { @processes.all.has(process) }

@@ -3,8 +3,10 @@
 
 must only panic explicitly
 
+part proofs/suppliers
+
 import ./image { Addresses, Image }
-import ./process { Mapping, ProcessId }
+import ./process { Mapping, ProcessId, without }
 
 // Libraries go by their positions in the pager.
 pub type Suppliers {
@@ -126,17 +128,54 @@ pub fn Suppliers.plan_removal(
   leaving: Size,
 ) -> Rebinding {
   require leaving < mappings.size
+  proved require @follows(process, mappings) and every mapping in mappings {
+    @images.get(mapping.library) is some(image)
+      and image.fits_at(mapping.base)
+      and mapping.end == mapping.base + (image.page_count << image.page_bits)
+  }
+
+  claim result.is_for(self, process)
+  claim every name: Text {
+    result.after().get(name) == earliest_export(@images, without(mappings, leaving), name)
+  }
 
   var scope = Scope {}
+  spec var staying = mappings[..0]
   for position, mapping in mappings {
-    if position != leaving and not @images[mapping.library].symbols.exports.is_empty() {
+    invariant identical(
+      staying,
+      if position <= leaving {
+        mappings[..position]
+      } else {
+        without(mappings[..position], leaving)
+      },
+    )
+    invariant scope.is_valid(@images)
+    invariant every name: Text {
+      scope.known.get(name) == earliest_export(@images, staying, name)
+    }
+
+    if position == leaving { continue }
+    proof one_more_mapping(@images, staying, mapping)
+    spec staying = staying + [mapping]
+    if not @images[mapping.library].symbols.exports.is_empty() {
       scope.add(@images, mapping.library, mapping.base)
     }
   }
 
+  prove identical(staying, without(mappings, leaving))
+  proof one_less_mapping(@images, mappings, leaving)
+
   gone = mappings[leaving]
   var changed = Set<Text>()
-  for one in @images[gone.library].symbols.exports {
+  exports = @images[gone.library].symbols.exports
+  for done, one in exports {
+    invariant every name: Text {
+      changed.has(name)
+        == (@known_to(process).get(name) != scope.known.get(name)
+          and any i in 0..done { exports[i].name == name })
+    }
+
     if @address_of(process, one.name) != @find_in(scope, one.name)?.address {
       changed.add(one.name)
     }
@@ -152,19 +191,35 @@ pub fn Suppliers.plan_removal(
 }
 
 pub fn Suppliers.rebind(edit self, process: ProcessId, take rebinding: Rebinding) {
+  proved require rebinding.is_for(self, process)
+  claim @changes_only(process, old self) and identical(@known_to(process), (old rebinding).after())
+
   @scopes[process] = take rebinding.scope
 }
 
-pub fn Rebinding.changes_nothing(self) -> Bool { @changed.is_empty() }
+pub fn Rebinding.changes_nothing(self) -> Bool {
+  claim if result {
+    every name: Text { not @changes(name) }
+  }
+
+  @changed.is_empty()
+}
 
 // A quick test, which rules out most pages without reading their chains.
 pub fn Rebinding.may_change(self, addresses: [u64]) -> Bool {
+  claim result or every name: Text {
+    every address in addresses {
+      if @before.get(name) == address { not @changes(name) }
+    }
+  }
+
   addresses.any(address => @base <= address <= @end)
 }
 
 // Returns the first of a sound page's imports that would move or go missing.
 pub fn Rebinding.changed_import(self, image: Image, page: Size) -> Text? {
   require page < image.page_count
+  claim (result is not none) == @changes_page(image, page)
 
   numbers = image.imports_in(page) catch _ { return none }
   image.symbols.imports[
@@ -224,6 +279,44 @@ proof fn supplier_is_listed(suppliers: Suppliers, scope: Scope, name: Text) {
       prove exporters.has(Exporter { library: entry.key, offset: Size(offset) })
     }
   }
+}
+
+// The address that a name gets from the earliest of some mappings that exports it.
+pub spec fn earliest_export(images: [Frozen<Image>], mappings: [Mapping], name: Text) -> u64? {
+  opaque
+
+  claim if mappings.is_empty() { result is none }
+
+  first = try mappings.find_where(mapping => exported_by(images, mapping).has(name))
+  exported_by(images, mappings[first]).get(name)
+}
+
+pub spec fn exported_by(images: [Frozen<Image>], mapping: Mapping) -> Addresses {
+  if images.get(mapping.library) is some(image) {
+    image.exported_at(mapping.base)
+  } else {
+    Addresses()
+  }
+}
+
+// Whether a process has just the names that these mappings give it.
+pub spec fn Suppliers.follows(self, process: ProcessId, mappings: [Mapping]) -> Bool {
+  every name: Text {
+    @known_to(process).get(name) == earliest_export(@images, mappings, name)
+  }
+}
+
+pub spec fn Rebinding.after(self) -> Addresses { @scope.known }
+
+pub spec fn Rebinding.changes(self, name: Text) -> Bool { @before.get(name) != @after().get(name) }
+
+pub spec fn Rebinding.changes_page(self, image: Image, page: Int) -> Bool {
+  image.is_sound_page(page) and any name in image.page_names(page) { @changes(name) }
+}
+
+// Whether it starts from the names that a process has now.
+pub spec fn Rebinding.is_for(self, suppliers: Suppliers, process: ProcessId) -> Bool {
+  @scope.is_valid(suppliers.images) and identical(@before, suppliers.known_to(process))
 }
 
 spec fn Scope.is_valid(self, images: [Frozen<Image>]) -> Bool {

@@ -25,11 +25,40 @@ UnmapError is Shown {
 // missing. A private page can't be fixed again without losing its writes, so this fails if that
 // would change an import in another mapping's private page. If it fails, nothing changes.
 pub fn Pager.unmap(edit self, process: ProcessId, library: LibraryId, base: u64) fails UnmapError {
+  spec before = (old self).mappings_of(process)
+  spec chosen = (old self).latest_mapping(process, library, base)
+  claim never panics
+  claim succeeds == (chosen is some(gone) and (old self).can_spare(process, gone))
+  claim if fails { identical(self, old self) }
+  claim if succeeds and chosen is some(gone) {
+    @is_running(process) and identical(@mappings_of(process), without(before, gone))
+  }
+
+  claim if succeeds and chosen is some(gone) {
+    every address: u64 {
+      @byte_at(process, address)
+        == if before[gone].base <= address < before[gone].end {
+          none
+        } else {
+          (old self).byte_given(process, @known_to(process), address)
+        }
+    }
+  }
+
+  // No private page is left with an old address, or with an import that has gone missing.
+  claim every mapping in @mappings_of(process) {
+    @loads_alike(mapping, @known_to(process), (old self).known_to(process))
+  }
+
+  claim @changes_only(process, old self)
+
   owner = @processes.all.get(process) else fail :no_such_process
   if not @libraries.all.has(library) { fail :not_mapped }
   wanted = Site { library: @libraries.all.position_of(library), base }
   position = owner.mappings.find_last_where(one => site_of(one) == wanted) else fail :not_mapped
+  proof mappings_are_seated(self, process)
   rebinding = @linker.suppliers.plan_removal(process, owner.mappings, position)
+  proof spared_unless_pinned(self, process, position, rebinding)
   @check_private_pages(owner.mappings, position, rebinding)
 
   @last_touch = none
@@ -37,13 +66,29 @@ pub fn Pager.unmap(edit self, process: ProcessId, library: LibraryId, base: u64)
   @libraries.leave(wanted.library, base, proof_only(leaving))
   @linker.leave(leaving, wanted)
   @linker.rebind(process, @processes.all.at(process).mappings, rebinding)
+  prove every mapping in @mappings_of(process) {
+    @loads_alike(mapping, @known_to(process), (old self).known_to(process))
+  } by {
+    spared_loads_alike(old self, process, position, mapping, @known_to(process))
+  }
+
+  proof sees_the_rest(self, old self, process, position)
+  prove every other: ProcessId { other == process or @is_unchanged_for(other, old self) } by {
+    sees_same(self, old self, other)
+  }
 }
 
 // Fails if a mapping that stays has a private page with an import that would change.
 fn Pager.check_private_pages(self, mappings: [Mapping], leaving: Size, rebinding: Rebinding)
     fails UnmapError {
+  proved require every mapping in mappings { @is_seated(mapping) }
+  claim fails
+    == any position, mapping in mappings { position != leaving and @is_pinned(mapping, rebinding) }
+
   if rebinding.changes_nothing() { return }
   for position, mapping in mappings {
+    invariant every i in 0..position { i == leaving or not @is_pinned(mappings[i], rebinding) }
+
     library = @libraries.at(mapping.library)
     if position == leaving or not library.image.has_imports() { continue }
     for page, _ in mapping.written {
@@ -52,4 +97,62 @@ fn Pager.check_private_pages(self, mappings: [Mapping], leaving: Size, rebinding
       }
     }
   }
+}
+
+// The position of a process's latest mapping of a library at a base.
+spec fn Pager.latest_mapping(self, process: ProcessId, library: LibraryId, base: u64) -> Int? {
+  if not @libraries.all.has(library) { return none }
+  @mappings_of(process).find_last_where(
+    mapping => mapping.library == @libraries.all.position_of(library) and mapping.base == base
+  )
+}
+
+// Whether the imports in the private pages of a process's other mappings have the same addresses
+// without this one.
+spec fn Pager.can_spare(self, process: ProcessId, position: Int) -> Bool {
+  opaque
+
+  require 0 <= position < @mappings_of(process).size
+
+  staying = without(@mappings_of(process), position)
+  every mapping in staying {
+    every page: Size {
+      if mapping.written.has(page)
+          and @image_of(mapping) is some(image)
+          and image.is_sound_page(page) {
+        every name in image.page_names(page) {
+          earliest_export(@linker.suppliers.images, staying, name) == @known_to(process).get(name)
+        }
+      }
+    }
+  }
+}
+
+// Whether loading gives the same with two sets of names, in each page that a mapping has written
+// to.
+spec fn Pager.loads_alike(self, mapping: Mapping, one: Addresses, other: Addresses) -> Bool {
+  image = @image_of(mapping) else return false
+  every offset: Size {
+    if mapping.written.has(offset >> image.page_bits) {
+      image.loaded_byte(mapping.base, one, offset) == image.loaded_byte(mapping.base, other, offset)
+    }
+  }
+}
+
+spec fn Pager.is_pinned(self, mapping: Mapping, rebinding: Rebinding) -> Bool {
+  image = @image_of(mapping) else return false
+  any page: Size {
+    mapping.written.has(page) and rebinding.changes_page(image, page)
+  }
+}
+
+spec fn Pager.image_of(self, mapping: Mapping) -> Image? {
+  (try @libraries.all.values.get(mapping.library)).image.value
+}
+
+spec fn Pager.is_seated(self, mapping: Mapping) -> Bool {
+  @image_of(mapping) is some(image)
+    and image.fits_at(mapping.base)
+    and mapping.end == mapping.base + (image.page_count << image.page_bits)
+    and every page: Size { page < image.page_count or not mapping.written.has(page) }
 }

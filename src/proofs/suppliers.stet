@@ -1,0 +1,46 @@
+// Lemmas about which of a process's mappings is the earliest to export a name.
+
+part of suppliers
+
+pub proof fn one_more_mapping(images: [Frozen<Image>], mappings: [Mapping], latest: Mapping) {
+  claim every name: Text {
+    earliest_export(images, mappings + [latest], name)
+      == (earliest_export(images, mappings, name) else exported_by(images, latest).get(name))
+  } by {
+    unfold earliest_export(images, mappings + [latest], name)
+    unfold earliest_export(images, mappings, name)
+  }
+}
+
+// Taking a mapping away only changes the names that it supplied.
+proof fn one_less_mapping(images: [Frozen<Image>], mappings: [Mapping], leaving: Size) {
+  require leaving < mappings.size
+  claim every name: Text {
+    earliest_export(images, mappings, name)
+        == earliest_export(images, without(mappings, leaving), name)
+      or (exported_by(images, mappings[leaving]).get(name) is some(address)
+        and earliest_export(images, mappings, name) == address)
+  } by {
+    unfold earliest_export(images, without(mappings, leaving), name)
+    unfold earliest_export(images, mappings, name)
+  }
+}
+
+pub proof fn same_exports(
+  images: [Frozen<Image>],
+  mappings: [Mapping],
+  old_images: [Frozen<Image>],
+  old_mappings: [Mapping],
+) {
+  require mappings.size == old_mappings.size
+  require every i, mapping in mappings {
+    identical(exported_by(images, mapping), exported_by(old_images, old_mappings[i]))
+  }
+
+  claim every name: Text {
+    earliest_export(images, mappings, name) == earliest_export(old_images, old_mappings, name)
+  } by {
+    unfold earliest_export(images, mappings, name)
+    unfold earliest_export(old_images, old_mappings, name)
+  }
+}
