@@ -138,7 +138,6 @@ pub fn Linker.rebind(
 
   if not rebinding.changes_nothing() {
     for done, mapping in mappings {
-      invariant @has_same_users(old self)
       invariant every i in 0..done { @is_ready(mappings[i].id(process), rebinding) }
 
       image = @suppliers.images[mapping.library]

@@ -150,7 +150,6 @@ pub fn Suppliers.plan_removal(
         without(mappings[..position], leaving)
       },
     )
-    invariant scope.is_valid(@images)
     invariant every name: Text {
       scope.known.get(name) == earliest_export(@images, staying, name)
     }

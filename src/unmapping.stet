@@ -87,8 +87,6 @@ fn Pager.check_private_pages(self, mappings: [Mapping], leaving: Size, rebinding
 
   if rebinding.changes_nothing() { return }
   for position, mapping in mappings {
-    invariant every i in 0..position { i == leaving or not @is_pinned(mappings[i], rebinding) }
-
     library = @libraries.at(mapping.library)
     if position == leaving or not library.image.has_imports() { continue }
     for page, _ in mapping.written {

@@ -6,9 +6,6 @@ pub proof fn one_more_mapping(images: [Frozen<Image>], mappings: [Mapping], late
   claim every name: Text {
     earliest_export(images, mappings + [latest], name)
       == (earliest_export(images, mappings, name) else exported_by(images, latest).get(name))
-  } by {
-    unfold earliest_export(images, mappings + [latest], name)
-    unfold earliest_export(images, mappings, name)
   }
 }
 
@@ -20,9 +17,6 @@ proof fn one_less_mapping(images: [Frozen<Image>], mappings: [Mapping], leaving:
         == earliest_export(images, without(mappings, leaving), name)
       or (exported_by(images, mappings[leaving]).get(name) is some(address)
         and earliest_export(images, mappings, name) == address)
-  } by {
-    unfold earliest_export(images, without(mappings, leaving), name)
-    unfold earliest_export(images, mappings, name)
   }
 }
 
@@ -39,8 +33,5 @@ pub proof fn same_exports(
 
   claim every name: Text {
     earliest_export(images, mappings, name) == earliest_export(old_images, old_mappings, name)
-  } by {
-    unfold earliest_export(images, mappings, name)
-    unfold earliest_export(old_images, old_mappings, name)
   }
 }
