@@ -73,6 +73,11 @@ libui: 1 page, taking 2 in all (3 without sharing)
   page 0  2 copies  shareable at the same address with the same imports, split by libbase
 ```
 
+### Unloading
+`pager.unmap(process, library, base)` takes one mapping away, and its addresses can be used again at once. It frees that mapping's private pages, and each fixed page that no remaining mapping matches. The library stays in the pager, and mapping it again starts afresh.
+
+Each name that the mapping supplied passes to the earliest remaining mapping that exports it, or else goes missing, and the process's imports follow. Those in a private page can't. So if one would have to, the unmap fails with `still_imported` until the importer has been unmapped.
+
 ### Calls
 | Call | What it does |
 |-|-|
@@ -83,6 +88,7 @@ libui: 1 page, taking 2 in all (3 without sharing)
 | `pager.add_library(name, image)` | Makes an image available to processes. |
 | `pager.spawn(name)`, `pager.exit(process)` | Start and end a process. |
 | `pager.map(process, library, base)` | Puts a library at any free address. |
+| `pager.unmap(process, library, base)` | Takes it away again, without touching a page. It fails with `no_such_process`, `not_mapped` or `still_imported`, and then changes nothing. |
 | `pager.missing_imports(process)` | Lists each library and name that has no supplier, without touching a page. |
 | `pager.read(process, address, size)`, `pager.read_pointer(process, address)` | Read memory, and fix pages as they're needed. |
 | `pager.write(process, address, bytes)` | Writes all of the bytes or none, to private copies of their pages. |
@@ -126,6 +132,8 @@ bench/imports/main.stet has 600 libraries that export 1.2 million names and impo
 | Each later touch | 60 ns |
 | Listing one process's missing imports | 0.3 s |
 | A report | 0.6 s |
+| Loading, writing to and unloading a plug-in with 2,048 exports | 1.2 ms |
+| Unmapping one process's 600 libraries, while the rest still import from each | 0.45 s |
 | All the exits | 0.2 s |
 
 A copy of a page with imports also takes 16 bytes for each of them.
@@ -135,7 +143,9 @@ Building an image of 2 MiB or more copies it, so that briefly takes twice its si
 These costs only show at extreme sizes:
 - At each base, a library has a table of 8 bytes a page, from its lowest fixed page to its end, which `usage()` doesn't count. Fixing the first page of a 256 MiB library at 2,000 bases takes 1 s and 1 GB. Its last page takes 3 ms.
 - `map` moves 16 bytes for each of the process's mappings at a higher address. Making 50,000 from the top down takes 0.3 s, and 200,000 take 8 s.
-- Before `exit` frees a copy with imports, it tries each other user at that base. If 10,000 processes have four such pages at one base, all with different addresses, ending them all takes 6 s.
+- `unmap` takes a few steps for each of the process's mappings. Unmapping all of 50,000 takes 2 to 5 s, or 34 s if they're all different libraries with exports.
+- If `unmap` changes a name's address, it looks through the process's copies with imports, and reads the chains of its private pages in libraries that have imports. With 10,000 private pages full of imports, that takes 34 ms.
+- Before `exit` or `unmap` frees a copy with imports, it tries each other user at that base. If 10,000 processes have four such pages at one base, all with different addresses, ending them all takes 6 s.
 - Looking up a name takes a step for each library that exports it. With 2,000 of those, the first touch of a page that imports it 512 times takes 4 ms.
 
 ## What's proved
@@ -149,13 +159,14 @@ These hold for every input. The laws about several calls are in proved.stet, and
 - No input makes building, opening, verifying or loading an image panic, short of running out of memory, and following a chain always ends.
 
 **The pager**
-- Each byte that a process reads is the one that it last wrote there, or else the one that loading its library at its base gives, with that process's addresses for the names. That holds whatever it and other processes have mapped, touched, written or dropped, and with any mix of page sizes. So nobody sees another's addresses or writes, and no drop loses a write.
-- A process starts with no names. `map` gives each of the library's exports that the process lacked the base plus its offset, and nothing else changes a running process's names. So the earliest mapping supplies each, and once a process can read a byte, only its own writes change it.
+- Each byte that a process reads is the one that it last wrote there, or else the one that loading its library at its base gives, with that process's addresses for the names. That holds whatever it and other processes have mapped, unmapped, touched, written or dropped, and with any mix of page sizes. So nobody sees another's addresses or writes, and no drop loses a write.
+- A process starts with no names. `map` gives each of the library's exports that the process lacked the base plus its offset, and only `map` and `unmap` change a running process's names. Each name always has the address from the earliest mapping that the process still has, of those that export it, or is missing if there's none. Once a process can read a byte, only its own writes and unmaps change it.
 - A read or a write fails exactly when its process has ended, or one of its bytes is unmapped or in a refused page. A write that fails changes nothing that anyone can see, and one that succeeds changes just its own bytes.
 - `map` fails exactly when the process has ended, the library doesn't fit, or one of its addresses is already mapped. `spawn` and `map` bring no page into memory.
+- `unmap` removes just the latest mapping of that library at that base, and never changes what another process sees. The other mappings keep their writes, and no private page is left with an import whose address has changed or gone missing. It fails exactly when the process has ended or has no such mapping, or when that would happen to a private page, and then it changes nothing.
 - Every fixed page in memory has the right bytes for its library, its base and its imports' addresses, and there's only one copy for those. No part of a refused page is kept.
 - No memory for pages leaks. Two pages never have the same memory, a page is only kept while a running process has it mapped with the same addresses for its imports, and a freed page's memory is used for the next of its size and kind. `drop_page` fails exactly when its process has ended or its address is unmapped, and otherwise frees the one shared copy that the process would use there, if that's in memory. `drop_fixed_pages` frees them all.
-- No image or address makes a read, a write, a drop, `map`, `missing_imports` or `exit` panic, short of running out of memory or overflowing a count, and reads and writes always end.
+- No image or address makes a read, a write, a drop, `map`, `unmap`, `missing_imports` or `exit` panic, short of running out of memory or overflowing a count, and reads and writes always end.
 
 **The report**
 - A library's users are just the processes that have it mapped, in order of base. Its runs cover each page once, and say rightly whether it has pointers, whether it has imports in a good chain, and who has a private copy of it.
@@ -168,9 +179,9 @@ The proofs stop at Stet's compiler and standard library, whose claims they assum
 - The report's `copies`, `pages_needed` and `split_by`, its text, that its runs are as long as they can be and list no writer twice, that a split run's groups have no writer and nobody twice, and that making it doesn't panic. Interleaved processes are compared with a model in which each has all of its memory to itself. That has mixed page sizes and library sizes, addresses up to the top of memory, and a broken chain. With imports, the report is compared with a plain one that's worked out a page at a time.
 - What `missing_imports` lists, and in what order.
 - Which failure a call gives, and what it holds, such as the pointer at fault or the missing name. Images are compared with those of a plain builder, and the pager with a plain one that looks up every byte afresh.
-- That a read or a write fixes only the pages that it touches, and that a write makes just those private, even if no byte changes. That an exit keeps every copy that another process matches. The plain pager has to have the same `usage()` after each call.
+- That a read or a write fixes only the pages that it touches, and that a write makes just those private, even if no byte changes. That an exit or an unmap keeps every copy that a remaining mapping matches, and that an unmap fixes no page. The plain pager has to have the same `usage()` after each call.
 - That `open` refuses a file that isn't an image or has malformed names, and why. It's proved to give back any image from its bytes.
-- That the optimized build, with its vector code, gives the same answers. test/day.sh runs a full day of launches, and test/imports.sh checks 1.2 million imports in each of 12 processes.
+- That the optimized build, with its vector code, gives the same answers. test/day.sh runs a full day of launches, and test/imports.sh checks 1.2 million imports in each of 12 processes, and then unloads libraries.
 
 ## What's checked at run time
-These are a caller's mistakes, and panic: a page number that an Image doesn't have, a base that doesn't fit in `fixed_page`, a library id that the pager doesn't have, and a run whose writers or groups aren't among the users, in `groups` or when a report is printed. An id from another pager isn't always noticed (NOTES.md).
+These are a caller's mistakes, and panic: a page number that an Image doesn't have, a base that doesn't fit in `fixed_page`, a library id that the pager doesn't have in `map`, and a run whose writers or groups aren't among the users, in `groups` or when a report is printed. An id from another pager isn't always noticed (NOTES.md).
