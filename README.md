@@ -153,31 +153,35 @@ These hold for every input. The laws about several calls are in proved.stet, and
 
 **Images**
 - Building an image, opening its bytes and loading it gives the base plus the target at each listed pointer, its name's address at each import, the contents everywhere else, and zeros as padding. It loads exactly when it fits and each import has an address, and it keeps its exports. The lists may be in any order.
-- `build` fails exactly when the page size is bad, a pointer or an import is out of range, split between pages or overlaps another, or an export is out of range or repeated. That leaves out an image of nearly 256 TiB with imports, which may be refused too.
+- `build` fails exactly when the page size is bad, a pointer or an import is out of range, split between pages or overlaps another, or an export is out of range or repeated. The one exception is an image of nearly 256 TiB with imports, which may be refused too.
 - Fixing a page turns each slot of its chain into the base plus its target, or its name's address, and changes no other byte. `fixed_page` and `load` give the same bytes. These claims read the page and its two-byte index entry from the file's bytes, and not through the code's helpers.
 - A page is refused exactly when its chain leaves the page, overlaps itself or has a slot that stands for neither a place in the image nor a name, or when one of its own imports has no address. `verify` fails exactly when some page's chain is bad.
 - No input makes building, opening, verifying or loading an image panic, short of running out of memory, and following a chain always ends.
 
 **The pager**
-- Each byte that a process reads is the one that it last wrote there, or else the one that loading its library at its base gives, with that process's addresses for the names. That holds whatever it and other processes have mapped, unmapped, touched, written or dropped, and with any mix of page sizes. So nobody sees another's addresses or writes, and no drop loses a write.
-- A process starts with no names. `map` gives each of the library's exports that the process lacked the base plus its offset, and only `map` and `unmap` change a running process's names. Each name always has the address from the earliest mapping that the process still has, of those that export it, or is missing if there's none. Once a process can read a byte, only its own writes and unmaps change it.
+- Each byte that a process reads is the one that it last wrote there since it mapped that library. If it wrote none, it's the one that `load` gives at that base, with the addresses that the process now has for the names. That holds whatever it and other processes have mapped, unmapped, touched, written or dropped, and with any mix of page sizes. So nobody sees another's addresses or writes, and no drop loses a write.
+- Once a process can read a byte, only its own writes and unmaps change it.
+- A name's supplier is the earliest of the process's remaining mappings that exports it, and its address is that base plus the export's offset. With no supplier, it's missing. Only a process's own `map` and `unmap` change its names.
 - A read or a write fails exactly when its process has ended, or one of its bytes is unmapped or in a refused page. A write that fails changes nothing that anyone can see, and one that succeeds changes just its own bytes.
 - `map` fails exactly when the process has ended, the library doesn't fit, or one of its addresses is already mapped. `spawn` and `map` bring no page into memory.
-- `unmap` removes just the latest mapping of that library at that base, and never changes what another process sees. The other mappings keep their writes, and no private page is left with an import whose address has changed or gone missing. It fails exactly when the process has ended or has no such mapping, or when that would happen to a private page, and then it changes nothing.
+- `unmap` removes just the latest mapping of that library at that base. The other mappings keep their writes, and no other process sees a change.
+- `unmap` fails exactly when the process has ended, it has no such mapping, or an import in a private page of another of its mappings would move or go missing. Then it changes nothing. An import counts even if it was overwritten. So a library can't always be unloaded: two that import from each other can block each other until the process ends (REVIEWS.md).
 - Every fixed page in memory has the right bytes for its library, its base and its imports' addresses, and there's only one copy for those. No part of a refused page is kept.
-- No memory for pages leaks. Two pages never have the same memory, a page is only kept while a running process has it mapped with the same addresses for its imports, and a freed page's memory is used for the next of its size and kind. `drop_page` fails exactly when its process has ended or its address is unmapped, and otherwise frees the one shared copy that the process would use there, if that's in memory. `drop_fixed_pages` frees them all.
+- No memory for pages leaks. Two pages never have the same memory, a page is only kept while a running process has it mapped with the same addresses for its imports, and a freed page's memory is used for the next of its size and kind.
+- `drop_page` fails exactly when its process has ended or its address is unmapped, and otherwise frees the one shared copy that the process would use there, if that's in memory. `drop_fixed_pages` frees them all.
 - No image or address makes a read, a write, a drop, `map`, `unmap`, `missing_imports` or `exit` panic, short of running out of memory or overflowing a count, and reads and writes always end.
 
 **The report**
 - A library's users are just the processes that have it mapped, in order of base. Its runs cover each page once, and say rightly whether it has pointers, whether it has imports in a good chain, and who has a private copy of it.
-- Users that the report lets share a page see the same bytes in it. Two at one base who haven't written to a page with a good chain are let share it exactly when each of its names has the same address for both, or is missing for both.
-- `groups` puts each writer alone. It divides the others as a split run says, and otherwise by base only if the run has pointers.
+- Users that the report lets share a page see the same bytes in it. If two users have the same base, and neither has written to a page with a good chain, it lets them share that page exactly when each of its imports has the same address for both, or is missing for both.
+- `groups` puts each writer alone. If imports split the run, it divides the other users as its `split_groups` says. Otherwise it divides them by base if the run has pointers, and keeps them together if it hasn't.
 
 The proofs stop at Stet's compiler and standard library, whose claims they assume. They say nothing about time, or about when freed memory goes back to the system.
 
 ## What's only tested
 - The report's `copies`, `pages_needed` and `split_by`, its text, that its runs are as long as they can be and list no writer twice, that a split run's groups have no writer and nobody twice, and that making it doesn't panic. Interleaved processes are compared with a model in which each has all of its memory to itself. That has mixed page sizes and library sizes, addresses up to the top of memory, and a broken chain. With imports, the report is compared with a plain one that's worked out a page at a time.
 - What `missing_imports` lists, and in what order.
+- That `map` records an empty library that supplies no name, so that `unmap` and the report can find it.
 - Which failure a call gives, and what it holds, such as the pointer at fault or the missing name. Images are compared with those of a plain builder, and the pager with a plain one that looks up every byte afresh.
 - That a read or a write fixes only the pages that it touches, and that a write makes just those private, even if no byte changes. That an exit or an unmap keeps every copy that a remaining mapping matches, and that an unmap fixes no page. The plain pager has to have the same `usage()` after each call.
 - That `open` refuses a file that isn't an image or has malformed names, and why. It's proved to give back any image from its bytes.
