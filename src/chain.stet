@@ -272,6 +272,20 @@ pub spec fn imports_of(page: [u8], offset: Int, targets: Targets) -> [Int] {
   if 0 <= name < targets.name_count { [name] + later } else { later }
 }
 
+// Where each of those imports is in the page.
+pub spec fn import_offsets_of(page: [u8], offset: Int, targets: Targets) -> [Int] {
+  decreases max(page.size - offset, 0)
+  claim result.size == imports_of(page, offset, targets).size
+  claim every at in result { 0 <= offset <= at <= page.size - 8 }
+
+  if offset < 0 or offset + 8 > page.size { return [] }
+  slot = Int(page.load_le64(offset))
+  distance = slot % 0x1_0000
+  name = slot / 0x1_0000 - targets.image_size - 1
+  later = if distance == 0 { [] } else { import_offsets_of(page, offset + distance, targets) }
+  if 0 <= name < targets.name_count { [offset] + later } else { later }
+}
+
 // What byte `i` of a page should be, once the sound chain from `offset` has been fixed.
 pub spec fn fixed_byte(
   page: [u8],
@@ -324,5 +338,33 @@ proof fn slot_is_fixed(
 
   claim every i in offset..offset + slot_size {
     fixed[i] == fixed_byte(stored, offset, base, targets, addresses, i)
+  }
+}
+
+// Those are the places where a fixed page has its imports' addresses.
+pub proof fn imports_are_at_their_offsets(
+  page: [u8],
+  offset: Int,
+  base: Int,
+  targets: Targets,
+  addresses: [u64],
+  nth: Int,
+  byte: Int,
+) {
+  spec at = import_offsets_of(page, offset, targets)[nth] + byte
+
+  require is_sound(page, offset, targets), addresses.size == imports_of(page, offset, targets).size
+  require 0 <= nth < addresses.size, 0 <= byte < 8
+  decreases max(page.size - offset, 0)
+
+  claim fixed_byte(page, offset, base, targets, addresses, at)
+    == (Int(addresses[nth]) >> (8 * byte)) % 256
+
+  slot = Int(page.load_le64(offset))
+  next = offset + slot % 0x1_0000
+  if slot / 0x1_0000 <= targets.image_size {
+    imports_are_at_their_offsets(page, next, base, targets, addresses, nth, byte)
+  } else if nth > 0 {
+    imports_are_at_their_offsets(page, next, base, targets, addresses[1..], nth - 1, byte)
   }
 }

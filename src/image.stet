@@ -458,6 +458,30 @@ pub spec fn Image.page_names(self, page: Int) -> [Text] {
   @page_imports(page).map(number => @symbols.imports.get(number) else "")
 }
 
+// Where each of a page's imports is, from the start of the page.
+pub spec fn Image.page_slots(self, page: Int) -> [Int] {
+  opaque
+
+  claim result.size == @page_imports(page).size
+  claim every at in result { 0 <= at <= (1 << @page_bits) - 8 }
+
+  if not @has_chain(page) { return [] }
+  chain.import_offsets_of(@page_in_file(page), @index_entry(page), @targets_in_file())
+}
+
+// Whether one of the imports in a process's own copy of a page holds its supplier's address.
+pub spec fn Image.leads_to_supplier(
+  self,
+  page: Int,
+  nth: Int,
+  bytes: [u8],
+  known: Addresses,
+) -> Bool {
+  0 <= nth < @page_names(page).size
+    and known.get(@page_names(page)[nth]) is some(address)
+    and bytes.le64(@page_slots(page)[nth]) == address
+}
+
 pub spec fn Image.is_supplied(self, known: Addresses) -> Bool {
   every page in 0..@page_count { @is_supplied_page(page, known) }
 }

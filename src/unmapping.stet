@@ -45,9 +45,9 @@ pub fn Pager.unmap(edit self, process: ProcessId, library: LibraryId, base: u64)
     }
   }
 
-  // No private page is left with an old address, or with an import that has gone missing.
+  // An import in a private page that led to its supplier still does.
   claim every mapping in @mappings_of(process) {
-    @loads_alike(mapping, @known_to(process), (old self).known_to(process))
+    (old self).keeps_imports(mapping, (old self).known_to(process), @known_to(process))
   }
 
   claim @changes_only(process, old self)
@@ -67,9 +67,9 @@ pub fn Pager.unmap(edit self, process: ProcessId, library: LibraryId, base: u64)
   @linker.leave(leaving, wanted)
   @linker.rebind(process, @processes.all.at(process).mappings, rebinding)
   prove every mapping in @mappings_of(process) {
-    @loads_alike(mapping, @known_to(process), (old self).known_to(process))
+    (old self).keeps_imports(mapping, (old self).known_to(process), @known_to(process))
   } by {
-    spared_loads_alike(old self, process, position, mapping, @known_to(process))
+    spared_keeps_imports(old self, process, position, mapping, @known_to(process))
   }
 
   proof sees_the_rest(self, old self, process, position)
@@ -105,34 +105,41 @@ spec fn Pager.latest_mapping(self, process: ProcessId, library: LibraryId, base:
   )
 }
 
-// Whether the imports in the private pages of a process's other mappings have the same addresses
-// without this one.
+// Whether each import that holds its supplier's address, in a private page of one of a process's
+// other mappings, has the same address without this one.
 spec fn Pager.can_spare(self, process: ProcessId, position: Int) -> Bool {
   opaque
 
   require 0 <= position < @mappings_of(process).size
 
   staying = without(@mappings_of(process), position)
+  known = @known_to(process)
   every mapping in staying {
     every page: Size {
-      if mapping.written.has(page)
+      if mapping.written.get(page) is some(frame)
           and @image_of(mapping) is some(image)
           and image.is_sound_page(page) {
-        every name in image.page_names(page) {
-          earliest_export(@linker.suppliers.images, staying, name) == @known_to(process).get(name)
+        every nth, name in image.page_names(page) {
+          if image.leads_to_supplier(page, nth, @processes.frames.contents(frame), known) {
+            earliest_export(@linker.suppliers.images, staying, name) == known.get(name)
+          }
         }
       }
     }
   }
 }
 
-// Whether loading gives the same with two sets of names, in each page that a mapping has written
-// to.
-spec fn Pager.loads_alike(self, mapping: Mapping, one: Addresses, other: Addresses) -> Bool {
+// Whether each import in a mapping's private pages that leads to its supplier with one set of names
+// does so with another.
+spec fn Pager.keeps_imports(self, mapping: Mapping, before: Addresses, after: Addresses) -> Bool {
   image = @image_of(mapping) else return false
-  every offset: Size {
-    if mapping.written.has(offset >> image.page_bits) {
-      image.loaded_byte(mapping.base, one, offset) == image.loaded_byte(mapping.base, other, offset)
+  every page: Size {
+    if mapping.written.get(page) is some(frame) and image.is_sound_page(page) {
+      every nth in 0..image.page_names(page).size {
+        if image.leads_to_supplier(page, nth, @processes.frames.contents(frame), before) {
+          image.leads_to_supplier(page, nth, @processes.frames.contents(frame), after)
+        }
+      }
     }
   }
 }

@@ -97,15 +97,7 @@ fn Pair.take_step(edit self, step: Step, edit rng: Rng) {
       == outcome(() => codec.hex(@plain.read(number, address, size)))
     :read_pointer => expect outcome(() => @real.read_pointer(id, address))
       == outcome(() => @plain.read(number, address, 8).load_le64(0))
-    :write => {
-      bytes = rng.bytes(size)
-      @plain.write(number, address, bytes) catch expected {
-        expect @real.write(id, address, bytes) fails fixups.Fault(e) and e == expected
-        return
-      }
-
-      @real.write(id, address, bytes)
-    }
+    :write => @write(address, rng.bytes(size))
     :drop_page => expect outcome(() => @real.drop_page(id, address))
       == outcome(() => @plain.drop_page(number, address))
     :drop_all => {
@@ -121,6 +113,16 @@ fn Pair.take_step(edit self, step: Step, edit rng: Rng) {
     :jump => @near =
       bases[rng.below(bases.size)] +% u64(rng.below([40, 40, 260, 1 << 14, 1 << 18][rng.below(5)]))
   }
+}
+
+fn Pair.write(edit self, address: u64, bytes: [u8]) {
+  (id, number) = @processes[@current]
+  @plain.write(number, address, bytes) catch expected {
+    expect @real.write(id, address, bytes) fails fixups.Fault(e) and e == expected
+    return
+  }
+
+  @real.write(id, address, bytes)
 }
 
 fn compare(seed: Int, page_sizes: [Int], step_count: Int, unmaps: Bool = false) {
@@ -180,6 +182,7 @@ fn Pair.unmap(edit self, edit rng: Rng) {
   guess = (rng.below(@libraries.size), bases[rng.below(bases.size)])
   choices = @plain.mapped(number) + [guess]
   (library, base) = choices[rng.below(choices.size)]
+  if rng.chance(0.5) { @overwrite_imports(edit rng) }
   @plain.unmap(number, library, base) catch expected {
     expect @real.unmap(id, @libraries[library], base) fails fixups.UnmapError(e) and e == expected
     return
@@ -190,6 +193,17 @@ fn Pair.unmap(edit self, edit rng: Rng) {
   if rng.chance(0.5) {
     @real.map(id, @libraries[library], base)
     @plain.map(number, library, base)
+  }
+}
+
+// Sets some imports to zero, to their supplier's address, to one that's a bit off, or to a base.
+fn Pair.overwrite_imports(edit self, edit rng: Rng) {
+  share = [0.1, 0.9, 1.0][rng.below(3)]
+  for (slot, supplier) in @plain.import_slots(@processes[@current].1) {
+    if not rng.chance(share) { continue }
+    address = supplier else 0
+    values = [0, address, address ^ (1 << rng.below(64)), bases[rng.below(bases.size)]]
+    @write(slot, values[rng.below(values.size)].le_bytes())
   }
 }
 
@@ -246,4 +260,38 @@ test "it does when libraries are unmapped" (seed: Int) {
 
 test "and with unmapping, over a long run" {
   compare_with_names(each(0..4), [64, 16, 128], 200, unmaps: true)
+}
+
+// This doesn't ask the plain pager's unmap, which could share a mistake with the real one.
+test "any library unloads once the imports that lead there are cleared, and no write is lost" (
+  seed: Int,
+) {
+  var rng = random.new(seed)
+  named = with_names([16, 8, 64], edit rng)
+  var pair = new_pair(named, unmaps: true)
+  pair.map_and_touch(edit rng)
+  for _ in 0..4 { pair.take_step(:map, edit rng) }
+  (id, number) = pair.processes[pair.current]
+
+  // Each import is written back as it is, so that its page is private.
+  for (slot, supplier) in pair.plain.import_slots(number) {
+    if supplier is some(address) { pair.write(slot, address.le_bytes()) }
+  }
+
+  mapped = pair.plain.mapped(number)
+  (library, base) = mapped[rng.below(mapped.size)]
+  end = base + u64(named[library].image.size())
+  var kept = List<(u64, u64)>()
+  for (slot, _) in pair.plain.import_slots(number) {
+    if base <= slot < end { continue }
+    pointer = pair.real.read_pointer(id, slot) catch _ { continue }
+
+    // Zero can be a supplier's address here, but this can't.
+    value = if base <= pointer <= end { u64(0xdead_0000) } else { pointer }
+    pair.real.write(id, slot, value.le_bytes())
+    kept.push((slot, value))
+  }
+
+  expect pair.real.unmap(id, pair.libraries[library], base) succeeds
+  for (slot, value) in kept { expect pair.real.read_pointer(id, slot) == value }
 }

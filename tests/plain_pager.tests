@@ -69,9 +69,13 @@ pub fn PlainPager.unmap(edit self, process: Int, library: Int, base: u64) fails 
   )
   for mapping in staying {
     importer = @libraries[mapping.library]
-    for name in mapping.written.keys().flat_map(page => importer.names_in(page)) {
-      if @address(staying, name) != @address(mappings, name) {
-        fail :still_imported(importer.name, name)
+    for page, bytes in mapping.written {
+      for one in importer.imports_in(page) {
+        address = @address(mappings, one.name) else continue
+        is_held = bytes.load_le64(one.offset % importer.image.page_size()) == address
+        if is_held and @address(staying, one.name) != address {
+          fail :still_imported(importer.name, one.name)
+        }
       }
     }
   }
@@ -84,6 +88,15 @@ pub fn PlainPager.unmap(edit self, process: Int, library: Int, base: u64) fails 
 pub fn PlainPager.mapped(self, process: Int) -> List<(Int, u64)> {
   mappings = @processes[process] else return []
   mappings.map(one => (one.library, one.base))
+}
+
+// Returns the address of each of a process's imports, and that of its supplier if it has one.
+pub fn PlainPager.import_slots(self, process: Int) -> List<(u64, u64?)> {
+  mappings = @processes[process] else return []
+  mappings.flat_map(mapping => {
+    imports = @libraries[mapping.library].imports
+    imports.map(one => (mapping.base + u64(one.offset), @address(mappings, one.name)))
+  })
 }
 
 pub fn PlainPager.read(edit self, process: Int, address: u64, size: Size) -> List<u8> fails Fault {
@@ -208,9 +221,11 @@ fn PlainPager.supplier(self, mappings: [Mapping], name: Str) -> (Int, u64)? {
   none
 }
 
-fn Library.names_in(self, page: Size) -> List<Text> {
-  @imports.filter(one => one.offset / @image.page_size() == page).map(one => one.name)
+fn Library.imports_in(self, page: Size) -> List<Import> {
+  @imports.filter(one => one.offset / @image.page_size() == page)
 }
+
+fn Library.names_in(self, page: Size) -> List<Text> { @imports_in(page).map(one => one.name) }
 
 fn Library.broken_chain(self, page: Size) -> BrokenChain? {
   addresses = Map.of(@imports, one => (copy one.name, u64(0)))
