@@ -1,15 +1,7 @@
 # Notes
 
 ## Open questions about the spec
-- **What should happen when a library is unmapped while others in its process import from it?** The
-  ticket doesn't say. By rules 8 and 9, each of its names passes to the earliest remaining mapping
-  that exports it, or else is missing, and pages are fixed afresh or refused to match.
-- **May such an unmap be refused?** It is in one case, which the ticket doesn't list: another of the
-  process's mappings has a private copy of a page with an import whose address would change or go
-  missing. Keeping that copy would break rule 8 or 9, and dropping it would lose a write. The failure
-  is `still_imported`, and unmapping the importer first clears it. It's refused even if that import
-  was overwritten, since the pager doesn't record which bytes were. Recording that would let it mend
-  the copy instead, but would slow writes in programs that never unmap.
+None.
 
 ## Rules that must always hold
 1. A page that's fixed on demand has the same bytes as one fixed at load time with the same addresses,
@@ -24,11 +16,14 @@
 6. Starting a process fixes no page, and the index takes two bytes for each page.
 7. The report tells the truth about who can share each page.
 8. An import that a process hasn't overwritten leads to its supplier in that process, which is the
-   earliest mapping there that exports the name. Later mappings, drops and other processes never
-   change it.
-9. Nobody sees any of a page while one of its imports is missing for them.
+   earliest mapping there that exports the name, or else its page is refused. Later mappings, drops
+   and other processes never change it.
+9. Nobody sees any of a page that they haven't written to while one of its imports is missing for
+   them.
 10. Unmapping never changes what another process sees.
 11. No page stays in memory for a mapping that's gone.
+12. A process can always unload a library, once it has cleared the imports that lead there.
+13. An unmap never changes a byte of a private page that stays.
 
 ## Other rules
 - A base needn't be aligned. Pages are counted from it, and each image has its own page size.
@@ -49,6 +44,10 @@
   has never touched the page, or has a private copy of it.
 - Mapping a library again starts afresh, without the old writes, and as the process's latest mapping.
 - If an empty library was mapped more than once at a base, `unmap` takes the latest.
+- Zeros don't clear an import whose supplier is at address 0. Any other value does.
+- Only an import's own slot can stop an unmap. A copy of its address elsewhere is plain data.
+- If several imports stop an unmap, `still_imported` names one in the earliest mapping: the lowest in
+  the first of those pages that was written to.
 - Dropping a page that has a missing import drops nothing, and doesn't fail.
 - A slot that stands for no name has the flaw `target_outside_image`.
 - Missing imports are listed from an image's names, so they include one that only a page with a bad

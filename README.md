@@ -76,7 +76,13 @@ libui: 1 page, taking 2 in all (3 without sharing)
 ### Unloading
 `pager.unmap(process, library, base)` takes one mapping away, and its addresses can be used again at once. It frees that mapping's private pages, and each fixed page that no remaining mapping matches. The library stays in the pager, and mapping it again starts afresh.
 
-Each name that the mapping supplied passes to the earliest remaining mapping that exports it, or else goes missing, and the process's imports follow. Those in a private page can't. So if one would have to, the unmap fails with `still_imported` until the importer has been unmapped.
+Each name that the mapping supplied passes to the earliest remaining mapping that exports it, or else goes missing, and the process's imports follow. Those in a private page can't, since an unmap never changes one. So if such an import still holds its supplier's address, and that would move or go missing, the unmap fails with `still_imported`. Overwrite the import, or unmap its library, and try again.
+
+Any other value in that slot is the process's own. It stops nothing, no map or unmap changes it, and its page can still be read and written while the name is missing. `missing_imports` goes by an image's names, so it lists that one too.
+
+Two things can surprise a host:
+- **A reloaded plug-in doesn't take its names back from a fallback.** If another mapping exports them too, they pass to it at the unmap, and stay there, since it's now the earlier.
+- **A page that its process hasn't written to is refused whole while one of its imports is missing,** plain data included. To go on using it, overwrite the import before the unmap.
 
 ### Calls
 | Call | What it does |
@@ -165,7 +171,8 @@ These hold for every input. The laws about several calls are in proved.stet, and
 - A read or a write fails exactly when its process has ended, or one of its bytes is unmapped or in a refused page. A write that fails changes nothing that anyone can see, and one that succeeds changes just its own bytes.
 - `map` fails exactly when the process has ended, the library doesn't fit, or one of its addresses is already mapped. `spawn` and `map` bring no page into memory.
 - `unmap` removes just the latest mapping of that library at that base. The other mappings keep their writes, and no other process sees a change.
-- `unmap` fails exactly when the process has ended, it has no such mapping, or an import in a private page of another of its mappings would move or go missing. Then it changes nothing. An import counts even if it was overwritten. So a library can't always be unloaded: two that import from each other can block each other until the process ends (REVIEWS.md).
+- `unmap` fails exactly when the process has ended, it has no such mapping, or an import in a private page of another of its mappings holds its supplier's address, and that would move or go missing. Then it changes nothing. So clearing those imports always lets a library go.
+- A page is loaded with its supplier's address in each import. If one in a private page holds that before an unmap, it still does afterward, and no byte of that page has changed.
 - Every fixed page in memory has the right bytes for its library, its base and its imports' addresses, and there's only one copy for those. No part of a refused page is kept.
 - No memory for pages leaks. Two pages never have the same memory, a page is only kept while a running process has it mapped with the same addresses for its imports, and a freed page's memory is used for the next of its size and kind.
 - `drop_page` fails exactly when its process has ended or its address is unmapped, and otherwise frees the one shared copy that the process would use there, if that's in memory. `drop_fixed_pages` frees them all.

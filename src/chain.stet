@@ -238,6 +238,25 @@ pub fn find_imports(stored: [u8], first: u16, targets: Targets) -> List<Size> fa
   }
 }
 
+// Returns where each of those imports is in the page.
+pub fn find_import_offsets(stored: [u8], first: u16, targets: Targets) -> List<Size> {
+  proved require is_sound(stored, first, targets)
+  claim terminates
+  claim result == import_offsets_of(stored, first, targets)
+
+  var offset: Size = first, found = List<Size>()
+  loop {
+    invariant is_sound(stored, offset, targets)
+    invariant found + import_offsets_of(stored, offset, targets)
+      == import_offsets_of(stored, first, targets)
+
+    slot = stored.load_le64(offset)
+    if target_of(slot) > targets.image_size { found.push(offset) }
+    if distance_of(slot) == 0 { return found }
+    offset += distance_of(slot)
+  }
+}
+
 // Returns the number of the name that a target beyond the image's end stands for.
 inline fn Targets.name_of(self, target: Target) -> Size? {
   require target > @image_size
@@ -272,7 +291,7 @@ pub spec fn imports_of(page: [u8], offset: Int, targets: Targets) -> [Int] {
   if 0 <= name < targets.name_count { [name] + later } else { later }
 }
 
-// Where each of those imports is in the page.
+// Where each of those imports is.
 pub spec fn import_offsets_of(page: [u8], offset: Int, targets: Targets) -> [Int] {
   decreases max(page.size - offset, 0)
   claim result.size == imports_of(page, offset, targets).size

@@ -370,6 +370,16 @@ internal inline fn Image.imports_in(self, page: Size) -> List<Size> fails Broken
   }
 }
 
+// Returns where each of those imports is, from the start of the page.
+internal fn Image.slots_in(self, page: Size) -> List<Size> {
+  require page < @page_count
+  proved require @is_sound_page(page)
+  claim result == @page_slots(page)
+
+  if not @has_pointers(page) { return [] }
+  chain.find_import_offsets(@stored_page(page), @first_slot(page), @targets())
+}
+
 // Returns the address for each of a page's imports. For proofs, `known` is what `address_of` gives.
 internal fn Image.resolve(
   self,

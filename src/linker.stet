@@ -166,8 +166,7 @@ fn Linker.let_go_of_changed(edit self, user: MappingId, rebinding: Rebinding) {
 
     recipe = @copies.recipe(@copies.find_held(user, page) else continue)
     if rebinding.may_change(recipe.addresses)
-        and rebinding.changed_import(@suppliers.images[recipe.site.library].value, page)
-          is not none {
+        and rebinding.has_changed_import(@suppliers.images[recipe.site.library].value, page) {
       @let_go(user, page)
     }
   }

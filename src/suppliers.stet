@@ -47,10 +47,11 @@ type Scope {
 type FirstMapping { base: u64, exported: ProofOnly<Addresses> }
 
 // The names that a process would have without one of its mappings. `changed` has those that would
-// move or go missing. They all point into that mapping now, so from `base` to `end` inclusive.
+// move or go missing, with the addresses that they have now. Those are all in that mapping, so from
+// `base` to `end` inclusive.
 pub type Rebinding {
   scope: Scope,
-  changed: Set<Text>,
+  changed: Map<Text, u64>,
   base: u64,
   end: u64,
   pub readonly before: ProofOnly<Addresses>,
@@ -59,8 +60,8 @@ pub type Rebinding {
     @changed.has(name) == (@before.get(name) != @scope.known.get(name))
   }
   claim every name: Text {
-    if @changed.has(name) {
-      @before.get(name) is some(address) and @base <= address <= @end
+    if @changed.get(name) is some(address) {
+      @before.get(name) == address and @base <= address <= @end
     }
   }
 
@@ -166,7 +167,7 @@ pub fn Suppliers.plan_removal(
   proof one_less_mapping(@images, mappings, leaving)
 
   gone = mappings[leaving]
-  var changed = Set<Text>()
+  var changed = Map<Text, u64>()
   exports = @images[gone.library].symbols.exports
   for done, one in exports {
     invariant every name: Text {
@@ -175,8 +176,13 @@ pub fn Suppliers.plan_removal(
           and any i in 0..done { exports[i].name == name })
     }
 
-    if @address_of(process, one.name) != @find_in(scope, one.name)?.address {
-      changed.add(one.name)
+    invariant every name: Text {
+      if changed.get(name) is some(address) { @known_to(process).get(name) == address }
+    }
+
+    if @address_of(process, one.name) is some(address)
+        and @find_in(scope, one.name)?.address != address {
+      changed[one.name] = address
     }
   }
 
@@ -215,15 +221,34 @@ pub fn Rebinding.may_change(self, addresses: [u64]) -> Bool {
   addresses.any(address => @base <= address <= @end)
 }
 
-// Returns the first of a sound page's imports that would move or go missing.
-pub fn Rebinding.changed_import(self, image: Image, page: Size) -> Text? {
+// Whether any of a sound page's imports would move or go missing.
+pub fn Rebinding.has_changed_import(self, image: Image, page: Size) -> Bool {
   require page < image.page_count
-  claim (result is not none) == @changes_page(image, page)
+  claim result == @changes_page(image, page)
+
+  numbers = image.imports_in(page) catch _ { return false }
+  numbers.any(number => @changed.has(image.symbols.imports[number]))
+}
+
+// Returns the first import in a private copy of a page that holds its supplier's address, and would
+// be left behind by its name. Any other value there is the process's own.
+pub fn Rebinding.stranded_import(self, image: Image, page: Size, bytes: [u8]) -> Text? {
+  require page < image.page_count
+  proved require bytes.size == 1 << image.page_bits
+  claim (result is not none) == @strands(image, page, bytes)
 
   numbers = image.imports_in(page) catch _ { return none }
-  image.symbols.imports[
-    try numbers.first_where(number => @changed.has(image.symbols.imports[number]))
-  ]
+  if numbers.is_empty() { return none }
+  for nth, slot in image.slots_in(page) {
+    invariant every done in 0..nth { not @strands_import(image, page, done, bytes) }
+
+    pointer = bytes.load_le64(slot)
+    name = image.symbols.imports[numbers[nth]]
+    prove @strands_import(image, page, nth, bytes) == (@changed.get(name) == pointer)
+    if @base <= pointer <= @end and @changed.get(name) == pointer { return name }
+  }
+
+  none
 }
 
 pub fn Suppliers.remove_process(edit self, process: ProcessId) {
@@ -311,6 +336,16 @@ pub spec fn Rebinding.changes(self, name: Text) -> Bool { @before.get(name) != @
 
 pub spec fn Rebinding.changes_page(self, image: Image, page: Int) -> Bool {
   image.is_sound_page(page) and any name in image.page_names(page) { @changes(name) }
+}
+
+// Whether a private copy of a sound page would be left with an address that a name no longer has.
+pub spec fn Rebinding.strands(self, image: Image, page: Int, bytes: [u8]) -> Bool {
+  image.is_sound_page(page)
+    and any nth in 0..image.page_names(page).size { @strands_import(image, page, nth, bytes) }
+}
+
+spec fn Rebinding.strands_import(self, image: Image, page: Int, nth: Int, bytes: [u8]) -> Bool {
+  image.leads_to_supplier(page, nth, bytes, @before) and @changes(image.page_names(page)[nth])
 }
 
 // Whether it starts from the names that a process has now.

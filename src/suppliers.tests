@@ -43,6 +43,9 @@ test "a rebinding says which pages' imports it changes" {
   rebinding = suppliers.plan_removal(app(), mappings, 1)
   imports = [Import { offset: 0, name: "alloc" }, Import { offset: 8, name: "free" }]
   image = Image.build([0; 16], [], 8, imports: imports)
-  expect rebinding.changed_import(image, 0) is none and rebinding.changed_import(image, 1) == "free"
+  expect not rebinding.has_changed_import(image, 0) and rebinding.has_changed_import(image, 1)
+  expect rebinding.stranded_import(image, 0, u64(0x200).le_bytes()) is none
+  expect rebinding.stranded_import(image, 1, u64(0x108).le_bytes()) == "free"
+  expect rebinding.stranded_import(image, 1, u64(0x100).le_bytes()) is none
   expect rebinding.may_change([0x200, 0x108]) and not rebinding.may_change([0x200])
 }

@@ -22,8 +22,8 @@ UnmapError is Shown {
 // than once, the latest mapping goes.
 //
 // Each name that it supplied passes to the earliest remaining mapping that exports it, or goes
-// missing. A private page can't be fixed again without losing its writes, so this fails if that
-// would change an import in another mapping's private page. If it fails, nothing changes.
+// missing. A private page that stays is never changed, so this fails if an import in one still
+// holds the address that its name would lose. If it fails, nothing changes.
 pub fn Pager.unmap(edit self, process: ProcessId, library: LibraryId, base: u64) fails UnmapError {
   spec before = (old self).mappings_of(process)
   spec chosen = (old self).latest_mapping(process, library, base)
@@ -78,10 +78,11 @@ pub fn Pager.unmap(edit self, process: ProcessId, library: LibraryId, base: u64)
   }
 }
 
-// Fails if a mapping that stays has a private page with an import that would change.
+// Fails if a mapping that stays has a private page with an import that would be left behind.
 fn Pager.check_private_pages(self, mappings: [Mapping], leaving: Size, rebinding: Rebinding)
     fails UnmapError {
   proved require every mapping in mappings { @is_seated(mapping) }
+  claim never panics
   claim fails
     == any position, mapping in mappings { position != leaving and @is_pinned(mapping, rebinding) }
 
@@ -89,8 +90,12 @@ fn Pager.check_private_pages(self, mappings: [Mapping], leaving: Size, rebinding
   for position, mapping in mappings {
     library = @libraries.at(mapping.library)
     if position == leaving or not library.image.has_imports() { continue }
-    for page, _ in mapping.written {
-      if rebinding.changed_import(library.image.value, page) is some(name) {
+    for page, frame in mapping.written {
+      prove mapping.written.get(page) == frame and @is_seated(mapping)
+      prove page < library.image.page_count
+        and @processes.frames.contents(frame).size == 1 << library.image.page_bits
+      bytes = @processes.frames.bytes(frame, library.image.page_size())
+      if rebinding.stranded_import(library.image.value, page, bytes) is some(name) {
         fail :still_imported(library.name, name)
       }
     }
@@ -147,7 +152,8 @@ spec fn Pager.keeps_imports(self, mapping: Mapping, before: Addresses, after: Ad
 spec fn Pager.is_pinned(self, mapping: Mapping, rebinding: Rebinding) -> Bool {
   image = @image_of(mapping) else return false
   any page: Size {
-    mapping.written.has(page) and rebinding.changes_page(image, page)
+    mapping.written.get(page) is some(frame)
+      and rebinding.strands(image, page, @processes.frames.contents(frame))
   }
 }
 
@@ -159,5 +165,9 @@ spec fn Pager.is_seated(self, mapping: Mapping) -> Bool {
   @image_of(mapping) is some(image)
     and image.fits_at(mapping.base)
     and mapping.end == mapping.base + (image.page_count << image.page_bits)
-    and every page: Size { page < image.page_count or not mapping.written.has(page) }
+    and every page: Size {
+      if mapping.written.get(page) is some(frame) {
+        page < image.page_count and @processes.frames.contents(frame).size == 1 << image.page_bits
+      }
+    }
 }
