@@ -1,0 +1,8 @@
+#!/bin/sh
+# Checks time and memory at full size, in optimized code. bench/costs has the limits.
+set -eu
+work=$(mktemp -d)
+trap 'rm -rf "$work"' EXIT
+
+stet build bench/costs/main.stet -o "$work/costs"
+for check in reports; do "$work/costs" "$check"; done
