@@ -6,7 +6,7 @@ import ./image { Image }
 import ./libraries { Library }
 import ./names { printable }
 import ./process { ProcessId }
-import ./splitting { Split, are_together }
+import ./splitting { Contest, are_together }
 import ./suppliers { Suppliers }
 
 // The libraries are in the order in which they were added.
@@ -44,8 +44,10 @@ pub fn describe(
   image: Image,
   take writes: List<Writes>,
   suppliers: Suppliers,
+  twins: Map<ProcessId, ProcessId>,
   libraries: [Library],
 ) -> LibraryReport {
+  proved require suppliers.has_twins(twins)
   claim result.name == name and result.covers(image) and result.users.size == writes.size
   claim every position, user in result.users {
     any one in writes { one.user == user and result.has_writer(position, one.pages) }
@@ -56,11 +58,12 @@ pub fn describe(
 
   writes.sort_by(one => one.user.base)
   users = writes.map(one => one.user)
+  contest = splitting.find_contest(suppliers, twins, users, image.symbols.imports)
   described = LibraryReport {
     name,
     page_count: image.page_count,
     users,
-    runs: find_runs(image, writes, users, suppliers, libraries),
+    runs: find_runs(image, writes, users, suppliers, contest, libraries),
   }
 
   described
@@ -71,9 +74,11 @@ fn find_runs(
   writes: [Writes],
   users: [User],
   suppliers: Suppliers,
+  contest: Contest,
   libraries: [Library],
 ) -> List<Run> {
   require users.size == writes.size
+  proved require contest.is_true(suppliers, users, image.symbols.imports)
   claim are_consecutive(result, image.page_count)
   claim every run in result { run.is_true(image, writes) }
   claim every run in result { run.follows_addresses(image, users, suppliers) }
@@ -82,7 +87,6 @@ fn find_runs(
   spec all_writers = writers_of
   for one in writes { users_at.increment(one.user.base) }
 
-  contested = splitting.find_contested(suppliers, users, image.symbols.imports)
   var runs = List<Run>()
   for page in 0..image.page_count {
     invariant are_consecutive(runs, page) and every run in runs { run.is_true(image, writes) }
@@ -106,8 +110,7 @@ fn find_runs(
     }
 
     imports = image.imports_in(page) catch _ { [] }
-    split =
-      splitting.split_page(suppliers, users, writers, image.symbols.imports, imports, contested)
+    split = splitting.split_page(suppliers, users, writers, image.symbols.imports, imports, contest)
     prove if image.is_sound_page(page) {
       image.page_names(page) == imports.map(number => image.symbols.imports[number])
     }

@@ -10,6 +10,7 @@ pub fn Pager.report(self) -> Report {
   // Users who are said to share a page see the same bytes in it.
   claim every library, described in result.libraries { @sharers_agree(library, described) }
 
+  twins = @linker.suppliers.first_twins()
   var users = @find_users()
   spec found = users
   var libraries = List<LibraryReport>()
@@ -24,6 +25,7 @@ pub fn Pager.report(self) -> Report {
       library.image.value,
       users[i].take(),
       @linker.suppliers,
+      twins,
       @libraries.all.values,
     )
     prove @is_described(i, described)

@@ -1,5 +1,8 @@
 // For the report: how the addresses of a page's imports divide the users at each base.
 
+part proofs/splitting
+
+import ./process { ProcessId }
 import ./report { User }
 import ./suppliers { Suppliers }
 
@@ -7,14 +10,102 @@ import ./suppliers { Suppliers }
 // the names that they differ on, in order. Both are empty if the users at each base agree.
 pub data Split { groups: List<List<Size>> = [], libraries: List<Size> = [] }
 
-// Says of each name whether any two users at one base differ on it. No other can split a page.
-pub fn find_contested(suppliers: Suppliers, users: [User], names: [Text]) -> List<Bool> {
-  claim result.size == names.size
-  claim every number, name in names { result[number] or neighbors_agree(suppliers, users, name) }
+// What can split a library's pages. It's worked out once, so that a page needn't look up each of
+// its names for each user.
+//
+// Twins at one base have the same user as their leader, and only leaders are asked about names.
+// A name has a decider if any users at one base differ on it. That's the first name that divides
+// them in the same way, with the same suppliers. Both are given by position.
+pub data Contest { leaders: List<Size> = [], deciders: List<Size?> = [] }
 
-  if names.is_empty() { return [] }
+// For each leader: the first that it agrees with on a name, and the library that supplies it.
+data Division { firsts: List<Size>, libraries: List<Size?> }
+
+pub fn find_contest(
+  suppliers: Suppliers,
+  twins: Map<ProcessId, ProcessId>,
+  users: [User],
+  names: [Text],
+) -> Contest {
+  proved require suppliers.has_twins(twins)
+  claim result.is_true(suppliers, users, names)
+
+  if names.is_empty() { return Contest {} }
+  leaders = first_equals(users.map(user => (user.base, twins.get(user.process) else user.process)))
+  prove can_lead(leaders, suppliers, users)
+  asked = leaders_of(users, leaders, List.filled_by(users.size, i => Size(i)))
+  deciders = find_deciders(suppliers, asked, names)
+  proof leaders_decide(suppliers, users, asked, names, deciders)
+  Contest { leaders, deciders }
+}
+
+fn find_deciders(suppliers: Suppliers, users: [User], names: [Text]) -> List<Size?> {
+  claim can_decide(result, suppliers, users, names)
+
   by_base = neighbors(users)
-  names.map(name => by_base.any(same => differ_on(suppliers, same, name)))
+  var deciders = List<Size?>(), first_with = Map<Division, Size>()
+  for number, name in names {
+    invariant deciders.size == number
+    invariant every done, decider in deciders { decides(decider, suppliers, users, names, done) }
+    invariant every division, first in first_with {
+      first < names.size and division.is_true(suppliers, users, names[first])
+    }
+
+    if by_base.any(same => differ_on(suppliers, same, name)) {
+      division = division_by(suppliers, users, name)
+      first = first_with.get_or_insert(division, number)
+      prove first < names.size and division.is_true(suppliers, users, names[first])
+      prove decides(first, suppliers, users, names, number)
+      deciders.push(first)
+    } else {
+      prove neighbors_agree(suppliers, users, name)
+      deciders.push(none)
+    }
+  }
+
+  deciders
+}
+
+fn division_by(suppliers: Suppliers, users: [User], name: Text) -> Division {
+  claim result.is_true(suppliers, users, name)
+
+  found = users.map(user => (user.base, suppliers.find(user.process, name)))
+  Division {
+    firsts: first_equals(found.map(((base, supplier)) => (base, supplier?.address))),
+    libraries: found.map(((_, supplier)) => supplier?.library),
+  }
+}
+
+// Returns, for each item, the position of the first that's equal to it.
+fn first_equals<T: Key + Copy + Owned>(items: [T]) -> List<Size> {
+  claim result.size == items.size
+  claim every i, first in result { first < items.size and items[first] == items[i] }
+  claim every i, one in items {
+    every j, other in items { (result[i] == result[j]) == (one == other) }
+  }
+
+  var firsts = List<Size>(), seen = Map<T, Size>()
+  for position, item in items {
+    invariant firsts.size == position and every i, first in firsts { seen.get(items[i]) == first }
+    invariant every key, first in seen { first < items.size and items[first] == key }
+
+    firsts.push(seen.get_or_insert(item, position))
+  }
+
+  firsts
+}
+
+// Returns the leaders of the users at some positions, once each.
+fn leaders_of(users: [User], leaders: [Size], positions: [Size]) -> List<User> {
+  proved require every position in positions {
+    position < leaders.size and leaders[position] < users.size
+  }
+
+  claim every position in positions { result.has(users[leaders[position]]) }
+
+  distinct = Set.of(positions.map(position => leaders[position])).into_list()
+  prove every position in positions { distinct.has(leaders[position]) }
+  distinct.map(leader => users[leader])
 }
 
 // Returns the users at each base that has more than one.
@@ -31,58 +122,87 @@ fn neighbors(users: [User]) -> List<List<User>> {
   by_base.values().filter(same => same.size > 1)
 }
 
-// Divides the users of a page. `imports` are its names' numbers, and `contested` is from
-// `find_contested`.
+// Divides the users of a page. `imports` are its names' numbers.
 pub fn split_page(
   suppliers: Suppliers,
   users: [User],
   writers: [Size],
   names: [Text],
   imports: [Size],
-  contested: [Bool],
+  contest: Contest,
 ) -> Split {
-  proved require contested.size == names.size and every number in imports { number < names.size }
-  proved require every number, name in names {
-    contested[number] or neighbors_agree(suppliers, users, name)
-  }
-
+  proved require contest.is_true(suppliers, users, names)
+  proved require every number in imports { number < names.size }
   claim divides(result.groups, suppliers, users, writers, imports.map(number => names[number]))
   claim if imports.is_empty() { result.groups.is_empty() }
 
-  numbers = Set.of(imports.filter(number => contested[number])).into_list()
-  prove every number in imports { numbers.has(number) or not contested[number] }
-  prove every number in numbers { imports.has(number) }
+  numbers = Set.of(imports.filter_map(number => contest.deciders[number])).into_list()
+  prove every number in imports {
+    if contest.deciders[number] is some(decider) { numbers.has(decider) }
+  }
+
+  prove every decider in numbers {
+    any number in imports { contest.deciders[number] == decider }
+  }
+
   chosen = numbers.map(number => names[number])
   spec all = imports.map(number => names[number])
-  prove every name in all { chosen.has(name) or neighbors_agree(suppliers, users, name) }
   prove every one in users {
     every other in users {
       are_alike(suppliers, one, other, chosen) == are_alike(suppliers, one, other, all)
     }
+  } by {
+    deciders_suffice(suppliers, users, names, contest.deciders, imports, numbers, one, other)
   }
 
-  split(suppliers, users, writers, chosen)
+  split(suppliers, users, contest.leaders, writers, chosen)
 }
 
 // Divides the users who aren't writers by their bases, and by their addresses for some names.
-fn split(suppliers: Suppliers, users: [User], writers: [Size], names: [Text]) -> Split {
+fn split(
+  suppliers: Suppliers,
+  users: [User],
+  leaders: [Size],
+  writers: [Size],
+  names: [Text],
+) -> Split {
+  proved require names.is_empty() or can_lead(leaders, suppliers, users)
   claim divides(result.groups, suppliers, users, writers, names)
   claim if names.is_empty() { result.groups.is_empty() }
 
   if names.is_empty() { return Split {} }
   written = Set.of(writers)
   sharers = List.filled_by(users.size, i => Size(i)).filter(position => not written.has(position))
-  libraries = suppliers_at_odds(suppliers, sharers.map(position => users[position]), names)
-  if libraries.is_empty() { return Split {} }
-  Split { groups: group_by_view(suppliers, users, sharers, names), libraries }
+  prove every position in 0..users.size { writers.has(position) or sharers.has(position) }
+  libraries = suppliers_at_odds(suppliers, leaders_of(users, leaders, sharers), names)
+  if libraries.is_empty() {
+    prove every a in sharers {
+      every b in sharers {
+        users[a].base != users[b].base
+          or are_alike(suppliers, users[leaders[a]], users[leaders[b]], names)
+      }
+    }
+
+    prove every a in sharers {
+      every b in sharers {
+        users[a].base != users[b].base or are_alike(suppliers, users[a], users[b], names)
+      }
+    }
+
+    return Split {}
+  }
+
+  Split { groups: group_by_view(suppliers, users, leaders, sharers, names), libraries }
 }
 
 fn group_by_view(
   suppliers: Suppliers,
   users: [User],
+  leaders: [Size],
   sharers: [Size],
   names: [Text],
 ) -> List<List<Size>> {
+  proved require can_lead(leaders, suppliers, users)
   proved require every position in sharers { position < users.size }
   claim every a in sharers {
     every b in sharers {
@@ -91,10 +211,29 @@ fn group_by_view(
     }
   }
 
-  views = users.map(user => view_of(suppliers, user, names))
+  // Nothing is looked up for the others, since they go by their leaders.
+  views = first_equals(List.filled_by(users.size, position => {
+    view_of(suppliers, users[position], if leaders[position] == position { names } else { [] })
+  }))
 
-  groups = sharers.group_by(position => views[position])
-  prove every a in sharers { groups.get(views[a]) is some(group) and group.has(a) }
+  prove every a in sharers {
+    every b in sharers {
+      (views[leaders[a]] == views[leaders[b]])
+        == are_alike(suppliers, users[leaders[a]], users[leaders[b]], names)
+    }
+  }
+
+  prove every a in sharers {
+    every b in sharers {
+      (views[leaders[a]] == views[leaders[b]]) == are_alike(suppliers, users[a], users[b], names)
+    }
+  }
+
+  groups = sharers.group_by(position => views[leaders[position]])
+  prove every a in sharers {
+    groups.get(views[leaders[a]]) is some(group) and group.has(a)
+  }
+
   groups.values()
 }
 
@@ -171,6 +310,53 @@ spec fn all_agree(suppliers: Suppliers, users: [User], name: Text) -> Bool {
 pub spec fn neighbors_agree(suppliers: Suppliers, users: [User], name: Text) -> Bool {
   every one in users {
     every other in users { one.base != other.base or agree(suppliers, one, other, name) }
+  }
+}
+
+pub spec fn Contest.is_true(self, suppliers: Suppliers, users: [User], names: [Text]) -> Bool {
+  can_decide(@deciders, suppliers, users, names)
+    and (names.is_empty() or can_lead(@leaders, suppliers, users))
+}
+
+// Whether each user's leader has its base and its names, and is its own leader.
+spec fn can_lead(leaders: [Size], suppliers: Suppliers, users: [User]) -> Bool {
+  leaders.size == users.size and every position, leader in leaders {
+    leader < users.size
+      and leaders[leader] == leader
+      and users[leader].base == users[position].base
+      and suppliers.has_same_names(users[position].process, users[leader].process)
+  }
+}
+
+spec fn can_decide(deciders: [Size?], suppliers: Suppliers, users: [User], names: [Text]) -> Bool {
+  deciders.size == names.size
+    and every number, decider in deciders { decides(decider, suppliers, users, names, number) }
+}
+
+// Whether users at one base agree on a name exactly when they do on its decider, or always if it
+// has none.
+spec fn decides(
+  decider: Size?,
+  suppliers: Suppliers,
+  users: [User],
+  names: [Text],
+  number: Int,
+) -> Bool {
+  name = names.get(number) else return false
+  first = decider else return neighbors_agree(suppliers, users, name)
+  first < names.size and every one in users {
+    every other in users {
+      one.base != other.base
+        or agree(suppliers, one, other, name) == agree(suppliers, one, other, names[first])
+    }
+  }
+}
+
+spec fn Division.is_true(self, suppliers: Suppliers, users: [User], name: Text) -> Bool {
+  @firsts.size == users.size and every a, one in users {
+    every b, other in users {
+      (@firsts[a] == @firsts[b]) == (one.base == other.base and agree(suppliers, one, other, name))
+    }
   }
 }
 

@@ -282,6 +282,28 @@ pub fn Suppliers.address_of(self, process: ProcessId, name: Text) -> u64? {
   @find(process, name)?.address
 }
 
+// Processes are twins if they have the same libraries with exports, in the same order and at the
+// same bases, so that each name has the same supplier. This gives all of them the same one of
+// those.
+pub fn Suppliers.first_twins(self) -> Map<ProcessId, ProcessId> {
+  claim @has_twins(result)
+
+  var twins = Map<ProcessId, ProcessId>(), first_with = Map<List<(Size, u64)>, ProcessId>()
+  for process, scope in @scopes {
+    invariant @has_twins(twins)
+    invariant every layout, first in first_with {
+      @scopes.get(first) is some(other) and other.has_layout(layout)
+    }
+
+    layout = scope.mapped.map((library, first) => (library, first.base))
+    twin = first_with.get_or_insert(layout, process)
+    proof twins_agree(@images, scope, @scopes[twin], layout)
+    twins[process] = twin
+  }
+
+  twins
+}
+
 // A name has the address that its exporter with the earliest mapping gives it.
 proof fn supplier_is_listed(suppliers: Suppliers, scope: Scope, name: Text) {
   spec exporters = suppliers.exporters.get(name) else []
@@ -361,6 +383,22 @@ spec fn Scope.is_valid(self, images: [Frozen<Image>]) -> Bool {
         and identical(first.exported, images[library].exported_at(first.base))
     }
   }
+}
+
+// Whether a scope has just these libraries, in this order and at these bases.
+spec fn Scope.has_layout(self, layout: [(Size, u64)]) -> Bool {
+  layout.size == @mapped.size
+    and every i, entry in @mapped.entry_list() { layout[i] == (entry.key, entry.value.base) }
+}
+
+pub spec fn Suppliers.has_twins(self, twins: Map<ProcessId, ProcessId>) -> Bool {
+  every process: ProcessId {
+    if twins.get(process) is some(twin) { @has_same_names(process, twin) }
+  }
+}
+
+pub spec fn Suppliers.has_same_names(self, one: ProcessId, other: ProcessId) -> Bool {
+  every name: Text { @known_to(one).get(name) == @known_to(other).get(name) }
 }
 
 pub spec fn Suppliers.known_to(self, process: ProcessId) -> Addresses {

@@ -35,3 +35,13 @@ pub proof fn same_exports(
     earliest_export(images, mappings, name) == earliest_export(old_images, old_mappings, name)
   }
 }
+
+proof fn twins_agree(images: [Frozen<Image>], one: Scope, other: Scope, layout: [(Size, u64)]) {
+  require one.is_valid(images), other.is_valid(images)
+  require one.has_layout(layout), other.has_layout(layout)
+  claim every name: Text { one.known.get(name) == other.known.get(name) }
+
+  prove every i, entry in one.mapped.entry_list() { identical(entry, other.mapped.entry_list()[i]) }
+
+  prove identical(one.mapped.entry_list(), other.mapped.entry_list())
+}
