@@ -16,3 +16,6 @@ fn processor_time() -> Duration {
 pub fn expect_within(taken: Duration, limit: Duration) {
   if taken > limit { panic("that should take at most {limit}") }
 }
+
+// This leaves room for a noisy machine.
+pub fn expect_about(taken: Duration, usual: Duration) { expect_within(taken, usual * 3 + 300ms) }
