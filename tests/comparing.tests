@@ -295,3 +295,36 @@ test "any library unloads once the imports that lead there are cleared, and no w
   expect pair.real.unmap(id, pair.libraries[library], base) succeeds
   for (slot, value) in kept { expect pair.real.read_pointer(id, slot) == value }
 }
+
+// Processes with the same mappings are rare above. Here they differ by a step at most.
+test "processes that are alike are reported rightly, and keep their copies in any order of exits" (
+  seed: Int,
+) {
+  var rng = random.new(seed)
+  var pair = new_pair(with_names([16, 8, 64], edit rng), unmaps: true)
+  pair.map_and_touch(edit rng)
+  original = pair.plain.mapped(pair.processes[0].1)
+  for _ in 0..8 {
+    var mapped = copy original
+    if rng.chance(0.2) { rng.shuffle(edit mapped) }
+    (id, number) = (pair.real.spawn("app"), pair.plain.spawn())
+    for (library, base) in mapped {
+      pair.real.map(id, pair.libraries[library], base)
+      pair.plain.map(number, library, base)
+    }
+
+    pair.processes.push((id, number))
+    pair.current = pair.processes.size - 1
+    if rng.chance(0.3) { pair.take_step(:map, edit rng) }
+    if rng.chance(0.2) { pair.unmap(edit rng) }
+    if rng.chance(0.2) { take_steps(edit pair, 5, edit rng) }
+  }
+
+  rng.shuffle(edit pair.processes)
+  for position in 0..pair.processes.size {
+    pair.expect_same_report()
+    pair.current = position
+    pair.end_current()
+    expect pair.real.usage() == pair.plain.usage()
+  }
+}

@@ -1,5 +1,6 @@
 // Ending processes takes about as long in any order.
-import ./application { Application, base_of, library_count, page_count, page_size }
+import random
+import ./application { Application, base_of, image_of, library_count, page_count, page_size }
 import ./timing { expect_about, timed }
 
 const process_count = 120
@@ -7,14 +8,37 @@ const process_count = 120
 pub fn check() {
   var app = Application.new()
   oldest_first = List.filled_by(process_count, number => number)
-  usual = end_all(edit app, "oldest first", oldest_first)
-  order = oldest_first[..2] + oldest_first[2..].reversed()
-  expect_about(end_all(edit app, "two oldest, and then newest first", order), usual)
+  for has_plugins in [false, true] {
+    kind = if has_plugins { "each with its own plug-in" } else { "identical" }
+    usual = end_all(edit app, "{kind}, oldest first", oldest_first, has_plugins)
+    for (name, order) in other_orders(oldest_first) {
+      expect_about(end_all(edit app, "{kind}, {name}", order, has_plugins), usual)
+    }
+  }
 }
 
-// Starts the processes, and times their exits. Only the first touches its pages.
-fn end_all(edit app: Application, label: Str, order: [Int]) -> Duration {
+fn other_orders(oldest_first: [Int]) -> List<(Text, List<Int>)> {
+  var rng = random.new(1), shuffled = copy oldest_first
+  rng.shuffle(edit shuffled)
+  inward = oldest_first.sorted_by(number => min(number, process_count - 1 - number))
+  [
+    ("two oldest, and then newest first", oldest_first[..2] + oldest_first[2..].reversed()),
+    ("the oldest, and then newest first", oldest_first[..1] + oldest_first[1..].reversed()),
+    ("from both ends", inward),
+    ("shuffled", shuffled),
+  ]
+}
+
+// Starts the processes, and times their exits. Only the first touches its pages. The plug-ins make
+// the processes differ, though they still agree on every import.
+fn end_all(edit app: Application, label: Str, order: [Int], has_plugins: Bool) -> Duration {
   processes = order.map(_ => app.start())
+  if has_plugins {
+    for number, process in processes {
+      app.pager.map(process, app.pager.add_library("plug-in", image_of(["run{number}"], [])), 0)
+    }
+  }
+
   for library in 0..library_count {
     for page in 0..page_count {
       _ = app.pager.read_pointer(processes[0], base_of(library) + u64(page * page_size))
