@@ -8,6 +8,9 @@ import ./image { BrokenChain, Image, MissingName }
 import ./process { Mapping, MappingId, ProcessId }
 import ./suppliers { Rebinding, Suppliers }
 
+// Looking up a name takes about as long as comparing this many of two processes' mappings.
+const mappings_per_lookup = 32
+
 // `users_at` has the mappings of each library that has imports. For proofs, `sites` has them all.
 pub type Linker {
   pub readonly suppliers: Suppliers = Suppliers.new(),
@@ -78,10 +81,36 @@ pub fn Linker.join(edit self, user: MappingId, site: Site) {
 
   @suppliers.add_mapping(user.process, site.library, site.base)
   if @suppliers.images[site.library].has_imports() {
-    @users_at.get_or_insert(site, Set()).add(user)
+    add_user(edit @users_at.get_or_insert(site, Set()), user, site)
   }
 
   @sites = proof_only(@sites.with_entry(user, site))
+}
+
+// A copy passes to the first user that matches it, so the newest goes first, as the likeliest to
+// last. The rest are shuffled. If they had a regular order, exits in that order would pass the copy
+// on every time. This way, n exits only do so about ln(n) times.
+fn add_user(edit users: Set<MappingId>, user: MappingId, site: Site) {
+  claim every other: MappingId {
+    users.has(other) == (other == user or (old users).has(other))
+  }
+
+  users.add(user)
+  swap_with_last(edit users, 0)
+  if users.size > 2 {
+    hash = ((user.process.number() ^ site.base) *% 0x9e37_79b9_7f4a_7c15) >> 32
+    swap_with_last(edit users, 1 + Int(hash) % (users.size - 1))
+  }
+}
+
+fn swap_with_last(edit users: Set<MappingId>, position: Size) {
+  require position < users.size
+  claim users.size == old users.size
+  claim every other: MappingId { users.has(other) == (old users).has(other) }
+
+  user = users.key_at(position)
+  users.swap_remove(user)
+  users.add(user)
 }
 
 // Takes a mapping away, and frees each copy that no other matches.
@@ -199,6 +228,7 @@ fn Linker.find_heir(self, recipe: Recipe, leaving: MappingId) -> MappingId? {
     and listed.is_sound_page(recipe.page)
     and 0 < recipe.addresses.size
     and recipe.addresses.size == listed.page_imports(recipe.page).size
+  proved require @matches(leaving, recipe)
   claim if result is some(heir) { heir != leaving and @matches(heir, recipe) }
   claim every user: MappingId {
     if user != leaving and @matches(user, recipe) { result is not none }
@@ -221,6 +251,10 @@ fn Linker.find_heir(self, recipe: Recipe, leaving: MappingId) -> MappingId? {
     if user == leaving
         or not @gives(user, image.symbols.imports[numbers[telling]], recipe.addresses[telling]) {
       continue
+    }
+
+    if @suppliers.are_twins(user.process, leaving.process, mappings_per_lookup * numbers.size) {
+      return user
     }
 
     telling =

@@ -283,8 +283,25 @@ pub fn Suppliers.address_of(self, process: ProcessId, name: Text) -> u64? {
 }
 
 // Processes are twins if they have the same libraries with exports, in the same order and at the
-// same bases, so that each name has the same supplier. This gives all of them the same one of
-// those.
+// same bases, so that each name has the same supplier. This compares at most `limit` libraries, and
+// returns false if there are more.
+pub fn Suppliers.are_twins(self, one: ProcessId, other: ProcessId, limit: Int) -> Bool {
+  claim if result { @has_same_names(one, other) }
+
+  ours = @scopes.get(one) else return false
+  theirs = @scopes.get(other) else return false
+  if ours.mapped.size != theirs.mapped.size or ours.mapped.size > limit { return false }
+  for i in 0..ours.mapped.size {
+    invariant every done in 0..i { ours.site_at(done) == theirs.site_at(done) }
+
+    if ours.site_at(i) != theirs.site_at(i) { return false }
+  }
+
+  proof twins_agree(@images, ours, theirs)
+  true
+}
+
+// Gives all the processes that are twins the same one of them.
 pub fn Suppliers.first_twins(self) -> Map<ProcessId, ProcessId> {
   claim @has_twins(result)
 
@@ -295,13 +312,20 @@ pub fn Suppliers.first_twins(self) -> Map<ProcessId, ProcessId> {
       @scopes.get(first) is some(other) and other.has_layout(layout)
     }
 
-    layout = scope.mapped.map((library, first) => (library, first.base))
+    layout = List.filled_by(scope.mapped.size, i => scope.site_at(i))
     twin = first_with.get_or_insert(layout, process)
-    proof twins_agree(@images, scope, @scopes[twin], layout)
+    proof twins_agree(@images, scope, @scopes[twin])
     twins[process] = twin
   }
 
   twins
+}
+
+// Returns the library and the base of one of a scope's mappings.
+inline fn Scope.site_at(self, position: Size) -> (Size, u64) {
+  require position < @mapped.size
+
+  (@mapped.key_at(position), @mapped.value_at(position).base)
 }
 
 // A name has the address that its exporter with the earliest mapping gives it.

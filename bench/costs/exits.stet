@@ -12,7 +12,9 @@ pub fn check() {
     kind = if has_plugins { "each with its own plug-in" } else { "identical" }
     usual = end_all(edit app, "{kind}, oldest first", oldest_first, has_plugins)
     for (name, order) in other_orders(oldest_first) {
-      expect_about(end_all(edit app, "{kind}, {name}", order, has_plugins), usual)
+      // Where processes differ, each copy is checked against about six of them, and not just one.
+      taken = end_all(edit app, "{kind}, {name}", order, has_plugins)
+      expect_about(taken, if has_plugins { usual * 6 } else { usual })
     }
   }
 }

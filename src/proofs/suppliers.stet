@@ -36,9 +36,14 @@ pub proof fn same_exports(
   }
 }
 
-proof fn twins_agree(images: [Frozen<Image>], one: Scope, other: Scope, layout: [(Size, u64)]) {
+proof fn twins_agree(images: [Frozen<Image>], one: Scope, other: Scope) {
   require one.is_valid(images), other.is_valid(images)
-  require one.has_layout(layout), other.has_layout(layout)
+  require one.mapped.size == other.mapped.size
+  require every i, entry in one.mapped.entry_list() {
+    entry.key == other.mapped.entry_list()[i].key
+      and entry.value.base == other.mapped.entry_list()[i].value.base
+  }
+
   claim every name: Text { one.known.get(name) == other.known.get(name) }
 
   prove every i, entry in one.mapped.entry_list() { identical(entry, other.mapped.entry_list()[i]) }
