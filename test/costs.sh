@@ -5,4 +5,4 @@ work=$(mktemp -d)
 trap 'rm -rf "$work"' EXIT
 
 stet build bench/costs/main.stet -o "$work/costs"
-for check in reports exits; do "$work/costs" "$check"; done
+for check in reports exits names; do "$work/costs" "$check"; done

@@ -9,18 +9,24 @@ pub const slot_count = page_count * page_size / 8
 
 pub data Application { pager: Pager, libraries: List<LibraryId> }
 
-pub fn Application.new() -> Application {
+// In the libraries from `first_common` on, the first 512 exports have the same names.
+pub fn Application.new(first_common: Int = library_count) -> Application {
   var pager = Pager.new()
   libraries = List.filled_by(library_count, i => {
-    exports = List.filled_by(slot_count, slot => name_of(i, slot))
-    imports = List.filled_by(slot_count, slot => name_of((i + slot / 8) % library_count, slot))
+    exports = List.filled_by(slot_count, slot => name_of(i, slot, first_common))
+    imports = List.filled_by(
+      slot_count,
+      slot => name_of((i + slot / 8) % library_count, slot, first_common),
+    )
     pager.add_library("lib{i}", image_of(exports, imports))
   })
 
   Application { pager, libraries }
 }
 
-fn name_of(library: Int, slot: Int) -> Text { "lib{library}_f{slot}" }
+fn name_of(library: Int, slot: Int, first_common: Int) -> Text {
+  if library >= first_common and slot < 512 { "f{slot}" } else { "lib{library}_f{slot}" }
+}
 
 // An image of zeros. Each export's offset is its position, and each slot is an import.
 pub fn image_of(exports: [Text], imports: [Text]) -> Image {
