@@ -1,4 +1,5 @@
 import idmap { Id }
+import random
 import ./importing { Import }
 import ./placement { Placement }
 import ./process { Process }
@@ -48,4 +49,37 @@ test "a rebinding says which pages' imports it changes" {
   expect rebinding.stranded_import(image, 1, u64(0x108).le_bytes()) == "free"
   expect rebinding.stranded_import(image, 1, u64(0x100).le_bytes()) is none
   expect rebinding.may_change([0x200, 0x108]) and not rebinding.may_change([0x200])
+}
+
+test "a name goes to its earliest mapping, whether few libraries export it or many" (seed: Int) {
+  var rng = random.new(seed), suppliers = Suppliers.new(), exports = List<List<Export>>()
+  var sites = List<(Size, u64)>()
+  shares = [0.05, 0.15, 0.15, 0.3, 0.9]
+  for library in 0..40 {
+    exports.push([])
+    for i, share in shares {
+      if library == 0 or rng.chance(share) {
+        exports[library].push(Export { name: "f{i}", offset: rng.below(9) })
+      }
+    }
+
+    suppliers.add_library(Frozen.of(Image.build([0; 8], [], 8, exports[library])))
+  }
+
+  for i in 0..rng.below(60) { sites.push((rng.below(40), u64(0x100 * i))) }
+  var mappings = suppliers.map_all(sites)
+  while not mappings.is_empty() {
+    for name in exports[0].map(one => one.name) {
+      offered = mappings.filter_map(mapping => {
+        one = try exports[mapping.library].first_where(one => one.name == name)
+        Supplier { library: mapping.library, address: mapping.base + u64(one.offset) }
+      })
+
+      expect suppliers.find(app(), name) == offered.first()
+    }
+
+    leaving = rng.below(mappings.size)
+    suppliers.rebind(app(), suppliers.plan_removal(app(), mappings, leaving))
+    mappings.remove(leaving)
+  }
 }

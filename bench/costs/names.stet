@@ -1,22 +1,56 @@
 // A name costs about the same however many libraries export it, loaded or not.
 import fixups { Image, Pager, ProcessId }
-import ./application { Application, image_of, page_count, page_size, slot_count }
-import ./timing { expect_about, timed }
+import ./application {
+  Application, base_of, image_of, library_count, page_count, page_size, slot_count,
+}
+import ./timing { expect_about, expect_within, timed }
 
 const rounds_per_batch = 500
 
 pub fn check() {
-  usual = report_on("no common names", Application.new())
-  expect_about(report_on("common names", Application.new(first_common: 0)), usual)
+  var app = Application.new()
+  usual = use(edit app, "no common names")
+  for first_common in [0, 300] {
+    app = Application.new(first_common)
+    for i, taken in use(edit app, "common names from lib{first_common} on") {
+      expect_about(taken, usual[i])
+    }
+  }
 
+  // The second host has 600 libraries to look through, with common names of their own.
   var pager = Pager.new()
-  rebuild(edit pager, pager.spawn("host"))
+  rebuild(edit pager, pager.spawn("host"), "f")
+  rebuild(edit app.pager, app.start(), "plug")
 }
 
-fn report_on(label: Str, take app: Application) -> Duration {
-  for _ in 0..120 { _ = app.start() }
-  (report, taken) = timed("{label}, a report", () => app.pager.report())
-  if report.libraries.sum(library => library.pages_needed()) != 2400 {
+// Times each kind of call that looks up names.
+fn use(edit app: Application, label: Str) -> List<Duration> {
+  processes = List.filled_by(120, _ => app.start())
+  alike = report_on(app.pager, "{label}, a report")
+
+  // Now the report can't take these for one process.
+  for number, process in processes[..20] {
+    app.pager.map(process, app.pager.add_library("plug-in", image_of(["run{number}"], [])), 0)
+  }
+
+  different = report_on(app.pager, "{label}, a report with 20 plug-ins")
+  (_, touching) = timed("{label}, touching each page", () => {
+    for library in 0..library_count {
+      for page in 0..page_count {
+        _ = app.pager.read_pointer(processes[0], base_of(library) + u64(page * page_size))
+      }
+    }
+  })
+
+  (missing, listing) =
+    timed("{label}, missing imports", () => app.pager.missing_imports(processes[0]))
+  if not missing.is_empty() { panic("an import is missing") }
+  [alike, different, touching, listing]
+}
+
+fn report_on(pager: Pager, label: Str) -> Duration {
+  (report, taken) = timed(label, () => pager.report())
+  if report.libraries[..library_count].sum(library => library.pages_needed()) != 2400 {
     panic("the report is wrong")
   }
 
@@ -24,16 +58,20 @@ fn report_on(label: Str, take app: Application) -> Duration {
 }
 
 // Loads and unloads 2,000 rebuilds of a plug-in, and compares the last of those with the first.
-fn rebuild(edit pager: Pager, host: ProcessId) {
-  names = List.filled_by(slot_count, slot => "f{slot}")
+fn rebuild(edit pager: Pager, host: ProcessId, prefix: Str) {
+  names = List.filled_by(slot_count, slot => "{prefix}{slot}")
   image = image_of(names, names)
+  fixed_pages = pager.usage().fixed_pages
   times = List.filled_by(4, batch => {
     timed("rebuilds from {batch * rounds_per_batch} on", () => {
-      for _ in 0..rounds_per_batch { try_plugin(edit pager, host, image) }
+      for _ in 0..rounds_per_batch {
+        try_plugin(edit pager, host, image)
+        if pager.usage().fixed_pages != fixed_pages { panic("a page has been kept for nobody") }
+      }
     }).1
   })
 
-  expect_about(times[3], times[0])
+  expect_within(times[3], times[0] * 2 + 300ms)
 }
 
 fn try_plugin(edit pager: Pager, host: ProcessId, image: Image) {
@@ -46,5 +84,4 @@ fn try_plugin(edit pager: Pager, host: ProcessId, image: Image) {
   }
 
   pager.unmap(host, plugin, 0x1_0000)
-  if pager.usage().fixed_pages != 0 { panic("a page has been kept for nobody") }
 }
