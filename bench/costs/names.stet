@@ -3,9 +3,7 @@ import fixups { Image, Pager, ProcessId }
 import ./application {
   Application, base_of, image_of, library_count, page_count, page_size, slot_count,
 }
-import ./timing { expect_about, expect_within, timed }
-
-const rounds_per_batch = 500
+import ./timing { expect_about, timed }
 
 pub fn check() {
   var app = Application.new()
@@ -57,21 +55,21 @@ fn report_on(pager: Pager, label: Str) -> Duration {
   taken
 }
 
-// Loads and unloads 2,000 rebuilds of a plug-in, and compares the last of those with the first.
+// Loads and unloads 2,000 rebuilds of a plug-in, and compares the last hundred with the first.
 fn rebuild(edit pager: Pager, host: ProcessId, prefix: Str) {
   names = List.filled_by(slot_count, slot => "{prefix}{slot}")
   image = image_of(names, names)
   fixed_pages = pager.usage().fixed_pages
-  times = List.filled_by(4, batch => {
-    timed("rebuilds from {batch * rounds_per_batch} on", () => {
-      for _ in 0..rounds_per_batch {
+  times = [100, 1800, 100].map(rounds => {
+    timed("{rounds} rebuilds", () => {
+      for _ in 0..rounds {
         try_plugin(edit pager, host, image)
         if pager.usage().fixed_pages != fixed_pages { panic("a page has been kept for nobody") }
       }
     }).1
   })
 
-  expect_within(times[3], times[0] * 2 + 300ms)
+  expect_about(times[2], times[0])
 }
 
 fn try_plugin(edit pager: Pager, host: ProcessId, image: Image) {

@@ -36,8 +36,9 @@ pub proof fn same_exports(
   }
 }
 
-proof fn twins_agree(images: [Frozen<Image>], one: Scope, other: Scope) {
-  require one.is_valid(images), other.is_valid(images)
+proof fn twins_agree(suppliers: Suppliers, one: Scope, other: Scope) {
+  require one.is_valid(suppliers.images, suppliers.late)
+  require other.is_valid(suppliers.images, suppliers.late)
   require one.mapped.size == other.mapped.size
   require every i, entry in one.mapped.entry_list() {
     entry.key == other.mapped.entry_list()[i].key
