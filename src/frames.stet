@@ -54,6 +54,10 @@ pub type Frames<Owner: Plain> {
   }
   claim @used_count == @owners.size()
   claim if @used_count == 0 { @slabs.is_empty() }
+  // A slab only keeps its memory while one of its frames is in use.
+  claim every number, slab in @slabs {
+    slab.is_empty() or any frame: Frame { @owners.has(frame) and frame / slab_size == number }
+  }
 
 pub fn Frames.new() -> Frames<Owner> {
   claim result.owners.is_empty()
