@@ -144,7 +144,11 @@ bench/imports/main.stet has 600 libraries that export 1.2 million names and impo
 
 A copy of a page with imports also takes 16 bytes for each of them.
 
-Building an image of 2 MiB or more copies it, so that briefly takes twice its size. The pager keeps a freed page's memory for another of the same size. It gives back that of fixed pages once none is left, as after `drop_fixed_pages`, and likewise that of private pages. Fixed pages with imports are a third kind.
+Building an image of 2 MiB or more copies it, so that briefly takes twice its size.
+
+Pages are cut from slabs of 256 KiB, with separate slabs for private pages, fixed ones, and fixed ones with imports. A slab goes back to the system as soon as an unmap, an exit or a drop frees its last page, and until then its free pages are kept for others of their size. In bench/memory/main.stet, unloading a plug-in takes the program from 850 MB to 58 MB, where it began at 34 MB. There are two limits:
+- **Scattered pages keep memory from going back,** since a page is never moved. Each that's still in use keeps its slab, and Stet's allocator may keep about 1 MB around that. If 12 such pages were made while that plug-in was in use, 10 MB more stays. With one for every 256 of the plug-in's, half of the memory stays, and with one for every 64, all of it does. `drop_fixed_pages` frees the fixed ones among them.
+- In a program that uses Stet's tasks or timers, the runtime keeps freed memory for a second or two, and only returns it while the program waits.
 
 These costs only show at extreme sizes:
 - At each base, a library has a table of 8 bytes a page, from its lowest fixed page to its end, which `usage()` doesn't count. Fixing the first page of a 256 MiB library at 2,000 bases takes 1 s and 1 GB. Its last page takes 3 ms.

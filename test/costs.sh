@@ -6,4 +6,3 @@ trap 'rm -rf "$work"' EXIT
 
 stet build bench/costs/main.stet -o "$work/costs"
 for check in reports exits names; do "$work/costs" "$check"; done
-if [ -r /proc/self/status ]; then "$work/costs" memory; fi

@@ -1,4 +1,7 @@
-// The memory of pages that have gone goes back to the system.
+// Checks that the memory of an unloaded plug-in has gone back to the system.
+//
+// This isn't part of bench/costs, whose clock brings in Stet's tasks. A program with those keeps
+// freed memory for a second or two.
 import fixups { Image, Pager, Pointer, Usage }
 import io
 
@@ -6,7 +9,7 @@ const page_size = 4096
 const page_count = 8192
 const megabyte = 1_000_000
 
-pub fn check() {
+fn main() {
   var pager = Pager.new()
   libplug = pager.add_library("libplug", with_pointers(page_count))
   libown = pager.add_library("libown", with_pointers(1))
