@@ -46,7 +46,6 @@ fn find_deciders(suppliers: Suppliers, users: [User], names: [Text]) -> List<Siz
   var deciders = List<Size?>(), first_with = Map<Division, Size>()
   for number, name in names {
     invariant deciders.size == number
-    invariant every done, decider in deciders { decides(decider, suppliers, users, names, done) }
     invariant every division, first in first_with {
       first < names.size and division.is_true(suppliers, users, names[first])
     }
@@ -104,7 +103,6 @@ fn leaders_of(users: [User], leaders: [Size], positions: [Size]) -> List<User> {
   claim every position in positions { result.has(users[leaders[position]]) }
 
   distinct = Set.of(positions.map(position => leaders[position])).into_list()
-  prove every position in positions { distinct.has(leaders[position]) }
   distinct.map(leader => users[leader])
 }
 
@@ -139,10 +137,6 @@ pub fn split_page(
   numbers = Set.of(imports.filter_map(number => contest.deciders[number])).into_list()
   prove every number in imports {
     if contest.deciders[number] is some(decider) { numbers.has(decider) }
-  }
-
-  prove every decider in numbers {
-    any number in imports { contest.deciders[number] == decider }
   }
 
   chosen = numbers.map(number => names[number])
@@ -220,12 +214,6 @@ fn group_by_view(
     every b in sharers {
       (views[leaders[a]] == views[leaders[b]])
         == are_alike(suppliers, users[leaders[a]], users[leaders[b]], names)
-    }
-  }
-
-  prove every a in sharers {
-    every b in sharers {
-      (views[leaders[a]] == views[leaders[b]]) == are_alike(suppliers, users[a], users[b], names)
     }
   }
 

@@ -216,10 +216,6 @@ pub fn Suppliers.plan_removal(
           and any i in 0..done { exports[i].name == name })
     }
 
-    invariant every name: Text {
-      if changed.get(name) is some(address) { @known_to(process).get(name) == address }
-    }
-
     if @address_of(process, one.name) is some(address)
         and @find_in(scope, one.name)?.address != address {
       changed[one.name] = address

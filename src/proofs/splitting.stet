@@ -18,10 +18,6 @@ proof fn leaders_decide(
   }
 
   claim can_decide(deciders, suppliers, users, names)
-
-  prove every number, decider in deciders { decides(decider, suppliers, users, names, number) } by {
-    prove decides(decider, suppliers, asked, names, number)
-  }
 }
 
 // Two users agree on a page's names exactly when they agree on their deciders.
@@ -49,17 +45,6 @@ proof fn deciders_suffice(
     == are_alike(suppliers, one, other, imports.map(number => names[number]))
 
   if one.base == other.base {
-    prove every number in imports {
-      agree(suppliers, one, other, names[number])
-        == if deciders[number] is some(decider) {
-          agree(suppliers, one, other, names[decider])
-        } else {
-          true
-        }
-    } by {
-      prove decides(deciders[number], suppliers, users, names, number)
-    }
-
     prove (every number in numbers { agree(suppliers, one, other, names[number]) })
       == (every number in imports { agree(suppliers, one, other, names[number]) })
   }

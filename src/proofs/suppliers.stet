@@ -48,6 +48,4 @@ proof fn twins_agree(suppliers: Suppliers, one: Scope, other: Scope) {
   claim every name: Text { one.known.get(name) == other.known.get(name) }
 
   prove every i, entry in one.mapped.entry_list() { identical(entry, other.mapped.entry_list()[i]) }
-
-  prove identical(one.mapped.entry_list(), other.mapped.entry_list())
 }
