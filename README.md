@@ -115,7 +115,7 @@ bench/day/main.stet runs a day of 40 launches of an application with 600 librari
 | Building and opening the images | 0.16 s |
 | Mapping them in 120 processes | 8 ms |
 | Touching 2 million pages, fixing 700,000 of them and reading 58 million pointers | 1.85 s, mostly waiting for memory |
-| Exits and drops | 17 ms |
+| Exits and drops | 30 ms |
 | Four reports | 14 ms |
 
 bench/main.stet compares two ways to start such an application once. It needs about 3 GB of memory.
@@ -137,16 +137,27 @@ bench/imports/main.stet has 600 libraries that export 1.2 million names and impo
 | A process's first touch of a page, which looks up its 512 names | 130 µs |
 | Each later touch | 60 ns |
 | Listing one process's missing imports | 0.3 s |
-| A report | 0.6 s |
+| A report | 0.35 s |
 | Loading, writing to and unloading a plug-in with 2,048 exports | 1.2 ms |
 | Unmapping one process's 600 libraries, while the rest still import from each | 0.45 s |
 | All the exits | 0.2 s |
+
+bench/costs/main.stet has many processes, and many libraries with the same names. Processes are *twins* if they have the same libraries with exports, in the same order and at the same bases.
+
+| | Time |
+|-|-|
+| A report on 1,000 processes and a 16 MiB library full of imports, where one has moved the supplier | 70 ms |
+| The same, where all have moved a supplier | 1 s |
+| A report on 1,000 processes with those 600 libraries, where one has moved some | 0.5 s |
+| Ending 120 twins with those libraries, in any order | 40 to 120 ms |
+| A report on 120 twins, with or without 512 names that every library exports | 15 ms |
+| Adding, loading and unloading a rebuild of a plug-in with 2,048 names, whether it's the first or the 2,000th | 0.3 to 0.9 ms |
 
 A copy of a page with imports also takes 16 bytes for each of them.
 
 Building an image of 2 MiB or more copies it, so that briefly takes twice its size.
 
-Pages are cut from slabs of 256 KiB, with separate slabs for private pages, fixed ones, and fixed ones with imports. A slab goes back to the system as soon as an unmap, an exit or a drop frees its last page, and until then its free pages are kept for others of their size. In bench/memory/main.stet, unloading a plug-in takes the program from 850 MB to 58 MB, where it began at 34 MB. There are two limits:
+Pages are cut from slabs of 256 KiB, with separate slabs for private pages, fixed ones, and fixed ones with imports. A slab is freed as soon as an unmap, an exit or a drop frees its last page, and until then its free pages are kept for others of their size. Stet's allocator gives all but about 25 MB of that back to the system. In bench/memory/main.stet, unloading a plug-in takes the program from 850 MB to 58 MB, where it began at 34 MB. There are two limits:
 - **Scattered pages keep memory from going back,** since a page is never moved. Each that's still in use keeps its slab, and Stet's allocator may keep about 1 MB around that. If 12 such pages were made while that plug-in was in use, 10 MB more stays. With one for every 256 of the plug-in's, half of the memory stays, and with one for every 64, all of it does. `drop_fixed_pages` frees the fixed ones among them.
 - In a program that uses Stet's tasks or timers, the runtime keeps freed memory for a second or two, and only returns it while the program waits.
 
@@ -154,9 +165,11 @@ These costs only show at extreme sizes:
 - At each base, a library has a table of 8 bytes a page, from its lowest fixed page to its end, which `usage()` doesn't count. Fixing the first page of a 256 MiB library at 2,000 bases takes 1 s and 1 GB. Its last page takes 3 ms.
 - `map` moves 16 bytes for each of the process's mappings at a higher address. Making 50,000 from the top down takes 0.3 s, and 200,000 take 8 s.
 - `unmap` takes a few steps for each of the process's mappings. Unmapping all of 50,000 takes 2 to 5 s, or 34 s if they're all different libraries with exports.
-- If `unmap` changes a name's address, it looks through the process's copies with imports, and reads the chains of its private pages in libraries that have imports. With 10,000 private pages full of imports, that takes 34 ms.
+- If `unmap` changes a name's address, it looks through the process's copies with imports, and reads the chains of its private pages in libraries that have imports. With 10,000 private pages full of imports, that takes 45 ms.
 - Before `exit` or `unmap` frees a copy with imports, it tries each other user at that base. If 10,000 processes have four such pages at one base, all with different addresses, ending them all takes 6 s.
-- Looking up a name takes a step for each library that exports it. With 2,000 of those, the first touch of a page that imports it 512 times takes 4 ms.
+- If a copy's next user isn't a twin of its last, the page's names are looked up again. Ending 120 processes that each have those 600 libraries and a plug-in of their own takes 0.4 s oldest first, and about 2.5 s in other orders.
+- A report looks up each library's imported names for each of its users at a base, apart from twins. With 1.2 million names, that's 55 ms for each process that's like no other, so about a minute for 1,000.
+- If a library is the fifth or later to export some names, `map` takes a step for each library that was the first to export one of them. With 20,000 such names scattered among 600 libraries, a launch takes 1 ms. At worst, looking one up takes two steps for each library that exports it.
 
 ## What's proved
 These hold for every input. The laws about several calls are in proved.stet, and src/memory.stet says what a process should see.
@@ -178,7 +191,7 @@ These hold for every input. The laws about several calls are in proved.stet, and
 - `unmap` fails exactly when the process has ended, it has no such mapping, or an import in a private page of another of its mappings holds its supplier's address, and that would move or go missing. Then it changes nothing. So clearing those imports always lets a library go.
 - A page is loaded with its supplier's address in each import. If one in a private page holds that before an unmap, it still does afterward, and no byte of that page has changed.
 - Every fixed page in memory has the right bytes for its library, its base and its imports' addresses, and there's only one copy for those. No part of a refused page is kept.
-- No memory for pages leaks. Two pages never have the same memory, a page is only kept while a running process has it mapped with the same addresses for its imports, and a freed page's memory is used for the next of its size and kind.
+- No memory for pages leaks. Two pages never have the same memory, a page is only kept while a running process has it mapped with the same addresses for its imports, a freed page's memory is used for the next of its size and kind, and a slab is emptied once none of its pages is in use.
 - `drop_page` fails exactly when its process has ended or its address is unmapped, and otherwise frees the one shared copy that the process would use there, if that's in memory. `drop_fixed_pages` frees them all.
 - No image or address makes a read, a write, a drop, `map`, `unmap`, `missing_imports` or `exit` panic, short of running out of memory or overflowing a count, and reads and writes always end.
 
@@ -197,6 +210,8 @@ The proofs stop at Stet's compiler and standard library, whose claims they assum
 - That a read or a write fixes only the pages that it touches, and that a write makes just those private, even if no byte changes. That an exit or an unmap keeps every copy that a remaining mapping matches, and that an unmap fixes no page. The plain pager has to have the same `usage()` after each call.
 - That `open` refuses a file that isn't an image or has malformed names, and why. It's proved to give back any image from its bytes.
 - That the optimized build, with its vector code, gives the same answers. test/day.sh runs a full day of launches, and test/imports.sh checks 1.2 million imports in each of 12 processes, and then unloads libraries.
+- That an emptied slab's memory goes back to the system, in test/memory.sh.
+- That reports, exits and common names stay quick at full size, in test/costs.sh.
 
 ## What's checked at run time
 These are a caller's mistakes, and panic: a page number that an Image doesn't have, a base that doesn't fit in `fixed_page`, a library id that the pager doesn't have in `map`, and a run whose writers or groups aren't among the users, in `groups` or when a report is printed. An id from another pager isn't always noticed (NOTES.md).
