@@ -269,8 +269,7 @@ pub fn Rebinding.has_changed_import(self, image: Image, page: Size) -> Bool {
 // Returns the first import in a private copy of a page that holds its supplier's address, and would
 // be left behind by its name. Any other value there is the process's own.
 pub fn Rebinding.stranded_import(self, image: Image, page: Size, bytes: [u8]) -> Text? {
-  require page < image.page_count
-  proved require bytes.size == 1 << image.page_bits
+  require page < image.page_count, bytes.size == 1 << image.page_bits
   claim (result is not none) == @strands(image, page, bytes)
 
   numbers = image.imports_in(page) catch _ { return none }
