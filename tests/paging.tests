@@ -1,5 +1,6 @@
-import fixups { BrokenChain, Image, LibraryId, Pager, Pointer, ProcessId, Usage }
+import fixups { BrokenChain, Image, Pager, Pointer, ProcessId, Usage }
 import random
+import ./helpers { fixed_pages, start }
 import ./plain
 
 // Four pages of 32 bytes. Pages 1 and 3 each begin with a pointer, to bytes 5 and 40.
@@ -15,24 +16,18 @@ fn broken_sample() -> Image {
   Image.open(file)
 }
 
-fn start(edit pager: Pager, library: LibraryId, base: u64) -> ProcessId {
-  process = pager.spawn("app")
-  pager.map(process, library, base)
-  process
-}
-
 fn start_new(edit pager: Pager, name: Str, image: Image, base: u64) -> ProcessId {
   library = pager.add_library(name, image)
-  start(edit pager, library, base)
+  start(edit pager, "app", [(library, base)])
 }
 
 test "a page is fixed when it's first touched, and only if it has pointers" {
   var pager = Pager.new()
   app = start_new(edit pager, "lib", sample(), 0x1000)
-  expect pager.usage().fixed_pages == 0
-  expect pager.read(app, 0x1005, 2) == [5, 6] and pager.usage().fixed_pages == 0
-  expect pager.read(app, 0x103f, 1) == [63] and pager.usage().fixed_pages == 1
-  expect pager.read_pointer(app, 0x1020) == 0x1005 and pager.usage().fixed_pages == 1
+  expect fixed_pages(pager) == 0
+  expect pager.read(app, 0x1005, 2) == [5, 6] and fixed_pages(pager) == 0
+  expect pager.read(app, 0x103f, 1) == [63] and fixed_pages(pager) == 1
+  expect pager.read_pointer(app, 0x1020) == 0x1005 and fixed_pages(pager) == 1
 }
 
 test "memory that's fixed on demand is the same as at load time" (seed: Int, base: u32) {
@@ -62,8 +57,9 @@ test "processes share a fixed page only if the library is at the same address" {
   var pager = Pager.new()
   library = pager.add_library("lib", sample())
   for (base, copies) in [(u64(0x1000), 1), (0x1000, 1), (0x1001, 2), (0x1_0000_1000, 3)] {
-    expect pager.read_pointer(start(edit pager, library, base), base + 32) == base + 5
-    expect pager.usage().fixed_pages == copies
+    app = start(edit pager, "app", [(library, base)])
+    expect pager.read_pointer(app, base + 32) == base + 5
+    expect fixed_pages(pager) == copies
   }
 }
 
@@ -87,13 +83,13 @@ test "a page whose chain leaves it is refused every time, and the others still w
     })
   }
 
-  expect pager.usage().fixed_pages == 0 and pager.read_pointer(app, 0x1060) == 0x1028
+  expect fixed_pages(pager) == 0 and pager.read_pointer(app, 0x1060) == 0x1028
 }
 
 test "a read can run from one library into the next, but not into a gap" {
   var pager = Pager.new()
   library = pager.add_library("lib", sample())
-  app = start(edit pager, library, 0x1080)
+  app = start(edit pager, "app", [(library, 0x1080)])
   pager.map(app, library, 0x1000)
   expect pager.read_pointer(app, 0x107c) == 0x0302_0100_7f7e_7d7c
   expect pager.read(app, 0xfff, 2) fails :unmapped(0xfff)
@@ -126,7 +122,7 @@ test "an empty library has no addresses, so it overlaps nothing" {
 test "addresses don't wrap around the top of memory" {
   var pager = Pager.new()
   library = pager.add_library("lib", sample())
-  app = start(edit pager, library, 0)
+  app = start(edit pager, "app", [(library, 0)])
   top = u64.max_value()
   expect pager.map(app, library, top - 127) fails :base_too_high
   pager.map(app, library, top - 128)
@@ -137,10 +133,10 @@ test "addresses don't wrap around the top of memory" {
 test "a write is seen only by its own process" {
   var pager = Pager.new()
   library = pager.add_library("lib", sample())
-  writer = start(edit pager, library, 0x1000)
-  earlier = start(edit pager, library, 0x1000)
+  writer = start(edit pager, "app", [(library, 0x1000)])
+  earlier = start(edit pager, "app", [(library, 0x1000)])
   pager.write(writer, 0x101f, [0xee, 0x77])  // This spans a page without pointers and one with.
-  later = start(edit pager, library, 0x1000)
+  later = start(edit pager, "app", [(library, 0x1000)])
 
   expect pager.read(writer, 0x101e, 4) == [30, 0xee, 0x77, 0x10]
   for other in [earlier, later] { expect pager.read(other, 0x101e, 4) == [30, 31, 0x05, 0x10] }
@@ -159,16 +155,16 @@ test "a write that can't be finished writes nothing" {
 test "a dropped page comes back the same, whichever process touches it next" {
   var pager = Pager.new()
   library = pager.add_library("lib", sample())
-  first = start(edit pager, library, 0x1000)
-  second = start(edit pager, library, 0x1000)
+  first = start(edit pager, "app", [(library, 0x1000)])
+  second = start(edit pager, "app", [(library, 0x1000)])
   for reader in [first, second, first] {
     expect pager.read(reader, 0x1000, 128) == sample().load(0x1000)
-    expect pager.drop_page(first, 0x1030) and pager.usage().fixed_pages == 1
+    expect pager.drop_page(first, 0x1030) and fixed_pages(pager) == 1
     expect not pager.drop_page(second, 0x1030)
   }
 
   pager.drop_fixed_pages()
-  expect pager.usage().fixed_pages == 0
+  expect fixed_pages(pager) == 0
   expect pager.read(second, 0x1000, 128) == sample().load(0x1000)
 }
 
@@ -185,8 +181,8 @@ test "dropping pages never loses a write" {
 test "a shared page stays until the last of its processes exits" {
   var pager = Pager.new()
   library = pager.add_library("lib", sample())
-  first = start(edit pager, library, 0x1000)
-  second = start(edit pager, library, 0x1000)
+  first = start(edit pager, "app", [(library, 0x1000)])
+  second = start(edit pager, "app", [(library, 0x1000)])
   pager.write(first, 0x1020, [0xee])
   expect pager.exit(first) and pager.usage() == Usage { fixed_pages: 1, private_pages: 0 }
   expect not pager.exit(first) and pager.read_pointer(second, 0x1020) == 0x1005
@@ -196,9 +192,9 @@ test "a shared page stays until the last of its processes exits" {
 test "an ended process's id doesn't reach the process that replaces it" {
   var pager = Pager.new()
   library = pager.add_library("lib", sample())
-  ended = start(edit pager, library, 0x1000)
+  ended = start(edit pager, "app", [(library, 0x1000)])
   _ = pager.exit(ended)
-  _ = start(edit pager, library, 0x1000)
+  _ = start(edit pager, "app", [(library, 0x1000)])
   expect pager.read(ended, 0x1000, each(0, 1)) fails :no_such_process
   expect pager.write(ended, 0x1000, List.filled(each(0, 1), u8(0))) fails :no_such_process
   expect pager.read_pointer(ended, 0x1000) fails :no_such_process

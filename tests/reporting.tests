@@ -1,4 +1,5 @@
 import fixups { Image, Pager, Pointer, Run }
+import ./helpers { start }
 
 // Six pages of 16 bytes, of which pages 2 to 4 have pointers.
 fn sample() -> Image {
@@ -12,8 +13,7 @@ fn three_users() -> Pager {
   var pager = Pager.new()
   library = pager.add_library("libui", sample())
   for (name, base) in [("ann", u64(0x1000)), ("bo", 0x9000), ("cy", 0x1000)] {
-    process = pager.spawn(name)
-    pager.map(process, library, base)
+    process = start(edit pager, name, [(library, base)])
     pager.write(process, base + 80, [1])
     if name == "cy" { pager.write(process, base + 64, [1]) }
   }
@@ -52,8 +52,7 @@ test "there may be no libraries, or no pages" {
   var pager = Pager.new()
   expect "{pager.report()}" == ""
   library = pager.add_library("empty", Image.build([], []))
-  app = pager.spawn("app")
-  pager.map(app, library, 0)
+  app = start(edit pager, "app", [(library, 0)])
   expect "{pager.report()}" == "empty: 0 pages, taking 0 in all (0 without sharing)\n  at 0x0: app"
 }
 
@@ -70,8 +69,7 @@ test "a name can't add a line to a report or a message, or hide one" {
   file.store_le16(34, 16)
   var pager = Pager.new()
   library = pager.add_library(name, Image.open(file))
-  app = pager.spawn(name)
-  pager.map(app, library, 0)
+  app = start(edit pager, name, [(library, 0)])
   pager.write(app, 0, [1])
 
   report = pager.report()
@@ -96,8 +94,7 @@ test "the counts are right for long runs, far pages and many users" {
   var pager = Pager.new()
   library = pager.add_library("lib", image)
   for i in 0..600 {
-    app = pager.spawn("app")
-    pager.map(app, library, u64(i / 2))
+    app = start(edit pager, "app", [(library, u64(i / 2))])
     if i % 2 == 0 { pager.write(app, u64(i / 2 + size - 9), [1, 1]) }
   }
 
