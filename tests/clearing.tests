@@ -1,7 +1,8 @@
 // Unloading a library once the imports that lead there have been overwritten.
 
-import fixups { LibraryId, Pager, ProcessId, Usage }
+import fixups { LibraryId, Pager, ProcessId, UnmapError, Usage }
 import ./helpers { image_of, missing, pointers_at, set_pointer, start }
+import ./sample { add_host_and_plugin }
 
 // libhost and libplug import from each other, at offset 0, and editor maps both. Returns editor,
 // libhost and libplug.
@@ -60,4 +61,51 @@ test "each import of a name has to be cleared" {
   set_pointer(edit pager, editor, 0x8_0008, 0)
   expect pager.unmap(editor, libself, 0x7_0000) succeeds
   expect pointers_at(edit pager, editor, [0x8_0000, 0x8_0008]) == [0x8_0010, 0]
+}
+
+test "a copy of an import's address doesn't stop an unmap, and isn't changed by it" {
+  var pager = Pager.new()
+  (libhost, libplug) = add_host_and_plugin(edit pager)
+  editor = start(edit pager, "editor", [(libhost, 0x5_0000), (libplug, 0x1_0000)])
+  set_pointer(edit pager, editor, 0x5_0100, 0x1_0010)
+  set_pointer(edit pager, editor, 0x5_0000, 0)
+  expect pager.unmap(editor, libplug, 0x1_0000) succeeds
+  expect pager.read_pointer(editor, 0x5_0100) == 0x1_0010
+  expect pager.usage() == Usage { fixed_pages: 0, private_pages: 1 }
+}
+
+test "zeros don't clear an import whose supplier is at address 0, but another value does" {
+  var pager = Pager.new()
+  (libhost, _) = add_host_and_plugin(edit pager)
+  libzero = pager.add_library("libzero", image_of(1, exports: [("run", 0)]))
+  editor = start(edit pager, "editor", [(libhost, 0x5_0000), (libzero, 0)])
+  set_pointer(edit pager, editor, 0x5_0000, 0)
+  expect pager.unmap(editor, libzero, 0) fails :still_imported("libhost", "run")
+  set_pointer(edit pager, editor, 0x5_0000, 1)
+  expect pager.unmap(editor, libzero, 0) succeeds
+  expect pager.read_pointer(editor, 0x5_0000) == 1
+}
+
+test "imports that stop an unmap are named by mapping, then by first write, and then by offset" {
+  var pager = Pager.new()
+  libbase =
+    pager.add_library("libbase", image_of(1, exports: [("a", 0), ("b", 8), ("c", 16), ("d", 24)]))
+  libtwo = pager.add_library("libtwo", image_of(1, imports: [(0, "d")]))
+  libone = pager.add_library("libone", image_of(2, imports: [(0, "a"), (4104, "b"), (4096, "c")]))
+  editor =
+    start(edit pager, "editor", [(libbase, 0x1_0000), (libone, 0x8_0000), (libtwo, 0x2_0000)])
+  for address in [u64(0x2_0100), 0x8_1100, 0x8_0100] { pager.write(editor, address, [7]) }
+  in_the_way: List<(UnmapError, u64)> = [
+    (:still_imported("libone", "c"), 0x8_1000),
+    (:still_imported("libone", "b"), 0x8_1008),
+    (:still_imported("libone", "a"), 0x8_0000),
+    (:still_imported("libtwo", "d"), 0x2_0000),
+  ]
+
+  for (refusal, slot) in in_the_way {
+    expect pager.unmap(editor, libbase, 0x1_0000) fails UnmapError(e) and e == refusal
+    set_pointer(edit pager, editor, slot, 0)
+  }
+
+  expect pager.unmap(editor, libbase, 0x1_0000) succeeds
 }

@@ -82,6 +82,22 @@ test "a bad chain is reported in preference to a missing name" {
   expect pager.read(app, 8192, 1) fails :broken_chain("damaged", BrokenChain { page: 2, .. })
 }
 
+test "a missing name comes before a bad chain in a later page, whose names are missing too" {
+  var file = copy image_of(2, imports: [(0, "a"), (4096, "b")]).bytes
+  file[4096] = 3
+  image = Image.open(file)
+  expect image.load(0) fails MissingName(e) and "{e}" == "page 0 imports a, which is missing"
+  broken = "the chain of page 1 has slots that overlap, at offset 3"
+  only_a = Map<Text, u64>.of_pairs([("a", 0x5_0000)])
+  expect image.load(0, only_a) fails BrokenChain(e) and "{e}" == broken
+  expect image.verify() fails BrokenChain(e) and "{e}" == broken
+
+  var pager = Pager.new()
+  libbad = pager.add_library("libbad", image)
+  app = start(edit pager, "app", [(libbad, 0x1_0000)])
+  expect missing(pager, app) == ["libbad:a", "libbad:b"]
+}
+
 test "a drop or an exit only frees its own process's copy" {
   var pager = Pager.new()
   ids = add_sample(edit pager)

@@ -1,4 +1,4 @@
-import fixups { BrokenChain, Image, Pager, Pointer, ProcessId, Usage }
+import fixups { BrokenChain, BuildError, Fault, Image, Pager, Pointer, ProcessId, Usage }
 import random
 import ./helpers { fixed_pages, start }
 import ./plain
@@ -84,6 +84,24 @@ test "a page whose chain leaves it is refused every time, and the others still w
   }
 
   expect fixed_pages(pager) == 0 and pager.read_pointer(app, 0x1060) == 0x1028
+}
+
+test "a target can be built up to the end of the contents, and read up to the end of the last page" {
+  contents = List.filled(100, u8(0))
+  expect Image.build(contents, [Pointer { offset: 0, target: 101 }]) fails BuildError(e)
+    and "{e}" == "the pointer at 0 leads outside the image"
+
+  // A slot's target starts at its third byte.
+  var pager = Pager.new()
+  var file = copy Image.build(contents, [Pointer { offset: 0, target: 0 }]).bytes
+  file.store_le16(2, 4096)
+  at_end = start_new(edit pager, "lib", Image.open(file), 0x1_0000)
+  expect pager.read_pointer(at_end, 0x1_0000) == 0x1_1000
+
+  file.store_le16(2, 4097)
+  past_end = start_new(edit pager, "lib", Image.open(file), 0x1_0000)
+  expect pager.read_pointer(past_end, 0x1_0000) fails Fault(e)
+    and "{e}" == "in lib, the chain of page 0 points outside the image, at offset 0"
 }
 
 test "a read can run from one library into the next, but not into a gap" {

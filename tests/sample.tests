@@ -1,4 +1,4 @@
-// Three libraries that point into each other, for the tests of imports.
+// Libraries that point into each other, for the tests of imports.
 
 import fixups { Image, LibraryId, Pager, ProcessId }
 import ./helpers { image_of, start }
@@ -40,4 +40,10 @@ pub fn start_three(edit pager: Pager, ids: Sample) -> (ProcessId, ProcessId, Pro
 pub fn start_two(edit pager: Pager, ids: Sample) -> (ProcessId, ProcessId) {
   editor = start(edit pager, "editor", [(ids.libui, 0x1_0000), (ids.libbase, 0x5_0000)])
   (editor, start(edit pager, "tester", [(ids.libui, 0x1_0000), (ids.libdebug, 0x4_ffd0)]))
+}
+
+// Adds libhost, which imports run at 0, and libplug, which exports it at 16.
+pub fn add_host_and_plugin(edit pager: Pager) -> (LibraryId, LibraryId) {
+  libhost = pager.add_library("libhost", image_of(1, imports: [(0, "run")]))
+  (libhost, pager.add_library("libplug", image_of(1, exports: [("run", 16)])))
 }

@@ -2,7 +2,7 @@
 
 import fixups { Image, LibraryId, LibraryReport, Pager }
 import ./helpers { fixed_pages, image_of, start }
-import ./sample { add_sample, libui_image, start_three, start_two }
+import ./sample { add_host_and_plugin, add_sample, libui_image, start_three, start_two }
 
 fn last_library(pager: Pager) -> LibraryReport {
   pager.report().libraries.last() else panic("there are libraries")
@@ -36,6 +36,23 @@ test "the report says which libraries split a page, and fixes none" {
       page 3  1 copy    {with_imports}
     """
   expect fixed_pages(pager) == 0
+}
+
+test "two suppliers with one name only split a page by their addresses, and both are listed" {
+  var pager = Pager.new()
+  (libhost, first) = add_host_and_plugin(edit pager)
+  second = pager.add_library("libplug", image_of(1, exports: [("run", 16)]))
+  editor = start(edit pager, "editor", [(libhost, 0x5_0000), (first, 0x1_0000)])
+  viewer = start(edit pager, "viewer", [(libhost, 0x5_0000), (second, 0x1_0000)])
+  tester = start(edit pager, "tester", [(libhost, 0x5_0000), (second, 0x2_0000)])
+  expect [editor, viewer, tester].map(process => pager.read_pointer(process, 0x5_0000))
+    == [0x1_0010, 0x1_0010, 0x2_0010]
+  expect fixed_pages(pager) == 2
+  expect "{pager.report().libraries[0]}" == """
+    libhost: 1 page, taking 2 in all (3 without sharing)
+      at 0x50000: editor, viewer, tester
+      page 0  2 copies  {with_imports}, split by libplug, libplug
+    """
 }
 
 test "a writer doesn't split a page" {

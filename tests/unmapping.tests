@@ -2,6 +2,7 @@
 
 import fixups { LibraryId, Pager, UnmapError }
 import ./helpers { fixed_pages, image_of, missing, pointers_at, start }
+import ./sample { add_host_and_plugin }
 
 // Adds libbase, which exports alloc, and libplug, whose page 0 has a pointer and whose page 1
 // imports alloc.
@@ -141,6 +142,20 @@ test "an import follows its name to the next supplier, and is refused when there
   expect pager.read_pointer(editor, 0x1_1000) fails :missing_name("libplug", _)
   pager.map(editor, libbase, 0x7_0000)
   expect pointers_at(edit pager, editor, [0x1_1000]) == [0x7_0010]
+}
+
+test "a reloaded plug-in doesn't take its names back from a fallback" {
+  var pager = Pager.new()
+  (libhost, libplug) = add_host_and_plugin(edit pager)
+  libstub = pager.add_library("libstub", image_of(1, exports: [("run", 64)]))
+  editor =
+    start(edit pager, "editor", [(libhost, 0x5_0000), (libplug, 0x1_0000), (libstub, 0x6_0000)])
+  expect pager.read_pointer(editor, 0x5_0000) == 0x1_0010
+  pager.unmap(editor, libplug, 0x1_0000)
+  pager.map(editor, libplug, 0x1_0000)
+  expect pager.read_pointer(editor, 0x5_0000) == 0x6_0040
+  pager.unmap(editor, libstub, 0x6_0000)
+  expect pager.read_pointer(editor, 0x5_0000) == 0x1_0010 and fixed_pages(pager) == 1
 }
 
 test "a supplier can't be unmapped from under a private page's import" {
