@@ -4,21 +4,32 @@
 import codec
 import fixups { Image, LibraryId, Pager, ProcessId }
 import random { Rng }
+import ./helpers { image_of }
 import ./plain
 import ./plain_pager { Library, PlainPager, Sharing }
 
-type Step = map | read | read_pointer | write | drop_page | drop_all | exit | switch | jump
+// Each column is a mix of steps, and says how often each is drawn.
+table Step     | paging: Int | unmapping: Int {
+  map          | 29          | 29
+  unmap        | 0           | 36
+  read         | 29          | 29
+  read_pointer | 92          | 92
+  write        | 8           | 8
+  drop_page    | 8           | 8
+  drop_all     | 8           | 8
+  exit         | 8           | 8
+  switch       | 29          | 29
+  jump         | 29          | 29
+}
 
-const mix: List<Step> = [
-  :map,
-  :read,
-  :read_pointer,
-  :read_pointer,
-  :read_pointer,
-  :read_pointer,
-  :switch,
-  :jump,
-]
+type Mix = paging | unmapping
+
+// Returns each step as many times as its weight.
+fn Mix.steps(self) -> List<Step> {
+  Step.all.flat_map(
+    step => List.filled(if self is :paging { step.paging } else { step.unmapping }, step)
+  )
+}
 
 const bases: List<u64> = [0, 32, 99, 256, 0x1_0000, 0x1_0000_0000, u64.max_value() - 256]
 
@@ -31,7 +42,6 @@ data Pair {
   processes: List<(ProcessId, Int)>,
   current: Int = 0,
   near: u64 = 0,
-  unmaps: Bool,
 }
 
 fn without_names(page_sizes: [Int], edit rng: Rng) -> List<Library> {
@@ -66,11 +76,11 @@ fn with_names(page_sizes: [Int], edit rng: Rng) -> List<Library> {
   })
 }
 
-fn new_pair(named: [Library], unmaps: Bool) -> Pair {
+fn new_pair(named: [Library]) -> Pair {
   var real = Pager.new(), model = PlainPager.new(copy named)
   libraries = named.map(library => real.add_library(library.name, library.image))
   processes = List.filled_by(3, _ => (real.spawn("app"), model.spawn()))
-  Pair { real, plain: model, libraries, processes, unmaps }
+  Pair { real, plain: model, libraries, processes }
 }
 
 fn outcome<T: Owned + Shown, E: Shown>(call: fn() -> T fails E) -> Text {
@@ -78,21 +88,21 @@ fn outcome<T: Owned + Shown, E: Shown>(call: fn() -> T fails E) -> Text {
   "{answer}"
 }
 
+fn Pair.take_steps(edit self, mix: Mix, count: Int, edit rng: Rng) {
+  steps = mix.steps()
+  for _ in 0..count {
+    @take_step(steps[rng.below(steps.size)], edit rng)
+    expect @real.usage() == @plain.usage()
+  }
+}
+
 fn Pair.take_step(edit self, step: Step, edit rng: Rng) {
   (id, number) = @processes[@current]
   address = @near +% u64(rng.below(12))
   size = rng.below([3, 9, 70][rng.below(3)])
   match step {
-    :map => {
-      library = rng.below(@libraries.size)
-      base = bases[rng.below(bases.size)]
-      @plain.map(number, library, base) catch expected {
-        expect @real.map(id, @libraries[library], base) fails fixups.MapError(e) and e == expected
-        return
-      }
-
-      @real.map(id, @libraries[library], base)
-    }
+    :map => _ = @map(rng.below(@libraries.size), bases[rng.below(bases.size)])
+    :unmap => @unmap_any(edit rng)
     :read => expect outcome(() => codec.hex(@real.read(id, address, size)))
       == outcome(() => codec.hex(@plain.read(number, address, size)))
     :read_pointer => expect outcome(() => @real.read_pointer(id, address))
@@ -107,12 +117,36 @@ fn Pair.take_step(edit self, step: Step, edit rng: Rng) {
     :exit => {
       @end_current()
       expect @real.read_pointer(id, address) fails :no_such_process
-      if rng.chance(0.8) { @processes[@current] = (@real.spawn("app"), @plain.spawn()) }
+      if rng.chance(0.8) { @replace_current() }
     }
     :switch => @current = rng.below(@processes.size)
     :jump => @near =
       bases[rng.below(bases.size)] +% u64(rng.below([40, 40, 260, 1 << 14, 1 << 18][rng.below(5)]))
   }
+}
+
+// Starts a process in both pagers, and makes it the current one.
+fn Pair.spawn(edit self) {
+  @current = @processes.size
+  @processes.push((@real.spawn("app"), @plain.spawn()))
+}
+
+// Starts a process in place of the current one, which has ended.
+fn Pair.replace_current(edit self) {
+  @processes.remove(@current)
+  @spawn()
+}
+
+// Returns whether both pagers mapped the library. Otherwise both have failed in the same way.
+fn Pair.map(edit self, library: Int, base: u64) -> Bool {
+  (id, number) = @processes[@current]
+  @plain.map(number, library, base) catch expected {
+    expect @real.map(id, @libraries[library], base) fails fixups.MapError(e) and e == expected
+    return false
+  }
+
+  @real.map(id, @libraries[library], base)
+  true
 }
 
 fn Pair.write(edit self, address: u64, bytes: [u8]) {
@@ -123,35 +157,6 @@ fn Pair.write(edit self, address: u64, bytes: [u8]) {
   }
 
   @real.write(id, address, bytes)
-}
-
-fn compare(seed: Int, page_sizes: [Int], step_count: Int, unmaps: Bool = false) {
-  var rng = random.new(seed)
-  var pair = new_pair(without_names(page_sizes, edit rng), unmaps)
-  take_steps(edit pair, step_count, edit rng)
-}
-
-// There are more processes here, which start with some libraries, so that they often meet.
-fn compare_with_names(seed: Int, page_sizes: [Int], round_count: Int, unmaps: Bool = false) {
-  var rng = random.new(seed)
-  var pair = new_pair(with_names(page_sizes, edit rng), unmaps)
-  for _ in 0..round_count {
-    pair.current = rng.below(pair.processes.size)
-    if pair.processes.size < 8 {
-      pair.processes.push(pair.processes[pair.current])
-    } else {
-      pair.end_current()
-    }
-
-    pair.processes[pair.current] = (pair.real.spawn("app"), pair.plain.spawn())
-    pair.map_and_touch(edit rng)
-    take_steps(edit pair, 10, edit rng)
-    pair.expect_same_report()
-    for (id, number) in pair.processes {
-      expect outcome(() => "{pair.real.missing_imports(id)}")
-        == outcome(() => "{pair.plain.missing_imports(number)}")
-    }
-  }
 }
 
 fn Pair.expect_same_report(self) {
@@ -177,7 +182,7 @@ fn Pair.expect_same_report(self) {
 }
 
 // This usually picks one of the process's mappings, and often maps that library again.
-fn Pair.unmap(edit self, edit rng: Rng) {
+fn Pair.unmap_any(edit self, edit rng: Rng) {
   (id, number) = @processes[@current]
   guess = (rng.below(@libraries.size), bases[rng.below(bases.size)])
   choices = @plain.mapped(number) + [guess]
@@ -190,10 +195,7 @@ fn Pair.unmap(edit self, edit rng: Rng) {
 
   @real.unmap(id, @libraries[library], base)
   expect @real.usage() == @plain.usage()
-  if rng.chance(0.5) {
-    @real.map(id, @libraries[library], base)
-    @plain.map(number, library, base)
-  }
+  if rng.chance(0.5) { expect @map(library, base) }
 }
 
 // Sets some imports to zero, to their supplier's address, to one that's a bit off, or to a base.
@@ -214,10 +216,7 @@ fn Pair.end_current(edit self) {
 
 // Maps a library at 0, and others anywhere. Then it uses some of the first one's pages.
 fn Pair.map_and_touch(edit self, edit rng: Rng) {
-  (id, number) = @processes[@current]
-  library = rng.below(@libraries.size - 1)
-  @real.map(id, @libraries[library], 0)
-  @plain.map(number, library, 0)
+  expect @map(rng.below(@libraries.size - 1), 0)
   for _ in 0..rng.below(4) { @take_step(:map, edit rng) }
   for _ in 0..rng.below(8) {
     @near = u64(rng.below(256 >> rng.below(4)))
@@ -225,41 +224,72 @@ fn Pair.map_and_touch(edit self, edit rng: Rng) {
   }
 }
 
-fn take_steps(edit pair: Pair, step_count: Int, edit rng: Rng) {
-  for _ in 0..step_count {
-    step = if rng.chance(0.3) {
-      Step.all[rng.below(Step.all.size)]
+fn compare(seed: Int, page_sizes: [Int], step_count: Int, mix: Mix) {
+  var rng = random.new(seed)
+  var pair = new_pair(without_names(page_sizes, edit rng))
+  pair.take_steps(mix, step_count, edit rng)
+}
+
+// There are more processes here, which start with some libraries, so that they often meet.
+fn compare_with_names(seed: Int, page_sizes: [Int], round_count: Int, mix: Mix) {
+  var rng = random.new(seed)
+  var pair = new_pair(with_names(page_sizes, edit rng))
+  for _ in 0..round_count {
+    if pair.processes.size < 8 {
+      pair.spawn()
     } else {
-      mix[rng.below(mix.size)]
+      pair.take_step(:switch, edit rng)
+      pair.end_current()
+      pair.replace_current()
     }
 
-    if pair.unmaps and rng.chance(0.15) { pair.unmap(edit rng) }
-    pair.take_step(step, edit rng)
-    expect pair.real.usage() == pair.plain.usage()
+    pair.map_and_touch(edit rng)
+    pair.take_steps(mix, 12, edit rng)
+    pair.expect_same_report()
+    for (id, number) in pair.processes {
+      expect outcome(() => "{pair.real.missing_imports(id)}")
+        == outcome(() => "{pair.plain.missing_imports(number)}")
+    }
   }
 }
 
-test "the pager answers as a plain one does" (seed: Int) { compare(seed, [16, 8, 64], 400) }
-
-test "and it does with real page sizes, over a long run" {
-  compare(each(0..4), [64, 4096, 65_536], 10_000)
+test "without imports, the pager answers as a plain one does" (seed: Int) {
+  compare(seed, [16, 8, 64], 400, :paging)
 }
 
-test "it does with imports" (seed: Int) { compare_with_names(seed, [16, 8, 64], 20) }
-
-test "and with imports, over a long run" { compare_with_names(each(0..4), [64, 16, 128], 200) }
-
-test "and where a library without imports has pages that are private to everyone" {
-  compare_with_names(-11_997_005_929_460, [16, 8, 64], 20)
+test "without imports, the two pagers agree over a long run at real page sizes" {
+  compare(each(0..4), [64, 4096, 65_536], 10_000, :paging)
 }
 
-test "it does when libraries are unmapped" (seed: Int) {
-  compare(seed, [16, 8, 64], 400, unmaps: true)
-  compare_with_names(seed, [16, 8, 64], 20, unmaps: true)
+test "with imports, the pager answers and reports as a plain one does" (seed: Int) {
+  compare_with_names(seed, [16, 8, 64], 20, :paging)
 }
 
-test "and with unmapping, over a long run" {
-  compare_with_names(each(0..4), [64, 16, 128], 200, unmaps: true)
+test "with imports, the two pagers agree over a long run" {
+  compare_with_names(each(0..4), [64, 16, 128], 200, :paging)
+}
+
+test "as libraries are unmapped, the pager answers and reports as a plain one does" (seed: Int) {
+  compare(seed, [16, 8, 64], 460, :unmapping)
+  compare_with_names(seed, [16, 8, 64], 20, :unmapping)
+}
+
+test "as libraries are unmapped, the two pagers agree over a long run" {
+  compare_with_names(each(0..4), [64, 16, 128], 200, :unmapping)
+}
+
+test "the two pagers agree on a library without imports whose pages are private to everyone" {
+  image = image_of(4, pointers: [(4096, 0), (8192, 0)])
+  var pair = new_pair([Library { name: "lib", image, exports: [], imports: [] }])
+  for position in 0..pair.processes.size {
+    pair.current = position
+    expect pair.map(0, 0)
+    for page in 0..4 { pair.write(u64(page * 4096), [1]) }
+    pair.expect_same_report()
+
+    // All four rows would read the same, but only the middle pages have pointers.
+    expect pair.real.report().libraries[0].runs.map(run => run.page_count) == [1, 2, 1]
+  }
 }
 
 // This doesn't ask the plain pager's unmap, which could share a mistake with the real one.
@@ -268,7 +298,7 @@ test "any library unloads once the imports that lead there are cleared, and no w
 ) {
   var rng = random.new(seed)
   named = with_names([16, 8, 64], edit rng)
-  var pair = new_pair(named, unmaps: true)
+  var pair = new_pair(named)
   pair.map_and_touch(edit rng)
   for _ in 0..4 { pair.take_step(:map, edit rng) }
   (id, number) = pair.processes[pair.current]
@@ -301,23 +331,17 @@ test "processes that are alike are reported rightly, and keep their copies in an
   seed: Int,
 ) {
   var rng = random.new(seed)
-  var pair = new_pair(with_names([16, 8, 64], edit rng), unmaps: true)
+  var pair = new_pair(with_names([16, 8, 64], edit rng))
   pair.map_and_touch(edit rng)
   original = pair.plain.mapped(pair.processes[0].1)
   for _ in 0..8 {
     var mapped = copy original
     if rng.chance(0.2) { rng.shuffle(edit mapped) }
-    (id, number) = (pair.real.spawn("app"), pair.plain.spawn())
-    for (library, base) in mapped {
-      pair.real.map(id, pair.libraries[library], base)
-      pair.plain.map(number, library, base)
-    }
-
-    pair.processes.push((id, number))
-    pair.current = pair.processes.size - 1
+    pair.spawn()
+    for (library, base) in mapped { expect pair.map(library, base) }
     if rng.chance(0.3) { pair.take_step(:map, edit rng) }
-    if rng.chance(0.2) { pair.unmap(edit rng) }
-    if rng.chance(0.2) { take_steps(edit pair, 5, edit rng) }
+    if rng.chance(0.2) { pair.take_step(:unmap, edit rng) }
+    if rng.chance(0.2) { pair.take_steps(:unmapping, 6, edit rng) }
   }
 
   rng.shuffle(edit pair.processes)
