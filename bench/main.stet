@@ -4,6 +4,7 @@
 // The optional arguments are the number of libraries, and the number of pages in each.
 import fixups { Image, LibraryId, Pager, Pointer, ProcessId }
 import random
+import ./timing { timed }
 
 const page_size = 4096
 
@@ -57,16 +58,8 @@ fn touch(edit pager: Pager, process: ProcessId, sources: [Source], stride: Int) 
   sum
 }
 
-fn timed<T: Owned, E>(name: Str, work: fn() -> T fails E) -> T fails E {
-  began = Clock.monotonic()
-  answer = work()
-  ms = (Clock.monotonic() - began).float_seconds() * 1000.0
-  Console.print("{name.pad_end(52)}{ms.to_fixed(2).pad_start(9)} ms")
-  answer
-}
-
 fn time_loading(images: [Image], sources: [Source], expected: [List<u8>]) {
-  loaded = timed("at load time, from the chains", () => {
+  (loaded, _) = timed("at load time, from the chains", () => {
     List.filled_by(images.size, i => images[i].load(sources[i].base))
   })
 
@@ -100,34 +93,37 @@ fn main() -> u8 {
   page_total = library_count * page_count
   Console.print("{page_total.with_commas()} pages, with {pointer_count.with_commas()} pointers")
 
-  images = timed("build the images", () => {
+  (images, _) = timed("build the images", () => {
     sources.map(source => Image.build(source.contents, source.pointers, page_size))
   })
 
-  timed("verify every chain", () => {
+  _ = timed("verify every chain", () => {
     for image in images { image.verify() }
   })
 
-  expected = timed("at load time, from a list of pointers", () => sources.map(load_classic))
+  (expected, _) = timed("at load time, from a list of pointers", () => sources.map(load_classic))
   time_loading(images, sources, expected)
 
   var pager = Pager.new(), libraries = List<LibraryId>()
   for image in take images { libraries.push(pager.add_library("lib", image)) }
-  first = timed("on demand: map every library", () => start(edit pager, libraries, sources))
+  (first, _) = timed("on demand: map every library", () => start(edit pager, libraries, sources))
   _ = timed(
-    "  touch one page in {touch_stride}",
+    "on demand: touch one page in {touch_stride}",
     () => touch(edit pager, first, sources, touch_stride),
   )
-  _ = timed("  touch all the rest", () => touch(edit pager, first, sources, 1))
-  _ = timed("  start a second process, and touch every page", () => {
+  _ = timed("on demand: touch all the rest", () => touch(edit pager, first, sources, 1))
+  _ = timed("on demand: start a second process, and touch every page", () => {
     second = start(edit pager, libraries, sources)
     touch(edit pager, second, sources, 1)
   })
 
-  _ = timed("  read a million pointers from one page", () => reread(edit pager, first, sources[0]))
-  timed("  drop every fixed page", () => pager.drop_fixed_pages())
-  _ = timed("  touch every page again", () => touch(edit pager, first, sources, 1))
-  report = timed("  make the report", () => "{pager.report()}")
+  _ = timed(
+    "on demand: read a million pointers from one page",
+    () => reread(edit pager, first, sources[0]),
+  )
+  _ = timed("on demand: drop every fixed page", () => pager.drop_fixed_pages())
+  _ = timed("on demand: touch every page again", () => touch(edit pager, first, sources, 1))
+  (report, _) = timed("on demand: make the report", () => "{pager.report()}")
 
   for i, source in sources {
     if pager.read(first, source.base, source.contents.size) != expected[i] {

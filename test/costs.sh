@@ -1,5 +1,6 @@
 #!/bin/sh
-# Checks time and memory at full size, in optimized code. bench/costs has the limits.
+# Checks the time of reports, exits and common names at full size, in optimized code. bench/costs has
+# the limits.
 set -eu
 work=$(mktemp -d)
 trap 'rm -rf "$work"' EXIT

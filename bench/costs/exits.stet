@@ -1,7 +1,7 @@
 // Ending processes takes about as long in any order.
 import random
-import ./application { Application, base_of, image_of, library_count, page_count, page_size }
-import ./timing { expect_about, timed }
+import ../application { Application, give_own_plugin }
+import ../timing { expect_about, timed }
 
 const process_count = 120
 
@@ -36,17 +36,10 @@ fn other_orders(oldest_first: [Int]) -> List<(Text, List<Int>)> {
 fn end_all(edit app: Application, label: Str, order: [Int], has_plugins: Bool) -> Duration {
   processes = order.map(_ => app.start())
   if has_plugins {
-    for number, process in processes {
-      app.pager.map(process, app.pager.add_library("plug-in", image_of(["run{number}"], [])), 0)
-    }
+    for number, process in processes { give_own_plugin(edit app.pager, process, number) }
   }
 
-  for library in 0..library_count {
-    for page in 0..page_count {
-      _ = app.pager.read_pointer(processes[0], base_of(library) + u64(page * page_size))
-    }
-  }
-
+  app.touch_each_page(processes[0])
   (_, taken) = timed(label, () => {
     for number in order {
       if app.pager.usage().fixed_pages != 2400 { panic("a page has gone too soon") }

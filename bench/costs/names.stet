@@ -1,9 +1,9 @@
 // A name costs about the same however many libraries export it, loaded or not.
 import fixups { Image, Pager, ProcessId }
-import ./application {
-  Application, base_of, image_of, library_count, page_count, page_size, slot_count,
+import ../application {
+  Application, give_own_plugin, image_of, library_count, page_count, page_size, slot_count,
 }
-import ./timing { expect_about, timed }
+import ../timing { expect_about, timed }
 
 pub fn check() {
   var app = Application.new()
@@ -27,19 +27,10 @@ fn use(edit app: Application, label: Str) -> List<Duration> {
   alike = report_on(app.pager, "{label}, a report")
 
   // Now the report can't take these for one process.
-  for number, process in processes[..20] {
-    app.pager.map(process, app.pager.add_library("plug-in", image_of(["run{number}"], [])), 0)
-  }
+  for number, process in processes[..20] { give_own_plugin(edit app.pager, process, number) }
 
   different = report_on(app.pager, "{label}, a report with 20 plug-ins")
-  (_, touching) = timed("{label}, touching each page", () => {
-    for library in 0..library_count {
-      for page in 0..page_count {
-        _ = app.pager.read_pointer(processes[0], base_of(library) + u64(page * page_size))
-      }
-    }
-  })
-
+  (_, touching) = timed("{label}, touching each page", () => app.touch_each_page(processes[0]))
   (missing, listing) =
     timed("{label}, missing imports", () => app.pager.missing_imports(processes[0]))
   if not missing.is_empty() { panic("an import is missing") }

@@ -1,8 +1,8 @@
 // A report stays quick when processes have moved a library.
 import fixups { Pager, Report }
 import random { Rng }
-import ./application { Application, base_of, image_of }
-import ./timing { expect_within, timed }
+import ../application { Application, base_of, give_own_plugin, image_of }
+import ../timing { expect_within, timed }
 
 const page_count = 4096
 const slots_per_page = 512
@@ -51,7 +51,7 @@ fn some_have_moved(mover_count: Int, edit rng: Rng) {
   for number in 0..1000 {
     process = pager.spawn("app{number}")
     pager.map(process, libui, 0x1_0000_0000)
-    pager.map(process, pager.add_library("plug-in", image_of(["run{number}"], [])), 0)
+    give_own_plugin(edit pager, process, number)
     moved = if movers.has(number) { rng.below(2) } else { none }
     for i, supplier in suppliers {
       pager.map(process, supplier, base_of(if moved == i { 2 + number } else { i }))

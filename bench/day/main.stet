@@ -1,6 +1,7 @@
-// Times days of launches of a large application, as TICKET.md describes them. The reports and a
-// checksum of every read go to standard output, so that two builds can be compared, and the times
-// go to standard error.
+// Times days of launches of a large application. Each launch starts three processes, which have its
+// 600 libraries at new bases, and read and write scattered pages. The reports and a checksum of
+// every read go to standard output, so that two builds can be compared, and the times go to
+// standard error.
 //
 // The optional argument is the number of days, each of 40 launches.
 import fixups { Image, LibraryId, Pager, Pointer, ProcessId }

@@ -1,16 +1,17 @@
 // Times work by the processor's clock, so that other programs on the machine don't count.
 import runtime
 
+// Logs how long some work takes, and returns its answer with that time.
 pub fn timed<T: Owned, E>(label: Str, work: fn() -> T fails E) -> (T, Duration) fails E {
   start = processor_time()
   answer = work()
   taken = processor_time() - start
-  Log.line("{taken.ms()} ms: {label}")
+  Log.line("{F64(taken.micros()) / 1000.0} ms: {label}")
   (answer, taken)
 }
 
 fn processor_time() -> Duration {
-  Duration.from_ms((runtime.read(:cpu_micros) else panic("there's no processor clock")) / 1000)
+  1us * (runtime.read(:cpu_micros) else panic("there's no processor clock"))
 }
 
 pub fn expect_within(taken: Duration, limit: Duration) {
