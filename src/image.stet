@@ -18,7 +18,7 @@ part proofs/image
 
 import ./chain { Flaw, Targets }
 import ./importing { Import }
-import ./names { printable }
+import ./escaping { printable }
 import ./symbols { Export, Symbols, are_good_exports }
 import ./threaded { can_thread, relocated_byte, targets_at_most }
 
@@ -371,10 +371,10 @@ internal inline fn Image.imports_in(self, page: Size) -> List<Size> fails Broken
 }
 
 // Returns where each of those imports is, from the start of the page.
-internal fn Image.slots_in(self, page: Size) -> List<Size> {
+internal fn Image.import_offsets_in(self, page: Size) -> List<Size> {
   require page < @page_count
   proved require @is_sound_page(page)
-  claim result == @page_slots(page)
+  claim result == @page_import_offsets(page)
 
   if not @has_pointers(page) { return [] }
   chain.find_import_offsets(@stored_page(page), @first_slot(page), @targets())
@@ -469,7 +469,7 @@ pub spec fn Image.page_names(self, page: Int) -> [Text] {
 }
 
 // Where each of a page's imports is, from the start of the page.
-pub spec fn Image.page_slots(self, page: Int) -> [Int] {
+pub spec fn Image.page_import_offsets(self, page: Int) -> [Int] {
   opaque
 
   claim result.size == @page_imports(page).size
@@ -489,7 +489,7 @@ pub spec fn Image.leads_to_supplier(
 ) -> Bool {
   0 <= nth < @page_names(page).size
     and known.get(@page_names(page)[nth]) is some(address)
-    and bytes.le64(@page_slots(page)[nth]) == address
+    and bytes.le64(@page_import_offsets(page)[nth]) == address
 }
 
 pub spec fn Image.is_supplied(self, known: Addresses) -> Bool {

@@ -161,7 +161,7 @@ pub fn Linker.rebind(
     }
   }
 
-  proved require @has_no_twins(process)
+  proved require @has_distinct_sites(process)
   claim identical(@sites, old @sites) and @suppliers.changes_only(process, old @suppliers)
   claim identical(@suppliers.known_to(process), (old rebinding).after())
 
@@ -179,7 +179,7 @@ pub fn Linker.rebind(
 }
 
 fn Linker.let_go_of_changed(edit self, user: MappingId, rebinding: Rebinding) {
-  proved require rebinding.is_for(@suppliers, user.process) and @has_no_twins(user.process)
+  proved require rebinding.is_for(@suppliers, user.process) and @has_distinct_sites(user.process)
   claim @has_same_users(old self) and @is_ready(user, rebinding)
   claim @holds_no_more(user.process, old self)
 
@@ -212,7 +212,7 @@ fn Linker.let_go(edit self, user: MappingId, page: Size) {
     }
   }
 
-  claim if (old self).has_no_twins(user.process) { @holds_no_more(user.process, old self) }
+  claim if (old self).has_distinct_sites(user.process) { @holds_no_more(user.process, old self) }
 
   frame = @copies.find_held(user, page) else return
   if @copies.remove_holder(frame, user) { return }
@@ -386,7 +386,7 @@ pub spec fn Linker.has_page(self, user: MappingId, page: Int) -> Bool {
 }
 
 // Whether a process has no library with pages twice at one base, where it would overlap itself.
-pub spec fn Linker.has_no_twins(self, process: ProcessId) -> Bool {
+pub spec fn Linker.has_distinct_sites(self, process: ProcessId) -> Bool {
   every one: MappingId {
     every other: MappingId {
       if one.process == process

@@ -11,7 +11,7 @@ import ./image { Addresses, BrokenChain, Image, MissingName, more_names, only_ow
 import ./libraries { Libraries, LibraryId }
 import ./linker { Linker }
 import ./memory
-import ./names { printable }
+import ./escaping { printable }
 import ./process { Mapping, MappingId, Process, ProcessId, Seat, without }
 import ./processes { PageId, Processes, frame_of, seat_of }
 import ./report { LibraryReport, Report, Run, User, Writes }
@@ -23,6 +23,13 @@ import ./suppliers { Rebinding, earliest_export, one_more_mapping, same_exports 
 const many_reads = 8
 const prefetch_size = 4096
 
+// Each of the first three fields holds pages in memory, and they differ in who can share one.
+// - `libraries` has the fixed pages without imports. Their bytes only depend on the library and its
+//   base, so a table for each base finds them quickly.
+// - `linker` has the fixed pages with imports, and each process's names. Those bytes also depend on
+//   the names' addresses, so one page can have several copies at one base, and is slower to find.
+// - `processes` has the private pages, which aren't shared.
+// A page without pointers is in none of them until it's written to, since it's read from its image.
 pub type Pager {
   libraries: Libraries = Libraries.new(),
   processes: Processes = Processes.new(),

@@ -4,7 +4,7 @@
 import unicode
 import ./image { Image }
 import ./libraries { Library }
-import ./names { printable }
+import ./escaping { printable }
 import ./process { ProcessId }
 import ./splitting { Contest, are_together }
 import ./suppliers { Suppliers }

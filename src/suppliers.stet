@@ -274,7 +274,7 @@ pub fn Rebinding.stranded_import(self, image: Image, page: Size, bytes: [u8]) ->
 
   numbers = image.imports_in(page) catch _ { return none }
   if numbers.is_empty() { return none }
-  for nth, slot in image.slots_in(page) {
+  for nth, slot in image.import_offsets_in(page) {
     invariant every done in 0..nth { not @strands_import(image, page, done, bytes) }
 
     pointer = bytes.load_le64(slot)

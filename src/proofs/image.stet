@@ -174,7 +174,7 @@ pub proof fn loaded_imports_lead_to_suppliers(
 
   addresses = image.page_addresses(page, known)
   prove every byte in 0..8 {
-    bytes[image.page_slots(page)[nth] + byte] == (Int(addresses[nth]) >> (8 * byte)) % 256
+    bytes[image.page_import_offsets(page)[nth] + byte] == (Int(addresses[nth]) >> (8 * byte)) % 256
   } by {
     chain.imports_are_at_their_offsets(
       image.page_in_file(page),

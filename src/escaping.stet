@@ -1,4 +1,5 @@
-// The names of libraries and processes, which may come from files and hold anything.
+// Makes names safe to show in reports and messages, since they may come from files and hold
+// anything.
 
 import error
 
