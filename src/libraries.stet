@@ -7,7 +7,7 @@ import idmap { Id, IdMap }
 import ./frames { Frame, Frames }
 import ./image { BrokenChain, Image }
 import ./placement { FixedPage, Placement, PlacementId, keeps_all }
-import ./process { MappingId, Seat }
+import ./process { MappingId, Seat, Site }
 
 // Libraries are never removed, so each keeps its position in `all`. For proofs, `seats` says which
 // placement each mapping uses.
@@ -24,11 +24,12 @@ pub type Libraries {
   // Each mapping's placement is of its own library, at its own base.
   claim every user: MappingId {
     if @seats.get(user) is some(seat) {
-      seat.library < @all.values.size
-        and @all.values[seat.library].placements.get(seat.base) is some(shared)
+      seat.site.library < @all.values.size
+        and @all.values[seat.site.library].placements.get(seat.site.base) is some(shared)
         and shared.placement == seat.placement
-        and seat.page_bits == @all.values[seat.library].image.page_bits
-        and seat.end == seat.base + (@all.values[seat.library].image.page_count << seat.page_bits)
+        and seat.page_bits == @all.values[seat.site.library].image.page_bits
+        and seat.end
+          == seat.site.base + (@all.values[seat.site.library].image.page_count << seat.page_bits)
     }
   }
   claim every position, library in @all.values {
@@ -83,47 +84,42 @@ pub inline fn Libraries.at(self, library: Size) -> read Library {
 }
 
 // Adds a user to a library's placement at a base, which is made if it's the first.
-pub fn Libraries.join(
-  edit self,
-  library: Size,
-  base: u64,
-  user: ProofOnly<MappingId>,
-) -> PlacementId {
-  require library < @all.values.size, @all.values[library].image.fits_at(base)
+pub fn Libraries.join(edit self, site: Site, user: ProofOnly<MappingId>) -> PlacementId {
+  require site.library < @all.values.size, @all.values[site.library].image.fits_at(site.base)
   proved require not @seats.has(user)
   claim identical(
     @seats,
-    (old @seats).with_entry(user, @all.values[library].seat(library, base, result)),
+    (old @seats).with_entry(user, @all.values[site.library].seat(site, result)),
   )
   claim @keeps_libraries(old self) and identical(@frames, old @frames)
 
-  edit found = @all.at(@all.id_at(library))
-  edit shared = found.placements.get_or_insert_by(base, () => {
+  edit found = @all.at(@all.id_at(site.library))
+  edit shared = found.placements.get_or_insert_by(site.base, () => {
     Shared {
-      placement: @placements.add_by(id => Placement.new(id, library, found.image, base)),
+      placement: @placements.add_by(id => Placement.new(id, site.library, found.image, site.base)),
       users: 0,
     }
   })
 
   shared.users += 1
   placement = shared.placement
-  @seats = proof_only(@seats.with_entry(user, @all.values[library].seat(library, base, placement)))
+  @seats = proof_only(@seats.with_entry(user, @all.values[site.library].seat(site, placement)))
   placement
 }
 
 // Takes a user from a placement, and frees its pages if that was the last.
-pub fn Libraries.leave(edit self, library: Size, base: u64, user: ProofOnly<MappingId>) {
-  proved require @seats.get(user) is some(seat) and seat.library == library and seat.base == base
+pub fn Libraries.leave(edit self, site: Site, user: ProofOnly<MappingId>) {
+  proved require @seats.get(user) is some(seat) and seat.site == site
   claim identical(@seats, (old @seats).without(user))
   claim @keeps_libraries(old self)
 
   @seats = proof_only(@seats.without(user))
-  edit by_base = @all.at(@all.id_at(library)).placements
-  edit shared = by_base.get(base) else never
+  edit by_base = @all.at(@all.id_at(site.library)).placements
+  edit shared = by_base.get(site.base) else never
   shared.users -= 1
   if shared.users == 0 {
     placement = shared.placement
-    _ = by_base.swap_remove(base)
+    _ = by_base.swap_remove(site.base)
     @placements.at(placement).drop_all(edit @frames)
     _ = @placements.remove(placement)
   }
@@ -137,7 +133,7 @@ pub inline fn Libraries.page_in(
   user: ProofOnly<MappingId>,
 ) -> Frame? fails BrokenChain {
   spec seat = (old @seats)[user]
-  spec image = (old @all).values[seat.library].image.value
+  spec image = (old @all).values[seat.site.library].image.value
   proved require @seats.has(user) and seat.placement == placement and page < image.page_count
   proved require image.page_imports(page).is_empty()
   claim identical(@seats, old @seats) and identical(@all, old @all)
@@ -145,7 +141,8 @@ pub inline fn Libraries.page_in(
   claim succeeds == image.is_sound_page(page)
   claim if succeeds { (result is not none) == image.has_chain(page) }
   claim if succeeds and result is some(frame) {
-    @frames.owners.has(frame) and image.is_fixed_page(page, seat.base, [], @frames.contents(frame))
+    @frames.owners.has(frame)
+      and image.is_fixed_page(page, seat.site.base, [], @frames.contents(frame))
   }
 
   @placements.at(placement).page_in(page, edit @frames)
@@ -216,14 +213,9 @@ spec fn user_count(seats: SpecMap<MappingId, Seat>, placement: PlacementId) -> I
   seats.entry_list().count(entry => entry.value.placement == placement)
 }
 
-internal spec fn Library.seat(self, library: Size, base: u64, placement: PlacementId) -> Seat {
-  require @image.fits_at(base)
+internal spec fn Library.seat(self, site: Site, placement: PlacementId) -> Seat {
+  require @image.fits_at(site.base)
 
-  Seat {
-    base,
-    end: u64(base + (@image.page_count << @image.page_bits)),
-    library,
-    placement,
-    page_bits: @image.page_bits,
-  }
+  end = u64(site.base + (@image.page_count << @image.page_bits))
+  Seat { site, end, placement, page_bits: @image.page_bits }
 }

@@ -2,10 +2,10 @@
 
 must only panic explicitly
 
-import ./copies { Copies, Recipe, Site }
+import ./copies { Copies, Recipe }
 import ./frames { Frame }
 import ./image { BrokenChain, Image, MissingName }
-import ./process { Mapping, MappingId, ProcessId }
+import ./process { Mapping, MappingId, ProcessId, Site }
 import ./suppliers { Rebinding, Suppliers }
 
 // Looking up a name takes about as long as comparing this many of two processes' mappings.
@@ -79,7 +79,7 @@ pub fn Linker.join(edit self, user: MappingId, site: Site) {
         else image.exported_at(site.base).get(name))
   }
 
-  @suppliers.add_mapping(user.process, site.library, site.base)
+  @suppliers.add_mapping(user.process, site)
   if @suppliers.images[site.library].has_imports() {
     add_user(edit @users_at.get_or_insert(site, Set()), user, site)
   }
@@ -151,10 +151,7 @@ pub fn Linker.rebind(
   take rebinding: Rebinding,
 ) {
   proved require rebinding.is_for(@suppliers, process)
-  proved require every mapping in mappings {
-    @sites.get(mapping.id(process)) == Site { library: mapping.library, base: mapping.base }
-  }
-
+  proved require every mapping in mappings { @sites.get(mapping.id(process)) == mapping.site() }
   proved require every user: MappingId {
     if user.process == process and @sites.has(user) {
       any mapping in mappings { mapping.serial == user.serial }

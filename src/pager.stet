@@ -5,14 +5,13 @@ must only panic explicitly
 part reporting, unmapping, proofs/pager
 
 import ./cache
-import ./copies { Site }
 import ./frames { Frame, Frames }
 import ./image { Addresses, BrokenChain, Image, MissingName, more_names, only_own_names }
 import ./libraries { Libraries, LibraryId }
 import ./linker { Linker }
 import ./memory
 import ./escaping { printable }
-import ./process { Mapping, MappingId, Process, ProcessId, Seat, without }
+import ./process { Mapping, MappingId, Process, ProcessId, Seat, Site, without }
 import ./processes { PageId, Processes, frame_of, seat_of }
 import ./report { LibraryReport, Report, Run, User, Writes }
 import ./splitting
@@ -49,9 +48,7 @@ pub type Pager {
   claim every position, library in @libraries.all.values {
     identical(@linker.suppliers.images[position], library.image)
   }
-  claim every user: MappingId {
-    @linker.sites.get(user) == site_at(@libraries.seats.get(user))
-  }
+  claim every user: MappingId { @linker.sites.get(user) == @libraries.seats.get(user)?.site }
   claim every process: ProcessId {
     @processes.all.has(process) or @linker.suppliers.known_to(process).is_empty()
   }
@@ -167,9 +164,7 @@ pub fn Pager.exit(edit self, process: ProcessId) -> Bool {
   @last_touch = none
   for position, mapping in ended.mappings {
     invariant @libraries.keeps_libraries(old @libraries)
-    invariant every user: MappingId {
-      @linker.sites.get(user) == site_at(@libraries.seats.get(user))
-    }
+    invariant every user: MappingId { @linker.sites.get(user) == @libraries.seats.get(user)?.site }
 
     invariant every user: MappingId {
       @libraries.seats.get(user)
@@ -183,8 +178,8 @@ pub fn Pager.exit(edit self, process: ProcessId) -> Bool {
     }
 
     leaving = mapping.id(process)
-    @libraries.leave(mapping.library, mapping.base, proof_only(leaving))
-    @linker.leave(leaving, site_of(mapping))
+    @libraries.leave(mapping.site(), proof_only(leaving))
+    @linker.leave(leaving, mapping.site())
   }
 
   @linker.remove_process(process)
@@ -246,8 +241,9 @@ pub fn Pager.map(edit self, process: ProcessId, library: LibraryId, base: u64) f
 
   serial = owner.next_serial
   user = MappingId { process, serial }
-  placement = @libraries.join(position, base, proof_only(user))
-  @linker.join(user, Site { library: position, base })
+  site = Site { library: position, base }
+  placement = @libraries.join(site, proof_only(user))
+  @linker.join(user, site)
   @processes.add_mapping(process, Mapping {
     serial,
     base,
@@ -414,7 +410,7 @@ pub fn Pager.drop_page(edit self, process: ProcessId, address: u64) -> Bool fail
   proof page_is_mapped(self, process, position, address)
   if mapping.written.has(number) { return false }
   @libraries.drop_page(mapping.placement, number, proof_only(user))
-    or @linker.drop_page(user, site_of(mapping), number)
+    or @linker.drop_page(user, mapping.site(), number)
 }
 
 // Drops every page that can be fixed again, as a system does when it's short of memory.
@@ -474,7 +470,7 @@ inline fn Pager.look_up(edit self, process: ProcessId, address: u64) -> Page fai
   // A placement only has pages without imports, so the chain of one that's there needn't be read.
   if @libraries.at(mapping.library).image.has_imports()
       and not @libraries.is_fixed(mapping.placement, number) {
-    linked = @linker.page_in(user, site_of(mapping), number) catch refusal {
+    linked = @linker.page_in(user, mapping.site(), number) catch refusal {
       name = @libraries.at(mapping.library).name
       match refusal {
         BrokenChain(broken) => fail :broken_chain(name, broken)
@@ -572,8 +568,6 @@ fn Pager.make_private(edit self, process: ProcessId, page: Page) -> Frame {
   proof changes_one_page(self, old self, process, page.address, id)
   frame
 }
-
-fn site_of(mapping: Mapping) -> Site { Site { library: mapping.library, base: mapping.base } }
 
 fn page_of(mapping: Mapping, number: Size, store: Store, start: Size) -> Page {
   proved require number << mapping.page_bits <= min(mapping.end - mapping.base, 1 << 56)
@@ -686,10 +680,6 @@ pub spec fn Pager.uses_fixed_page(self, process: ProcessId, address: u64) -> Boo
   frame_of(@processes.all, page) is none
     and (@libraries.has_page(seat.placement, page.number)
       or @linker.has_page(page.mapping, page.number))
-}
-
-spec fn site_at(seat: Seat?) -> Site? {
-  if seat is some(taken) { Site { library: taken.library, base: taken.base } } else { none }
 }
 
 spec fn Page.has(self, address: Int) -> Bool { @address <= address < @address + @size }

@@ -113,8 +113,8 @@ spec fn Pager.is_described(self, library: Int, described: LibraryReport) -> Bool
         }
     })
     and every id: MappingId {
-      if seat_of(@processes.all, id) is some(seat) and seat.library == library {
-        any user in described.users { user.process == id.process and user.base == seat.base }
+      if seat_of(@processes.all, id) is some(seat) and seat.site.library == library {
+        any user in described.users { user.process == id.process and user.base == seat.site.base }
       }
     }
 }
@@ -153,7 +153,7 @@ spec fn Pager.is_user(self, library: Int, writes: Writes) -> Bool {
 }
 
 spec fn is_listed(users: [List<Writes>], process: ProcessId, seat: Seat) -> Bool {
-  seat.library < users.size and any one in users[seat.library] {
-    one.user.process == process and one.user.base == seat.base
+  seat.site.library < users.size and any one in users[seat.site.library] {
+    one.user.process == process and one.user.base == seat.site.base
   }
 }

@@ -6,7 +6,7 @@ must only panic explicitly
 part proofs/suppliers
 
 import ./image { Addresses, Image }
-import ./process { Mapping, ProcessId, without }
+import ./process { Mapping, ProcessId, Site, without }
 
 // A lookup tries this many of a name's exporters one by one.
 const few = 4
@@ -123,31 +123,35 @@ pub fn Suppliers.add_library(edit self, take image: Frozen<Image>) {
 }
 
 // Lets a library supply whichever of its names the process has no supplier for yet.
-pub fn Suppliers.add_mapping(edit self, process: ProcessId, library: Size, base: u64) {
-  proved require library < @images.size and @images[library].fits_at(base)
+pub fn Suppliers.add_mapping(edit self, process: ProcessId, site: Site) {
+  proved require site.library < @images.size and @images[site.library].fits_at(site.base)
   claim @changes_only(process, old self)
   claim every name: Text {
     @known_to(process).get(name)
-      == ((old self).known_to(process).get(name) else @images[library].exported_at(base).get(name))
+      == ((old self).known_to(process).get(name)
+        else @images[site.library].exported_at(site.base).get(name))
   }
 
-  if @images[library].symbols.exports.is_empty() { return }
-  @scopes.get_or_insert(process, Scope {}).add(@images, @late, library, base)
+  if @images[site.library].symbols.exports.is_empty() { return }
+  @scopes.get_or_insert(process, Scope {}).add(@images, @late, site)
 }
 
-fn Scope.add(edit self, images: [Frozen<Image>], late: [LateExports], library: Size, base: u64) {
-  proved require @is_valid(images, late) and library < images.size and images[library].fits_at(base)
+fn Scope.add(edit self, images: [Frozen<Image>], late: [LateExports], site: Site) {
+  proved require @is_valid(images, late)
+    and site.library < images.size
+    and images[site.library].fits_at(site.base)
   claim @is_valid(images, late)
   claim every name: Text {
-    @known.get(name) == ((old @known).get(name) else images[library].exported_at(base).get(name))
+    @known.get(name)
+      == ((old @known).get(name) else images[site.library].exported_at(site.base).get(name))
   }
 
-  if @mapped.has(library) { return }
-  exported: ProofOnly<Addresses> = proof_only(images[library].exported_at(base))
+  if @mapped.has(site.library) { return }
+  exported: ProofOnly<Addresses> = proof_only(images[site.library].exported_at(site.base))
   @known = proof_only(exported.union(@known))
   position = @mapped.size
-  @mapped[library] = FirstMapping { base, exported }
-  joined = late[library].families.keys()
+  @mapped[site.library] = FirstMapping { base: site.base, exported }
+  joined = late[site.library].families.keys()
   for done, family in joined {
     invariant every other: Size { are_rising(@members.get(other) else [], position + 1) }
     invariant every i in 0..done { (@members.get(joined[i]) else []).has(position) }
@@ -199,7 +203,7 @@ pub fn Suppliers.plan_removal(
     proof one_more_mapping(@images, staying, mapping)
     spec staying = staying + [mapping]
     if not @images[mapping.library].symbols.exports.is_empty() {
-      scope.add(@images, @late, mapping.library, mapping.base)
+      scope.add(@images, @late, mapping.site())
     }
   }
 
@@ -380,7 +384,7 @@ pub fn Suppliers.are_twins(self, one: ProcessId, other: ProcessId, limit: Int) -
 pub fn Suppliers.first_twins(self) -> Map<ProcessId, ProcessId> {
   claim @has_twins(result)
 
-  var twins = Map<ProcessId, ProcessId>(), first_with = Map<List<(Size, u64)>, ProcessId>()
+  var twins = Map<ProcessId, ProcessId>(), first_with = Map<List<Site>, ProcessId>()
   for process, scope in @scopes {
     invariant @has_twins(twins)
     invariant every layout, first in first_with {
@@ -396,11 +400,10 @@ pub fn Suppliers.first_twins(self) -> Map<ProcessId, ProcessId> {
   twins
 }
 
-// Returns the library and the base of one of a scope's mappings.
-inline fn Scope.site_at(self, position: Size) -> (Size, u64) {
+inline fn Scope.site_at(self, position: Size) -> Site {
   require position < @mapped.size
 
-  (@mapped.key_at(position), @mapped.value_at(position).base)
+  Site { library: @mapped.key_at(position), base: @mapped.value_at(position).base }
 }
 
 // A name has the address that its exporter with the earliest mapping gives it.
@@ -524,9 +527,10 @@ spec fn Scope.is_valid(self, images: [Frozen<Image>], late: [LateExports]) -> Bo
 }
 
 // Whether a scope has just these libraries, in this order and at these bases.
-spec fn Scope.has_layout(self, layout: [(Size, u64)]) -> Bool {
-  layout.size == @mapped.size
-    and every i, entry in @mapped.entry_list() { layout[i] == (entry.key, entry.value.base) }
+spec fn Scope.has_layout(self, layout: [Site]) -> Bool {
+  layout.size == @mapped.size and every i, entry in @mapped.entry_list() {
+    layout[i] == Site { library: entry.key, base: entry.value.base }
+  }
 }
 
 pub spec fn Suppliers.has_twins(self, twins: Map<ProcessId, ProcessId>) -> Bool {

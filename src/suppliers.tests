@@ -18,18 +18,20 @@ fn two_libraries() -> Suppliers {
   suppliers
 }
 
-fn Suppliers.map_all(edit self, sites: [(Size, u64)]) -> List<Mapping> {
-  for (library, base) in sites { @add_mapping(app(), library, base) }
+fn Suppliers.map_all(edit self, sites: [Site]) -> List<Mapping> {
+  for site in sites { @add_mapping(app(), site) }
   List.filled_by(sites.size, serial => {
-    (library, base) = sites[serial]
+    Site { library, base } = sites[serial]
     placement = Id.from_number<Placement>(0)
     Mapping { serial, base, end: base + 8, library, placement, page_bits: 3 }
   })
 }
 
+fn at(library: Size, base: u64) -> Site { Site { library, base } }
+
 test "without a mapping, its names pass to the earliest that's left" {
   var suppliers = two_libraries()
-  mappings = suppliers.map_all([(0, 0x100), (1, 0x200), (0, 0x300)])
+  mappings = suppliers.map_all([at(0, 0x100), at(1, 0x200), at(0, 0x300)])
   expect suppliers.plan_removal(app(), mappings, each(1, 2)).changes_nothing()
 
   rebinding = suppliers.plan_removal(app(), mappings, 0)
@@ -40,7 +42,7 @@ test "without a mapping, its names pass to the earliest that's left" {
 
 test "a rebinding says which pages' imports it changes" {
   var suppliers = two_libraries()
-  mappings = suppliers.map_all([(1, 0x200), (0, 0x100)])
+  mappings = suppliers.map_all([at(1, 0x200), at(0, 0x100)])
   rebinding = suppliers.plan_removal(app(), mappings, 1)
   imports = [Import { offset: 0, name: "alloc" }, Import { offset: 8, name: "free" }]
   image = Image.build([0; 16], [], 8, imports: imports)
@@ -53,7 +55,7 @@ test "a rebinding says which pages' imports it changes" {
 
 test "a name goes to its earliest mapping, whether few libraries export it or many" (seed: Int) {
   var rng = random.new(seed), suppliers = Suppliers.new(), exports = List<List<Export>>()
-  var sites = List<(Size, u64)>()
+  var sites = List<Site>()
   shares = [0.05, 0.15, 0.15, 0.3, 0.9]
   for library in 0..40 {
     exports.push([])
@@ -66,7 +68,7 @@ test "a name goes to its earliest mapping, whether few libraries export it or ma
     suppliers.add_library(Frozen.of(Image.build([0; 8], [], 8, exports[library])))
   }
 
-  for i in 0..rng.below(60) { sites.push((rng.below(40), u64(0x100 * i))) }
+  for i in 0..rng.below(60) { sites.push(at(rng.below(40), u64(0x100 * i))) }
   var mappings = suppliers.map_all(sites)
   while not mappings.is_empty() {
     for name in exports[0].map(one => one.name) {

@@ -55,7 +55,7 @@ pub fn Pager.unmap(edit self, process: ProcessId, library: LibraryId, base: u64)
   owner = @processes.all.get(process) else fail :no_such_process
   if not @libraries.all.has(library) { fail :not_mapped }
   wanted = Site { library: @libraries.all.position_of(library), base }
-  position = owner.mappings.find_last_where(one => site_of(one) == wanted) else fail :not_mapped
+  position = owner.mappings.find_last_where(one => one.site() == wanted) else fail :not_mapped
   proof mappings_are_seated(self, process)
   rebinding = @linker.suppliers.plan_removal(process, owner.mappings, position)
   proof spared_unless_pinned(self, process, position, rebinding)
@@ -63,7 +63,7 @@ pub fn Pager.unmap(edit self, process: ProcessId, library: LibraryId, base: u64)
 
   @last_touch = none
   leaving = @processes.remove_mapping(process, position).id(process)
-  @libraries.leave(wanted.library, base, proof_only(leaving))
+  @libraries.leave(wanted, proof_only(leaving))
   @linker.leave(leaving, wanted)
   @linker.rebind(process, @processes.all.at(process).mappings, rebinding)
   prove every mapping in @mappings_of(process) {
