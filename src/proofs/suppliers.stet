@@ -2,6 +2,29 @@
 
 part of suppliers
 
+// A name has the address that its exporter with the earliest mapping gives it.
+proof fn supplier_is_listed(suppliers: Suppliers, scope: Scope, name: Text) {
+  spec exporters = suppliers.exporters.get(name) else []
+
+  require scope.is_valid(suppliers.images, suppliers.late)
+
+  claim every one in exporters {
+    if scope.mapped.get(one.library) is some(first) {
+      first.exported.get(name) is some(address) and address == first.base + one.offset
+    }
+  }
+
+  claim every entry in scope.mapped.entry_list() {
+    if entry.value.exported.has(name) {
+      any one in exporters { one.library == entry.key }
+    }
+  } by {
+    if suppliers.images[entry.key].export_offset(name) is some(offset) {
+      prove exporters.has(Exporter { library: entry.key, offset: Size(offset) })
+    }
+  }
+}
+
 pub proof fn one_more_mapping(images: [Frozen<Image>], mappings: [Mapping], latest: Mapping) {
   claim every name: Text {
     earliest_export(images, mappings + [latest], name)
