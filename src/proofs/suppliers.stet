@@ -4,9 +4,9 @@ part of suppliers
 
 // A name has the address that its exporter with the earliest mapping gives it.
 proof fn supplier_is_listed(suppliers: Suppliers, scope: Scope, name: Text) {
-  spec exporters = suppliers.exporters.get(name) else []
+  spec exporters = suppliers.exporters.of(name)
 
-  require scope.is_valid(suppliers.images, suppliers.late)
+  require scope.is_valid(suppliers.images, suppliers.exporters)
 
   claim every one in exporters {
     if scope.mapped.get(one.library) is some(first) {
@@ -60,8 +60,8 @@ pub proof fn same_exports(
 }
 
 proof fn twins_agree(suppliers: Suppliers, one: Scope, other: Scope) {
-  require one.is_valid(suppliers.images, suppliers.late)
-  require other.is_valid(suppliers.images, suppliers.late)
+  require one.is_valid(suppliers.images, suppliers.exporters)
+  require other.is_valid(suppliers.images, suppliers.exporters)
   require one.mapped.size == other.mapped.size
   require every i, entry in one.mapped.entry_list() {
     entry.key == other.mapped.entry_list()[i].key
