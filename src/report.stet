@@ -39,6 +39,9 @@ pub data Run {
 // A user, with the numbers of the pages that it has written to.
 pub data Writes { user: User, pages: List<Size> }
 
+// What a run says of pages that have imports.
+data ImportSharing { split_by: List<Text> = [], split_groups: List<List<Size>> = [] }
+
 pub fn describe(
   name: Str,
   image: Image,
@@ -59,16 +62,13 @@ pub fn describe(
   writes.sort_by(one => one.user.base)
   users = writes.map(one => one.user)
   contest = splitting.find_contest(suppliers, twins, users, image.symbols.imports)
-  described = LibraryReport {
-    name,
-    page_count: image.page_count,
-    users,
-    runs: find_runs(image, writes, users, suppliers, contest, libraries),
-  }
-
-  described
+  var runs = find_runs(image, writes, users, suppliers, contest, libraries)
+  count_copies(edit runs, users)
+  prove every run in runs { lists_writers(run.writers, writes, run.first_page) }
+  LibraryReport { name, page_count: image.page_count, users, runs }
 }
 
+// Each page extends the last run if it's shared in the same way, and otherwise starts a new one.
 fn find_runs(
   image: Image,
   writes: [Writes],
@@ -83,78 +83,72 @@ fn find_runs(
   claim every run in result { run.is_true(image, writes) }
   claim every run in result { run.follows_addresses(image, users, suppliers) }
 
-  var writers_of = find_writers(writes), users_at = Map<u64, Int>()
+  var writers_of = find_writers(writes), runs = List<Run>()
   spec all_writers = writers_of
-  for one in writes { users_at.increment(one.user.base) }
-
-  var runs = List<Run>()
   for page in 0..image.page_count {
     invariant are_consecutive(runs, page) and every run in runs { run.is_true(image, writes) }
     invariant every run in runs { run.follows_addresses(image, users, suppliers) }
-    invariant image.has_imports() or every run in runs { run.split_groups.is_empty() }
+    invariant every run in runs { run.has_imports or run.split_groups.is_empty() }
     invariant every later: Size {
       later < page or writers_of.get(later) == all_writers.get(later)
     }
 
-    has_pointers = image.has_pointers(page)
     writers = writers_of.swap_remove(page) else []
     prove lists_writers(writers, writes, page)
-
-    // Without imports, only these two can start a new run.
-    if not image.has_imports()
-        and edit runs.last() is some(last)
-        and last.has_pointers == has_pointers
-        and last.writers == writers {
-      last.page_count += 1
-      continue
-    }
-
-    imports = image.imports_in(page) catch _ { [] }
-    split = splitting.split_page(suppliers, users, writers, image.symbols.imports, imports, contest)
-    prove if image.is_sound_page(page) {
-      image.page_names(page) == imports.map(number => image.symbols.imports[number])
-    }
-
-    prove if image.is_sound_page(page) {
-      splitting.divides(split.groups, suppliers, users, writers, image.page_names(page))
-    }
-
-    shared_copies = if not split.groups.is_empty() {
-      split.groups.size
-    } else if has_pointers {
-      bases_still_shared(users_at, writers.map(position => writes[position].user.base))
-    } else {
-      Int(writers.size < writes.size)
-    }
-
-    run = Run {
-      first_page: page,
-      page_count: 1,
-      has_pointers,
-      copies: shared_copies + writers.size,
-      writers,
-      has_imports: not imports.is_empty(),
-      split_by: split.libraries.map(library => libraries[library].name),
-      split_groups: split.groups,
-    }
-
-    if image.has_imports() and edit runs.last() is some(last) and last.looks_like(run) {
+    has_pointers = image.has_pointers(page)
+    imports = import_sharing(image, page, writers, users, suppliers, contest, libraries)
+    if edit runs.last() is some(last) and last.is_like(has_pointers, writers, imports) {
       last.page_count += 1
     } else {
-      runs.push(run)
+      runs.push(start_run(page, has_pointers, writers, imports))
     }
   }
 
   runs
 }
 
-// Whether two runs differ only in which pages they cover.
-fn Run.looks_like(self, other: Run) -> Bool {
-  @writers == other.writers
-    and @has_pointers == other.has_pointers
-    and @has_imports == other.has_imports
-    and @split_by == other.split_by
-    and @split_groups == other.split_groups
+// Returns none for a page that has no imports, or whose chain is bad.
+inline fn import_sharing(
+  image: Image,
+  page: Size,
+  writers: [Size],
+  users: [User],
+  suppliers: Suppliers,
+  contest: Contest,
+  libraries: [Library],
+) -> ImportSharing? {
+  proved require page < image.page_count
+    and contest.is_true(suppliers, users, image.symbols.imports)
+  spec groups = result?.split_groups else []
+  claim (result is not none) == (image.is_sound_page(page) and image.page_imports(page).size > 0)
+  claim if image.is_sound_page(page) {
+    splitting.divides(groups, suppliers, users, writers, image.page_names(page))
+  }
+
+  imports = image.imports_in(page) catch _ { return none }
+  if imports.is_empty() { return none }
+  prove image.page_names(page) == imports.map(number => image.symbols.imports[number])
+  split = splitting.split_page(suppliers, users, writers, image.symbols.imports, imports, contest)
+  split_by = split.libraries.map(library => libraries[library].name)
+  ImportSharing { split_by, split_groups: split.groups }
+}
+
+fn Run.is_like(self, has_pointers: Bool, writers: [Size], imports: ImportSharing?) -> Bool {
+  if @has_pointers != has_pointers or @writers != writers { return false }
+  sharing = imports else return not @has_imports
+  @has_imports and @split_by == sharing.split_by and @split_groups == sharing.split_groups
+}
+
+// This leaves `copies` for count_copies.
+inline fn start_run(
+  page: Size,
+  has_pointers: Bool,
+  take writers: List<Size>,
+  take imports: ImportSharing?,
+) -> Run {
+  run = Run { first_page: page, page_count: 1, has_pointers, writers, copies: 0 }
+  sharing = take imports else return run
+  Run { ..run, has_imports: true, split_by: sharing.split_by, split_groups: sharing.split_groups }
 }
 
 // Returns the positions of each page's writers.
@@ -181,6 +175,27 @@ fn find_writers(writes: [Writes]) -> Map<Size, List<Size>> {
   }
 
   writers_of
+}
+
+fn count_copies(edit runs: [Run], users: [User]) {
+  claim every i, run in runs { identical(run, Run { ..(old runs)[i], copies: run.copies }) }
+
+  var users_at = Map<u64, Int>()
+  for user in users { users_at.increment(user.base) }
+  for edit run in runs {
+    run.copies = run.shared_copies(users, users_at) + run.writers.size
+  }
+}
+
+// Counts the copies of each page that are needed by the users who aren't writers.
+fn Run.shared_copies(self, users: [User], users_at: Map<u64, Int>) -> Int {
+  if not @split_groups.is_empty() {
+    @split_groups.size
+  } else if @has_pointers {
+    bases_still_shared(users_at, @writers.map(position => users[position].base))
+  } else {
+    Int(@writers.size < users.size)
+  }
 }
 
 // Counts the bases that have a user who isn't a writer. The writers' bases are in order.
