@@ -1,4 +1,20 @@
-// For the report: how the addresses of a page's imports divide the users at each base.
+// For the report: how the addresses of a page's imports divide a library's users into groups.
+//
+// Two users who haven't written to a page share it if they have the same view of it, which is their
+// base and their address for each name that it imports. Looking up every name for every user and
+// page would be slow, so the groups are found in four steps.
+//
+// Once for each library, `find_contest` cuts down who has to be asked, and about what:
+// 1. Twins at one base agree on every name, so the first of them is their leader, and answers for
+//    all.
+// 2. A name that leaders at one base differ on makes a division of them. Names with the same
+//    division split a page in the same way, so the first of them is their decider, and stands for
+//    all. The other names split nothing, and have no decider.
+//
+// Then for each page, `split_page` uses that contest:
+// 3. It replaces the page's names with their deciders, which usually leaves few or none.
+// 4. It leaves out the page's writers. If the rest still differ on a decider at some base, it
+//    groups them by their leaders' views of the deciders. Otherwise the page isn't split.
 
 part proofs/splitting
 
@@ -10,12 +26,8 @@ import ./suppliers { Suppliers }
 // the names that they differ on, in order. Both are empty if the users at each base agree.
 pub data Split { groups: List<List<Size>> = [], libraries: List<Size> = [] }
 
-// What can split a library's pages. It's worked out once, so that a page needn't look up each of
-// its names for each user.
-//
-// Twins at one base have the same user as their leader, and only leaders are asked about names.
-// A name has a decider if any users at one base differ on it. That's the first name that divides
-// them in the same way, with the same suppliers. Both are given by position.
+// What can split a library's pages: each user's leader, and each imported name's decider, if it has
+// one. Both are given by position.
 pub data Contest { leaders: List<Size> = [], deciders: List<Size?> = [] }
 
 // For each leader: the first that it agrees with on a name, and the library that supplies it.
@@ -39,6 +51,7 @@ pub fn find_contest(
   Contest { leaders, deciders }
 }
 
+// The users here are the leaders.
 fn find_deciders(suppliers: Suppliers, users: [User], names: [Text]) -> List<Size?> {
   claim can_decide(result, suppliers, users, names)
 
@@ -75,52 +88,8 @@ fn division_by(suppliers: Suppliers, users: [User], name: Text) -> Division {
   }
 }
 
-// Returns, for each item, the position of the first that's equal to it.
-fn first_equals<T: Key + Copy + Owned>(items: [T]) -> List<Size> {
-  claim result.size == items.size
-  claim every i, first in result { first < items.size and items[first] == items[i] }
-  claim every i, one in items {
-    every j, other in items { (result[i] == result[j]) == (one == other) }
-  }
-
-  var firsts = List<Size>(), seen = Map<T, Size>()
-  for position, item in items {
-    invariant firsts.size == position and every i, first in firsts { seen.get(items[i]) == first }
-    invariant every key, first in seen { first < items.size and items[first] == key }
-
-    firsts.push(seen.get_or_insert(item, position))
-  }
-
-  firsts
-}
-
-// Returns the leaders of the users at some positions, once each.
-fn leaders_of(users: [User], leaders: [Size], positions: [Size]) -> List<User> {
-  proved require every position in positions {
-    position < leaders.size and leaders[position] < users.size
-  }
-
-  claim every position in positions { result.has(users[leaders[position]]) }
-
-  distinct = Set.of(positions.map(position => leaders[position])).into_list()
-  distinct.map(leader => users[leader])
-}
-
-// Returns the users at each base that has more than one.
-fn neighbors(users: [User]) -> List<List<User>> {
-  claim every one in users {
-    every other in users {
-      one == other
-        or one.base != other.base
-        or any same in result { same.has(one) and same.has(other) }
-    }
-  }
-
-  by_base = users.group_by(user => user.base)
-  by_base.values().filter(same => same.size > 1)
-}
-
-// Divides the users of a page. `imports` are its names' numbers.
+// Divides the users of a page. `names` are the library's, and `imports` has the positions there of
+// the page's own.
 pub fn split_page(
   suppliers: Suppliers,
   users: [User],
@@ -189,6 +158,7 @@ fn split(
   Split { groups: group_by_view(suppliers, users, leaders, sharers, names), libraries }
 }
 
+// Groups the sharers, which are the positions of the users who aren't writers.
 fn group_by_view(
   suppliers: Suppliers,
   users: [User],
@@ -269,6 +239,51 @@ fn add_suppliers(suppliers: Suppliers, users: [User], name: Text, edit libraries
 
     if suppliers.find(user.process, name) is some(supplier) { libraries.add(supplier.library) }
   }
+}
+
+// Returns, for each item, the position of the first that's equal to it.
+fn first_equals<T: Key + Copy + Owned>(items: [T]) -> List<Size> {
+  claim result.size == items.size
+  claim every i, first in result { first < items.size and items[first] == items[i] }
+  claim every i, one in items {
+    every j, other in items { (result[i] == result[j]) == (one == other) }
+  }
+
+  var firsts = List<Size>(), seen = Map<T, Size>()
+  for position, item in items {
+    invariant firsts.size == position and every i, first in firsts { seen.get(items[i]) == first }
+    invariant every key, first in seen { first < items.size and items[first] == key }
+
+    firsts.push(seen.get_or_insert(item, position))
+  }
+
+  firsts
+}
+
+// Returns the leaders of the users at some positions, once each.
+fn leaders_of(users: [User], leaders: [Size], positions: [Size]) -> List<User> {
+  proved require every position in positions {
+    position < leaders.size and leaders[position] < users.size
+  }
+
+  claim every position in positions { result.has(users[leaders[position]]) }
+
+  distinct = Set.of(positions.map(position => leaders[position])).into_list()
+  distinct.map(leader => users[leader])
+}
+
+// Returns the users at each base that has more than one.
+fn neighbors(users: [User]) -> List<List<User>> {
+  claim every one in users {
+    every other in users {
+      one == other
+        or one.base != other.base
+        or any same in result { same.has(one) and same.has(other) }
+    }
+  }
+
+  by_base = users.group_by(user => user.base)
+  by_base.values().filter(same => same.size > 1)
 }
 
 fn differ_on(suppliers: Suppliers, users: [User], name: Text) -> Bool {
