@@ -1,12 +1,10 @@
-// Laws about several calls. This file is only here for its claims, and users can't import it.
+// The laws about several calls that README.md's "What's proved" rests on. Each `pub fn` is one, and
+// claims to return true for every input. Only tests call them, and users can't import this file.
 
-import idmap { Id }
-import ./src/frames { Frames }
-import ./src/image { Image, Pointer, same_with_more_names }
+import ./src/image { Image, Pointer, loaded_imports_lead_to_suppliers, same_with_more_names }
 import ./src/importing { Import, linked_byte, slots_are_apart }
 import ./src/libraries { LibraryId }
 import ./src/pager { Pager }
-import ./src/placement { FixedPage, Placement }
 import ./src/process { ProcessId }
 import ./src/symbols { Export }
 
@@ -67,51 +65,26 @@ pub fn load_undoes_build(
   )
 }
 
-pub type Event = touch(Size) | drop(Size) | drop_all
-
-// A page that's fixed on demand is identical to one that's fixed at load time, whatever was touched
-// and dropped before it. It's never refused if the image can be loaded.
-pub fn on_demand_matches_load(image: Image, base: u64, history: [Event], page: Size) -> Bool {
-  require page < image.page_count
+// In a page that has just been fixed, each import holds its supplier's address. So one in a private
+// page does too, until the process overwrites it, and those are the imports that Pager.unmap's
+// claims protect.
+pub fn fixed_imports_lead_to_suppliers(
+  image: Image,
+  page: Size,
+  base: u64,
+  addresses: Map<Text, u64>,
+) -> ProofOnly<Bool> {
+  require page < image.page_count, image.fits_at(base)
   claim result
 
-  loaded = image.load(base) catch _ { return true }
-  var placement = Placement.new(Id.from_number<Placement>(0), 0, Frozen.of(image), base)
-  var frames = Frames<FixedPage>.new()
-  for event in history {
-    invariant identical(placement.image.value, image) and placement.base == base
-    invariant placement.is_valid(frames)  // Every page in memory has the right bytes.
-
-    match event {
-      :touch(other) => if other < image.page_count {
-        _ = placement.page_in(other, edit frames) catch _ { return false }
-      }
-      :drop(other) => _ = placement.drop_page(other, edit frames)
-      :drop_all => placement.drop_all(edit frames)
-    }
+  fixed = image.fixed_page(page, base, addresses) catch _ { return proof_only(true) }
+  spec known = SpecMap.of(addresses)
+  spec count = image.page_names(page).size
+  prove every nth in 0..count { image.leads_to_supplier(page, nth, fixed, known) } by {
+    loaded_imports_lead_to_suppliers(image, page, base, known, fixed, nth)
   }
 
-  found = placement.page_in(page, edit frames) catch _ { return false }
-  on_demand = if found is some(frame) {
-    frames.bytes(frame, image.page_size())
-  } else {
-    image.stored_page(page)
-  }
-
-  start = page * image.page_size()
-  on_demand == loaded[start..start + image.page_size()]
-}
-
-test "the law holds for a real image" (history: List<Event>) {
-  pointers = [0, 8, 19, 48, 56].map(offset => Pointer { offset, target: 64 - offset })
-  image = Image.build(List.filled_by(64, i => u8(i)), pointers, page_size: 16)
-  nearby = history.map(event => match event {
-    :touch(page) => Event.touch(page % 4)
-    :drop(page) => Event.drop(page % 4)
-    :drop_all => Event.drop_all
-  })
-
-  for page in 0..4 { expect on_demand_matches_load(image, 0x7001, nearby, page) }
+  proof_only(every nth in 0..count { image.leads_to_supplier(page, nth, fixed, known) })
 }
 
 // Any call that can change a pager, for any of its processes.
@@ -127,9 +100,10 @@ pub type Call =
   | drop_page(ProcessId, u64)
   | drop_fixed_pages
 
-// The same law for the pager that users call, whatever it held before. A process maps an image that
-// can be loaded, and then anybody makes any calls. Until it ends or unmaps something, each byte
-// that it reads is the one that it last wrote there, or else the one that loading gives.
+// A page that's fixed on demand is identical to one that's fixed at load time, whatever the pager
+// held before. A process maps an image that can be loaded, and then anybody makes any calls, drops
+// included. Until it ends or unmaps something, each byte that it reads is the one that it last
+// wrote there, or else the one that loading gives.
 pub fn pager_matches_load(
   take pager: Pager,
   image: Image,
