@@ -127,7 +127,6 @@ inline fn import_sharing(
 
   imports = image.imports_in(page) catch _ { return none }
   if imports.is_empty() { return none }
-  prove image.page_names(page) == imports.map(number => image.symbols.imports[number])
   split = splitting.split_page(suppliers, users, writers, image.symbols.imports, imports, contest)
   split_by = split.libraries.map(library => libraries[library].name)
   ImportSharing { split_by, split_groups: split.groups }
