@@ -259,6 +259,9 @@ pub fn Pager.map(edit self, process: ProcessId, library: LibraryId, base: u64) f
     (old self).mappings_of(process),
     @processes.all.at(process).mappings.last() else never,
   )
+
+  // Without this step, the prover only finds it by its longer search.
+  prove @linker.suppliers.follows(process, @processes.all.at(process).mappings)
   proof names_only_add(old self, process, @linker.suppliers.known_to(process))
   proof if @last_touch is some(last) { stays_current(old self, @linker, last.process, last.page) }
   prove every other: ProcessId { other == process or @is_unchanged_for(other, old self) } by {
